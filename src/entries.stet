@@ -1,0 +1,27 @@
+// What the streams carry.
+
+pub type Round = Size
+pub type StreamId = Size  // Streams are merged in the order of their ids.
+pub type ServerId = Size
+pub type EntryId = Size  // An entry keeps its id when it's sent again.
+
+// The stream that every server follows. All the others are sections.
+pub const moderation = 0
+
+pub data Comment { section: StreamId, author: Text, text: Text }
+
+// A server subscribes to a section, or leaves it.
+pub data Change { server: ServerId, section: StreamId, subscribes: Bool }
+
+pub type Content = comment(Comment) | ban(author: Text) | change(Change)
+pub data Entry { id: EntryId, content: Content }
+
+// What a stream commits for one round. A batch with no entries is a skip.
+pub type Batch = List<Entry>
+
+pub fn Content.stream(self) -> StreamId {
+  match self {
+    :comment(comment) => comment.section
+    :ban(_) | :change(_) => moderation
+  }
+}
