@@ -1,0 +1,194 @@
+// How the replicas of one stream agree on a batch for each round, by Multi-Paxos. There's no
+// clock here: the caller decides when to campaign, propose and repeat, and no choice is unsafe.
+import ./entries { Batch, Round }
+
+pub type PeerId = Size
+
+// An attempt to lead. The owner breaks ties, so no two peers use the same ballot.
+pub data Ballot { attempt: Size, owner: PeerId }
+
+pub fn Ballot.is_below(self, other: Ballot) -> Bool {
+  @attempt < other.attempt or (@attempt == other.attempt and @owner < other.owner)
+}
+
+pub data Proposal { ballot: Ballot, round: Round, batch: Batch }
+
+// The voter will accept nothing below the ballot. `votes` has its latest vote in each round that
+// isn't before `from`.
+pub data Promise { voter: PeerId, ballot: Ballot, from: Round, votes: Map<Round, Proposal> }
+
+pub type Message =
+  | prepare(ballot: Ballot, from: Round)
+  | promise(Promise)
+  | accept(Proposal)
+  | accepted(voter: PeerId, ballot: Ballot, round: Round)
+  | commit(round: Round, batch: Batch)
+  | heartbeat(ballot: Ballot)
+  | progress(peer: PeerId, first_open: Round)  // The answer to a heartbeat.
+
+// For each peer, whether it has said yes.
+type Tally = List<Bool>
+
+fn is_majority(tally: [Bool]) -> Bool { 2 * tally.count(yes => yes) > tally.size }
+
+// `inherited` has the highest vote that any backer reported for each round. It may have been
+// committed already, so nothing else may be proposed in its place.
+data Campaign { from: Round, backers: Tally, inherited: Map<Round, Proposal> }
+data Term { next_round: Round, inherited: Map<Round, Proposal>, polls: Map<Round, Poll> }
+data Poll { batch: Batch, voters: Tally }
+
+// A candidate's or a leader's ballot is the one that it last promised.
+type Role = follower | candidate(Campaign) | leader(Term)
+
+// Everything but the role is on disk before any message about it is sent.
+pub type Peer {
+  pub readonly id: PeerId,
+  pub readonly peer_count: Size,
+  pub readonly promised: Ballot = Ballot { attempt: 0, owner: 0 },
+  pub readonly committed: Map<Round, Batch> = Map(),
+  pub readonly first_open: Round = 0,  // Every round before this one is in `committed`.
+  votes: Map<Round, Proposal> = Map(),
+  role: Role = :follower,
+}
+
+pub fn Peer.new(id: PeerId, peer_count: Size) -> Peer {
+  require id < peer_count
+
+  Peer { id, peer_count }
+}
+
+pub fn Peer.is_follower(self) -> Bool { @role is :follower }
+
+// The round that this peer would propose next, or none if it doesn't lead.
+pub fn Peer.next_round(self) -> Round? {
+  if @role is :leader(term) { term.next_round } else { none }
+}
+
+pub fn Peer.crash(edit self) { @role = :follower }
+
+pub fn Peer.campaign(edit self) {
+  @promised = Ballot { attempt: @promised.attempt + 1, owner: @id }
+  backers = List.filled(@peer_count, false)
+  @role = :candidate(Campaign { from: @first_open, backers, inherited: Map() })
+}
+
+// What a candidate or a leader keeps telling every peer. A candidate repeats its ballot and
+// doesn't raise it, so the highest one wins however slow the network is.
+pub fn Peer.announcement(self) -> Message? {
+  match @role {
+    :follower => none
+    :candidate(campaign) => :prepare(@promised, campaign.from)
+    :leader(_) => :heartbeat(@promised)
+  }
+}
+
+// Opens the leader's next round, with this batch unless it inherited one. Every peer should be
+// asked to accept the result.
+pub fn Peer.propose(edit self, wanted: Batch) -> Proposal {
+  if edit @role is :leader(term) {
+    round = term.next_round
+    batch = term.inherited.get(round)?.batch else wanted
+    term.polls[round] = Poll { batch, voters: List.filled(@peer_count, false) }
+    term.next_round += 1
+    return Proposal { ballot: @promised, round, batch }
+  }
+
+  panic("only a leader proposes")
+}
+
+pub type Reaction = nothing | reply(Message) | broadcast(Message) | resend(List<Message>)
+
+pub fn Peer.receive(edit self, message: Message) -> Reaction {
+  match message {
+    :prepare(ballot, from) => {
+      if @defer_to(ballot) { return :reply(:promise(@promise(from))) }
+    }
+    :promise(promise) => @count_promise(promise)
+    :accept(proposal) => {
+      if @vote(proposal) {
+        return :reply(:accepted(@id, proposal.ballot, proposal.round))
+      }
+    }
+    :accepted(voter, ballot, round) => {
+      if @count_vote(voter, ballot, round) is some(batch) {
+        return :broadcast(:commit(round, batch))
+      }
+    }
+    :commit(round, batch) => @learn(round, batch)
+    :heartbeat(ballot) => {
+      if @defer_to(ballot) { return :reply(:progress(@id, @first_open)) }
+    }
+    :progress(peer, first_open) => return :resend(@missed_by(peer, first_open))
+  }
+
+  :nothing
+}
+
+// Promises the ballot, or returns false if a higher one was promised.
+fn Peer.defer_to(edit self, ballot: Ballot) -> Bool {
+  if @promised.is_below(ballot) {
+    @promised = ballot
+    @role = :follower
+  }
+
+  @promised == ballot
+}
+
+fn Peer.promise(self, from: Round) -> Promise {
+  Promise { voter: @id, ballot: @promised, from, votes: @votes.filter((round, _) => round >= from) }
+}
+
+fn Peer.vote(edit self, proposal: Proposal) -> Bool {
+  if not @defer_to(proposal.ballot) { return false }
+  @votes[proposal.round] = proposal
+  true
+}
+
+fn Peer.count_promise(edit self, promise: Promise) {
+  if promise.ballot != @promised { return }
+  if edit @role is :candidate(campaign) and promise.from == campaign.from {
+    campaign.backers[promise.voter] = true
+    keep_highest(edit campaign.inherited, promise.votes)
+    if is_majority(campaign.backers) {
+      @role =
+        :leader(Term { next_round: campaign.from, inherited: campaign.inherited, polls: Map() })
+    }
+  }
+}
+
+fn keep_highest(edit highest: Map<Round, Proposal>, votes: Map<Round, Proposal>) {
+  for round, vote in votes {
+    if highest.get(round) is some(known) and not known.ballot.is_below(vote.ballot) { continue }
+    highest[round] = vote
+  }
+}
+
+// Returns the round's batch if this vote commits it.
+fn Peer.count_vote(edit self, voter: PeerId, ballot: Ballot, round: Round) -> Batch? {
+  if ballot != @promised { return none }
+  if edit @role is :leader(term) and edit term.polls.get(round) is some(poll) {
+    poll.voters[voter] = true
+    if is_majority(poll.voters) { return term.polls.swap_remove(round)?.batch }
+  }
+
+  none
+}
+
+fn Peer.learn(edit self, round: Round, batch: Batch) {
+  @committed[round] = batch
+  while @committed.has(@first_open) { @first_open += 1 }
+}
+
+// The commits that a peer lacks, and the proposals that it hasn't voted on.
+fn Peer.missed_by(self, peer: PeerId, first_open: Round) -> List<Message> {
+  var missed = List<Message>()
+  for round in first_open..@first_open { missed.push(:commit(round, @committed[round])) }
+  if @role is :leader(term) {
+    for round, poll in term.polls {
+      if poll.voters[peer] { continue }
+      missed.push(:accept(Proposal { ballot: @promised, round, batch: poll.batch }))
+    }
+  }
+
+  missed
+}
