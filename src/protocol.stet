@@ -1,0 +1,46 @@
+// What the nodes have in common: their addresses, their messages and their pace.
+import ./entries { Batch, Entry, EntryId, Round, ServerId, StreamId }
+import ./paxos { PeerId }
+
+pub type Time = Duration  // Since the start of the run.
+
+// The desk is the newspaper's front end, which submits every entry.
+pub type Address = desk | replica(StreamId, PeerId) | server(ServerId)
+
+// Consecutive committed rounds of a stream.
+pub data Rounds { stream: StreamId, first: Round, batches: List<Batch> }
+
+pub type ToReplica = submit(Entry) | fetch(ServerId, first: Round) | peer(PeerId, paxos.Message)
+
+// A message, and the node that it's for.
+pub type Packet =
+  | replica(StreamId, PeerId, ToReplica)
+  | server(ServerId, Rounds)
+  | desk(StreamId, confirmed: EntryId)
+
+pub type Outbox = List<Packet>
+
+pub fn Packet.destination(self) -> Address {
+  match self {
+    :replica(stream, peer, _) => :replica(stream, peer)
+    :server(server, _) => :server(server)
+    :desk(_, _) => :desk
+  }
+}
+
+// Only the pace depends on `longest_delay`. The rules hold even if messages take longer.
+pub data Settings { replicas: Size = 3, round: Duration = 100ms, longest_delay: Duration = 20ms }
+  where replicas >= 1 and round >= 1ms
+
+// The round that's open at this time. Every earlier one is due.
+pub fn Settings.round_at(self, time: Time) -> Round { time.micros() / @round.micros() }
+
+// How long a node waits before it says something again. That's time for the round to close, and
+// for a request, a proposal, a vote and an answer.
+pub fn Settings.retry_after(self) -> Duration { @round + @longest_delay * 4 }
+
+pub fn Settings.election_timeout(self) -> Duration { @retry_after() * 3 }
+
+pub fn Settings.send_to_stream(self, stream: StreamId, message: ToReplica, edit outbox: Outbox) {
+  for peer in 0..@replicas { outbox.push(:replica(stream, peer, message)) }
+}

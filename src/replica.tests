@@ -1,0 +1,56 @@
+import ./samples { comment, sport }
+
+fn lone_leader() -> Replica {
+  var replica = Replica.new(Settings { replicas: 1 }, sport, 0)
+  _ = replica.step(0s, [])
+  replica
+}
+
+// Hands over the messages, ticks, and returns what the replica sends to anyone but itself.
+fn Replica.step(edit self, now: Time, messages: [ToReplica]) -> Outbox {
+  var outbox: Outbox = [], sent: Outbox = []
+  for message in messages { @receive(now, message, edit outbox) }
+  @tick(now, edit outbox)
+  while not outbox.is_empty() {
+    packet = outbox.remove(0)
+    if packet is :replica(_, to, message) and to == @peer.id {
+      @receive(now, message, edit outbox)
+    } else {
+      sent.push(packet)
+    }
+  }
+
+  sent
+}
+
+test "a quiet stream commits a skip when its round closes, and not before" {
+  var replica = lone_leader()
+  expect replica.step(99ms, [:fetch(7, 0)]) == []
+  expect replica.step(100ms, []) == [:server(7, Rounds { stream: sport, first: 0, batches: [[]] })]
+}
+
+test "an entry is confirmed once it's committed, and again if it's sent again" {
+  var replica = lone_leader()
+  expect replica.step(50ms, [:submit(comment(4))]) == []
+  expect replica.step(100ms, []) == [:desk(sport, 4)]
+  expect replica.step(200ms, [:submit(comment(4))]) == [:desk(sport, 4)]
+  expect replica.log.rounds == [[comment(4)], []]
+}
+
+test "rounds that closed during an outage are skips, even if an entry is waiting" {
+  var replica = lone_leader()
+  replica.restart(300ms)
+  _ = replica.step(310ms, [:submit(comment(1)), :submit(comment(0))])
+  _ = replica.step(1s, [])
+  _ = replica.step(1s, [])
+  expect replica.log.rounds[..5] == [[], [], [], [comment(0), comment(1)], []]
+}
+
+test "a follower campaigns only when its leader falls silent" {
+  var replica = Replica.new(Settings {}, sport, 1)
+  _ = replica.step(500ms, [:peer(0, :heartbeat(paxos.Ballot { attempt: 1, owner: 0 }))])
+  _ = replica.step(1039ms, [])
+  expect replica.peer.is_follower()
+  _ = replica.step(1040ms, [])
+  expect not replica.peer.is_follower()
+}
