@@ -1,0 +1,59 @@
+// A display server. It keeps a fetch waiting at the replicas of each stream that it follows, and
+// merges what they send.
+import ./entries { Round, ServerId, StreamId }
+import ./merge { Merge, Position }
+import ./protocol { Outbox, Rounds, Settings, Time }
+
+// The latest fetch from a stream.
+data Fetch { first: Round = 0, repeat_at: Time = 0s }
+
+pub type Display { pub readonly merge: Merge, settings: Settings, fetches: List<Fetch> }
+
+pub fn Display.new(
+  settings: Settings,
+  id: ServerId,
+  stream_count: Size,
+  sections: [StreamId],
+) -> Display {
+  merge = Merge.new(id, stream_count, Set.of(sections))
+  Display { merge, settings, fetches: List.filled(stream_count, Fetch {}) }
+}
+
+pub fn Display.restart(edit self) {
+  @merge.crash()
+  for edit fetch in @fetches { fetch = Fetch {} }
+}
+
+// Repeats unanswered fetches, and starts those for new subscriptions.
+pub fn Display.tick(edit self, now: Time, edit outbox: Outbox) {
+  for stream in 0..@fetches.size {
+    if not @merge.follows(stream) {
+      @fetches[stream].repeat_at = now
+    } else if now >= @fetches[stream].repeat_at {
+      @fetch(now, stream, @first_missing(stream), edit outbox)
+    }
+  }
+}
+
+pub fn Display.receive(edit self, now: Time, rounds: Rounds, edit outbox: Outbox) {
+  stream = rounds.stream
+  end = rounds.first + rounds.batches.size
+
+  // Anything else is another replica's copy, or the answer to a fetch from before a crash.
+  if not (rounds.first <= @first_missing(stream) < end) { return }
+
+  for offset, batch in rounds.batches {
+    @merge.receive(Position { round: rounds.first + offset, stream }, batch)
+  }
+
+  if @merge.follows(stream) { @fetch(now, stream, end, edit outbox) }
+}
+
+fn Display.first_missing(self, stream: StreamId) -> Round {
+  max(@fetches[stream].first, @merge.next_round(stream))
+}
+
+fn Display.fetch(edit self, now: Time, stream: StreamId, first: Round, edit outbox: Outbox) {
+  @fetches[stream] = Fetch { first, repeat_at: now + @settings.retry_after() }
+  @settings.send_to_stream(stream, :fetch(@merge.server, first), edit outbox)
+}

@@ -1,0 +1,45 @@
+import ./entries { Batch, moderation }
+import ./samples { sport, subscribe }
+
+fn following(sections: [StreamId]) -> Display {
+  Display.new(Settings { replicas: 1 }, 0, 2, sections)
+}
+
+fn fetch(stream: StreamId, first: Round) -> protocol.Packet {
+  :replica(stream, 0, :fetch(0, first))
+}
+
+fn Display.sent_at(edit self, now: Time) -> Outbox {
+  var outbox: Outbox = []
+  @tick(now, edit outbox)
+  outbox
+}
+
+fn Display.given(edit self, stream: StreamId, first: Round, batches: List<Batch>) -> Outbox {
+  var outbox: Outbox = []
+  @receive(0s, Rounds { stream, first, batches }, edit outbox)
+  outbox
+}
+
+test "a fetch is repeated until it's answered, and only the first answer counts" {
+  var display = following([])
+  expect display.sent_at(0s) == [fetch(moderation, 0)]
+  expect display.sent_at(179ms) == []
+  expect display.sent_at(180ms) == [fetch(moderation, 0)]
+  expect display.given(moderation, 0, [[], []]) == [fetch(moderation, 2)]
+  expect display.given(moderation, 0, [[], []]) == []
+}
+
+test "a new subscription is fetched from its agreed round" {
+  var display = following([])
+  _ = display.given(moderation, 0, [[], [], [subscribe(0, sport)], []])
+  expect display.sent_at(0s) == [fetch(sport, 2)]
+}
+
+test "after a crash, what wasn't merged is fetched again" {
+  var display = following([sport])
+  _ = display.given(moderation, 0, [[], [], []])
+  display.restart()
+  expect display.given(moderation, 3, [[]]) == []
+  expect display.sent_at(0s) == [fetch(moderation, 1), fetch(sport, 0)]
+}
