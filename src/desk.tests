@@ -1,0 +1,33 @@
+import ./entries { moderation }
+import ./samples { arts, comment, leave, sport, subscribe }
+
+// Empties the outbox, and returns the ids of the entries that were in it.
+fn drain(edit outbox: Outbox) -> List<EntryId> {
+  replace(edit outbox, []).map(packet => {
+    :replica(_, _, :submit(entry)) = packet else panic("the desk only submits")
+    entry.id
+  })
+}
+
+test "a silent stream is probed with one entry, and gets the rest once it answers" {
+  var desk = Desk.new(Settings { replicas: 1 }, 3), outbox: Outbox = []
+  for id in 0..3 { desk.submit(0s, comment(id), edit outbox) }
+  expect drain(edit outbox) == [0, 1, 2]
+  desk.tick(1s, edit outbox)
+  expect drain(edit outbox) == [0]
+  expect desk.confirm(1s, sport, 0, edit outbox)
+  expect not desk.confirm(1s, sport, 0, edit outbox)
+  desk.tick(2s, edit outbox)
+  expect drain(edit outbox) == [1, 2]
+}
+
+test "a change waits for the one before it, if it's to the same subscription" {
+  var desk = Desk.new(Settings { replicas: 1 }, 3), outbox: Outbox = []
+  for entry in [subscribe(0, sport), leave(1, sport), subscribe(2, arts)] {
+    desk.submit(0s, entry, edit outbox)
+  }
+
+  expect drain(edit outbox) == [0, 2]
+  expect desk.confirm(0s, moderation, 0, edit outbox)
+  expect drain(edit outbox) == [1]
+}
