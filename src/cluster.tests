@@ -1,0 +1,52 @@
+import ./samples { ban, comment, sport }
+import ./scenario { Server }
+
+fn small_cluster() -> Cluster {
+  servers: List<Server> = [
+    Server { name: "a", sections: [sport] },
+    Server { name: "b", sections: [] },
+  ]
+  Cluster.new(Scenario { streams: ["moderation", "sport"], servers })
+}
+
+fn Cluster.run_second(edit self, second: Int) {
+  for ms in 0..1000 {
+    now = second * 1s + ms * 1ms
+    @tick(now)
+    while @deliver(now) is not none {}
+  }
+}
+
+fn Cluster.feeds(self) -> List<List<EntryId>> {
+  @servers.map(server => server.merge.feed.flat_map(each => each.batch.map(entry => entry.id)))
+}
+
+test "entries get from the desk to the servers that follow their streams" {
+  var cluster = small_cluster()
+  cluster.submit(0s, comment(0))
+  cluster.submit(0s, ban(1))
+  cluster.run_second(0)
+  expect cluster.feeds() == [[1, 0], [1]] and cluster.confirmed == Set.of([0, 1])
+}
+
+test "a stream outlives its leader" {
+  var cluster = small_cluster()
+  cluster.run_second(0)
+  [leader] = cluster.nodes_of(:leader(sport)) else panic("there's one leader")
+  cluster.begin_fault(1s, leader, each(:crash, :cut))
+  cluster.submit(1s, comment(0))
+  cluster.run_second(1)
+  expect cluster.feeds() == [[0], []] and cluster.nodes_of(:leader(sport)) != [leader]
+}
+
+test "a stream with no majority holds up its subscribers, and only them" {
+  var cluster = small_cluster()
+  for id in 1..3 { cluster.begin_fault(0s, :replica(sport, id), :crash) }
+  cluster.run_second(0)
+  cluster.submit(1s, ban(0))
+  cluster.run_second(1)
+  expect cluster.feeds() == [[], [0]]
+  cluster.end_fault(2s, :replica(sport, 1), :crash)
+  cluster.run_second(2)
+  expect cluster.feeds() == [[0], [0]]
+}
