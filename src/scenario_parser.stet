@@ -1,0 +1,181 @@
+// Reads a scenario file, which README.md describes.
+import time
+import ./entries { Change, Comment, ServerId, StreamId, moderation }
+import ./network { Conditions, Fault, Percent }
+import ./scenario { Action, Event, Scenario, Server, Target }
+
+pub data Invalid { line: Size, problem: Text }
+
+pub fn parse(text: Str) -> Scenario {
+  var scenario = Scenario {}
+  for index, raw in text.trim_prefix("\u{feff}").lines() {
+    var line = Line { number: index + 1, rest: raw.trim() }
+    if line.is_done() or line.rest.starts_with("#") { continue }
+    if line.skip("at") {
+      scenario.events.push(Event { at: line.duration(), action: read_action(edit line, scenario) })
+    } else if scenario.events.is_empty() {
+      read_declaration(edit line, edit scenario)
+    } else {
+      fail line.invalid("after the first event, every line begins with \"at\"")
+    }
+
+    if not line.is_done() { fail line.unexpected("the end of the line", line.rest) }
+  }
+
+  scenario.events.sort_by(event => event.at)
+  scenario
+}
+
+fn read_declaration(edit line: Line, edit scenario: Scenario) {
+  expected = "section, server, replicas, round, delay, loss, duplicates, seed or at"
+  match line.word(expected) {
+    "section" => {
+      name = line.new_name(scenario)
+      scenario.streams.push(name)
+    }
+    "server" => {
+      var server = Server { name: line.new_name(scenario), sections: [] }
+      if line.skip("follows") {
+        server.sections.push(line.section(scenario))
+        while not line.is_done() { server.sections.push_unique(line.section(scenario)) }
+      }
+
+      scenario.servers.push(server)
+    }
+    "replicas" => {
+      count = line.number()
+      if count < 1 { fail line.invalid("a stream needs a replica") }
+      scenario.replicas = Size.of(count) else fail line.invalid("that's too many replicas")
+    }
+    "round" => {
+      scenario.round = line.duration()
+      if scenario.round < 1ms { fail line.invalid("a round lasts at least 1ms") }
+    }
+    "delay" => {
+      shortest_delay = line.duration()
+      longest_delay = if line.skip("to") { line.duration() } else { shortest_delay }
+      if longest_delay < shortest_delay { fail line.invalid("the shorter delay comes first") }
+      scenario.conditions = Conditions { ..scenario.conditions, shortest_delay, longest_delay }
+    }
+    "loss" => scenario.conditions.loss = line.percent()
+    "duplicates" => scenario.conditions.duplicates = line.percent()
+    "seed" => scenario.seed = line.number()
+    other => fail line.unexpected(expected, other)
+  }
+}
+
+fn read_action(edit line: Line, scenario: Scenario) -> Action {
+  expected = "comment, ban, subscribe, leave, crash, cut or slow"
+  verb = line.word(expected)
+  match verb {
+    "comment" => {
+      section = line.section(scenario)
+      author = line.word("an author")
+      if line.is_done() { fail line.invalid("expected the comment's text") }
+      :submit(:comment(Comment { section, author, text: replace(edit line.rest, "") }))
+    }
+    "ban" => :submit(:ban(line.word("an author")))
+    "subscribe" | "leave" => {
+      name = line.word("a server")
+      server = find_server(scenario, name) else fail line.unexpected("a server", name)
+      section = line.section(scenario)
+      :submit(:change(Change { server, section, subscribes: verb == "subscribe" }))
+    }
+    "crash" => :fault(:crash, line.target(scenario), line.lasts())
+    "cut" => :fault(:cut, line.target(scenario), line.lasts())
+    "slow" => {
+      target = line.target(scenario)
+      if not line.skip("by") { fail line.invalid("expected \"by\" and the extra delay") }
+      :fault(Fault.slow(line.duration()), target, line.lasts())
+    }
+    else => fail line.unexpected(expected, verb)
+  }
+}
+
+fn find_server(scenario: Scenario, name: Str) -> ServerId? {
+  scenario.servers.find_where(server => server.name == name)
+}
+
+// What's left of a line, with no space at either end.
+type Line { number: Size, rest: Str }
+
+const blanks = ascii_set(" \t")
+
+fn Line.invalid(self, problem: Str) -> Invalid { Invalid { line: @number, problem } }
+
+fn Line.unexpected(self, expected: Str, found: Str) -> Invalid {
+  @invalid("expected {expected}, but found \"{found}\"")
+}
+
+fn Line.is_done(self) -> Bool { @rest.is_empty() }
+
+fn first_word(text: Str) -> Str { text[..text.find_in(blanks) else text.size] }
+
+fn Line.word(edit self, expected: Str) -> Text {
+  if @is_done() { fail @invalid("expected {expected}") }
+  word: Text = first_word(@rest)
+  @rest = @rest[word.size..].trim_start()
+  word
+}
+
+fn Line.skip(edit self, keyword: Str) -> Bool {
+  if first_word(@rest) != keyword { return false }
+  @rest = @rest[keyword.size..].trim_start()
+  true
+}
+
+fn Line.value<T: Owned>(edit self, expected: Str, convert: fn(Str) -> T?) -> T {
+  word = @word(expected)
+  convert(word) else fail @unexpected(expected, word)
+}
+
+fn Line.number(edit self) -> Int { @value("a whole number", word => word.to_int()) }
+
+fn Line.percent(edit self) -> Percent {
+  @value("0% to 100%", word => Percent.of(try word.strip_suffix("%")?.to_int()))
+}
+
+fn Line.duration(edit self) -> Duration {
+  @value("a time such as 250ms or 1.5s", word => {
+    if word.starts_with("-") { none } else { time.parse_duration(word) }
+  })
+}
+
+fn Line.lasts(edit self) -> Duration? {
+  if @skip("for") { @duration() } else { none }
+}
+
+// Streams and servers share their names, since a fault can strike either.
+fn Line.new_name(edit self, scenario: Scenario) -> Text {
+  name = @word("a name")
+  if name.contains(".") { fail @unexpected("a name with no dot", name) }
+  if scenario.streams.has(name) or find_server(scenario, name) is not none {
+    fail @invalid("the name \"{name}\" is taken")
+  }
+
+  name
+}
+
+fn Line.section(edit self, scenario: Scenario) -> StreamId {
+  stream = @value("a section", word => scenario.streams.find(word))
+  if stream == moderation {
+    fail @invalid("moderation isn't a section: every server follows it")
+  }
+
+  stream
+}
+
+fn Line.target(edit self, scenario: Scenario) -> Target {
+  expected = "a server, STREAM, STREAM.leader or STREAM.1 to STREAM.{scenario.replicas}"
+  @value(expected, word => find_target(scenario, word))
+}
+
+fn find_target(scenario: Scenario, word: Str) -> Target? {
+  if find_server(scenario, word) is some(server) { return :node(:server(server)) }
+  (name, suffix) = word.cut('.')
+  stream = try scenario.streams.find(name)
+  replica = suffix else return :stream(stream)
+  if replica == "leader" { return :leader(stream) }
+  number = try replica.to_int()
+  if 1 <= number <= scenario.replicas { :node(:replica(stream, number - 1)) } else { none }
+}
