@@ -1,0 +1,162 @@
+// Plays a scenario on a cluster, in simulated time.
+import ./cluster { Cluster }
+import ./entries { Entry, Round, ServerId }
+import ./network { Fault }
+import ./protocol { Address, Time }
+import ./scenario { Scenario }
+
+// What a server's readers saw. A delivery is named by its index in the server's feed.
+pub type Sight = delivery(index: Size, at: Time)
+
+pub data Outcome {
+  cluster: Cluster,
+  timelines: List<List<Sight>>,  // One for each server.
+  ended_at: Time,
+  is_stalled: Bool,
+}
+
+// A run ends when every event is over, every entry is confirmed and every server has caught up. It
+// ends as stalled if, after the last event, it comes no nearer to that for a long time.
+pub fn run(scenario: Scenario) -> Outcome {
+  var simulation = Simulation.new(scenario)
+  loop {
+    simulation.step()
+    if simulation.is_script_over() and (simulation.is_settled() or simulation.is_stalled()) {
+      break
+    }
+
+    simulation.now = simulation.next_time()
+  }
+
+  is_stalled = not simulation.is_settled()
+  Simulation { cluster, timelines, now, .. } = take simulation
+  Outcome { cluster, timelines, ended_at: now, is_stalled }
+}
+
+// How often the nodes look at their timers.
+fn tick_length(scenario: Scenario) -> Duration { scenario.round / 10 }
+
+// How long a run goes on with no progress. That's time for many retries, and for an election and a
+// commit among nodes that stay slow.
+fn patience(scenario: Scenario) -> Duration {
+  var total = scenario.settings().retry_after() * 100
+  for event in scenario.events {
+    if event.action is :fault(:slow(extra), _, none) { total += extra * 30 }
+  }
+
+  total
+}
+
+data Recovery { at: Time, node: Address, fault: Fault }
+
+fn is_sooner(a: Recovery, b: Recovery) -> Bool { a.at < b.at }
+
+type Simulation {
+  scenario: read Scenario,
+  patience: Duration,
+  cluster: Cluster,
+  timelines: List<List<Sight>>,
+  deliveries_seen: List<Size>,
+  now: Time = 0s,
+  next_tick: Time = 0s,
+  next_event: Size = 0,
+  recoveries: Heap<Recovery> = Heap(),
+  submitted: Size = 0,
+  goal: Round = 0,  // A server has caught up once it has merged this round.
+  last_rounds_to_go: Int = 0,
+  last_progress: Time = 0s,
+}
+
+fn Simulation.new(scenario: Scenario) -> Simulation {
+  Simulation {
+    scenario,
+    patience: patience(scenario),
+    cluster: Cluster.new(scenario),
+    timelines: List.filled(scenario.servers.size, List<Sight>()),
+    deliveries_seen: List.filled(scenario.servers.size, 0),
+  }
+}
+
+fn Simulation.is_script_over(self) -> Bool {
+  @next_event == @scenario.events.size and @recoveries.is_empty()
+}
+
+fn Simulation.is_settled(self) -> Bool {
+  @cluster.confirmed.size == @submitted and @rounds_to_go() == 0
+}
+
+fn Simulation.is_stalled(self) -> Bool { @now >= @last_progress + @patience }
+
+fn Simulation.rounds_to_go(self) -> Int {
+  @cluster.servers.sum(server => max(@goal + 1 - server.merge.next.round, 0))
+}
+
+fn Simulation.next_time(self) -> Time {
+  var next = @next_tick
+  if @cluster.network.next_arrival() is some(time) { next = min(next, time) }
+  if @scenario.events.get(@next_event) is some(event) { next = min(next, event.at) }
+  if @recoveries.peek() is some(recovery) { next = min(next, recovery.at) }
+  next
+}
+
+// Does everything that happens at this instant.
+fn Simulation.step(edit self) {
+  while @scenario.events.get(@next_event)?.at == @now {
+    @play(@next_event)
+    @next_event += 1
+    @move_goal()
+  }
+
+  while @recoveries.peek()?.at == @now and @recoveries.pop(is_sooner) is some(recovery) {
+    @cluster.end_fault(@now, recovery.node, recovery.fault)
+    @move_goal()
+  }
+
+  if @now == @next_tick {
+    @note_progress()
+    @cluster.tick(@now)
+    @next_tick += tick_length(@scenario)
+  }
+
+  confirmed = @cluster.confirmed.size
+  while @cluster.deliver(@now) is some(node) {
+    if node is :server(id) { @note_deliveries(id) }
+  }
+
+  if @cluster.confirmed.size > confirmed { @move_goal() }
+}
+
+fn Simulation.note_progress(edit self) {
+  rounds_to_go = @rounds_to_go()
+  if rounds_to_go < @last_rounds_to_go { @last_progress = @now }
+  @last_rounds_to_go = rounds_to_go
+}
+
+fn Simulation.move_goal(edit self) {
+  @goal = @scenario.settings().round_at(@now)
+  @last_progress = @now
+}
+
+fn Simulation.play(edit self, event: Size) {
+  match @scenario.events[event].action {
+    :submit(content) => {
+      @cluster.submit(@now, Entry { id: event, content })
+      @submitted += 1
+    }
+    :fault(fault, target, lasts) => for node in @cluster.nodes_of(target) {
+      @cluster.begin_fault(@now, node, fault)
+      if lasts is some(length) {
+        @recoveries.push(Recovery { at: @now + length, node, fault }, is_sooner)
+      }
+    }
+  }
+}
+
+fn Simulation.note_deliveries(edit self, server: ServerId) {
+  delivered = @cluster.servers[server].merge.feed.size
+  for index in @deliveries_seen[server]..delivered {
+    @timelines[server].push(:delivery(index, @now))
+  }
+
+  @deliveries_seen[server] = delivered
+}

@@ -1,0 +1,47 @@
+import ./scenario_parser { parse }
+
+fn play(events: Str) -> Outcome {
+  run(parse("section sport\nserver fan follows sport\nserver newcomer\n{events}"))
+}
+
+// An entry's id is the index of its event.
+fn Outcome.feeds(self) -> List<List<Size>> {
+  @cluster.servers.map(server => {
+    server.merge.feed.flat_map(delivery => delivery.batch.map(entry => entry.id))
+  })
+}
+
+test "a subscriber that crashes gets each entry of its subscription once" {
+  outcome = play("""
+    at 0s comment sport ann Too early.
+    at 1s subscribe newcomer sport
+    at 2s comment sport ann Before the crash.
+    at 3s crash newcomer for 5s
+    at 4s comment sport ann During the crash.
+    at 5s leave newcomer sport
+    at 6s comment sport ann Too late.
+    """)
+  expect outcome.feeds() == [[0, 1, 2, 4, 5, 6], [1, 2, 4, 5]]
+  expect not outcome.is_stalled and 8s < outcome.ended_at < 9s
+}
+
+test "a stream that never returns is never passed over" {
+  outcome = play("at 1s crash sport\nat 2s ban ann")
+  expect outcome.feeds() == [[], [1]] and outcome.is_stalled
+}
+
+test "a stream that's far slower than its timeouts still commits" {
+  outcome = play("at 0s slow sport by 10s\nat 1s comment sport ann Hello.")
+  expect outcome.feeds() == [[1], []] and not outcome.is_stalled
+}
+
+test "the last of many changes at one instant stands" {
+  outcome = play("loss 20%\n" + "at 0s subscribe fan sport\nat 0s leave fan sport\n".repeat(150))
+  expect not outcome.is_stalled and not outcome.cluster.servers[0].merge.follows(1)
+}
+
+test "odd scenarios come to an end" {
+  expect not run(parse("")).is_stalled
+  expect not play("delay 0s\nround 1ms\nreplicas 1\nat 0s crash sport for 0s").is_stalled
+  expect play("loss 100%\nat 0s ban ann").is_stalled
+}
