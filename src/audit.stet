@@ -1,0 +1,106 @@
+// Checks a finished run against the rules. It works from the logs and the feeds alone, and shares
+// no logic with the merge.
+import ./cluster { Cluster }
+import ./entries { Batch, Entry, EntryId, ServerId, StreamId, moderation }
+import ./merge { Position }
+import ./scenario { Scenario }
+
+pub table Rule   | wording: Str {
+  same_order     | "servers order the entries they share identically"
+  no_passing     | "no stream was passed over without a committed skip"
+  exactly_once   | "each subscriber got its entries exactly once"
+  replicas_agree | "the replicas of each stream agree"
+  none_lost      | "no confirmed entry was lost, and none was made up"
+}
+
+// A server's entries, and the first position that it hasn't merged.
+pub data Feed { entries: List<Entry>, end: Position }
+
+pub data Evidence {
+  logs: List<List<List<Batch>>>,  // By stream, replica and round.
+  feeds: List<Feed>,
+  confirmed: Set<EntryId>,
+}
+
+pub fn Evidence.of(cluster: Cluster) -> Evidence {
+  Evidence {
+    logs: cluster.streams.map(stream => stream.replicas.map(replica => copy replica.log.rounds)),
+    feeds: cluster.servers.map(server => {
+      Feed { entries: server.merge.feed.flat_map(each => copy each.batch), end: server.merge.next }
+    }),
+    confirmed: cluster.confirmed,
+  }
+}
+
+pub fn Evidence.broken_rules(self, scenario: Scenario) -> List<Rule> {
+  var broken = Set<Rule>()
+  for server, feed in @feeds {
+    if not is_in_same_order(feed, @feeds[..server]) { broken.add(:same_order) }
+    match @owed_to(server, scenario.servers[server].sections) {
+      none => broken.add(:no_passing)
+      some(owed) => if owed != feed.entries or has_repeat(feed.entries) {
+        broken.add(:exactly_once)
+      }
+    }
+  }
+
+  if not @logs.all(copies_agree) { broken.add(:replicas_agree) }
+  if not @logs_match(scenario) { broken.add(:none_lost) }
+  Rule.all.filter(rule => broken.has(rule))
+}
+
+fn is_in_same_order(feed: Feed, others: [Feed]) -> Bool {
+  var places = Map<EntryId, Int>()
+  for place, entry in feed.entries { places[entry.id] = place }
+  others.all(other => other.entries.filter_map(entry => places.get(entry.id)).is_sorted())
+}
+
+fn has_repeat(entries: [Entry]) -> Bool {
+  Set.of(entries.map(entry => entry.id)).size < entries.size
+}
+
+fn longest(copies: [List<Batch>]) -> [Batch] {
+  copies.max_by(log => log.size) else panic("a stream has a replica")
+}
+
+fn copies_agree(copies: List<List<Batch>>) -> Bool {
+  whole = longest(copies)
+  copies.all(log => log == whole[..log.size])
+}
+
+// What the logs say that a server should have, as far as it got. Returns none if it got past a
+// round that a stream it followed never committed.
+fn Evidence.owed_to(self, server: ServerId, first_sections: [StreamId]) -> List<Entry>? {
+  end = @feeds[server].end
+  var follows =
+    List.filled_by(@logs.size, stream => stream == moderation or first_sections.has(stream))
+  var owed = List<Entry>()
+  for round in 0..=end.round {
+    for stream in 0..(if round == end.round { end.stream } else { @logs.size }) {
+      if not follows[stream] { continue }
+      for entry in try longest(@logs[stream]).get(round) {
+        owed.push(entry)
+        if entry.content is :change(change) and change.server == server {
+          follows[change.section] = change.subscribes
+        }
+      }
+    }
+  }
+
+  owed
+}
+
+// Whether the logs hold every confirmed entry, and only entries that were sent to them.
+fn Evidence.logs_match(self, scenario: Scenario) -> Bool {
+  var logged = Set<EntryId>()
+  for stream, copies in @logs {
+    for batch in longest(copies) {
+      for entry in batch {
+        if scenario.entry(entry.id) != entry or entry.content.stream() != stream { return false }
+        logged.add(entry.id)
+      }
+    }
+  }
+
+  logged.has_all(@confirmed)
+}

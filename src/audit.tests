@@ -1,0 +1,48 @@
+// Each test tampers with the evidence of a good run, to show that the audit would notice.
+import ./samples { sport }
+import ./scenario_parser { parse }
+import ./simulation
+
+fn verdict_after(tamper: fn(edit Evidence)) -> List<Rule> {
+  scenario = parse("""
+    section sport
+    server fan follows sport
+    server newcomer
+    at 120ms comment sport ann First.
+    at 220ms subscribe newcomer sport
+    at 320ms ban ann
+    at 420ms comment sport ann Second.
+    """)
+  var evidence = Evidence.of(simulation.run(scenario).cluster)
+  tamper(edit evidence)
+  evidence.broken_rules(scenario)
+}
+
+test "a good run breaks no rule" {
+  expect verdict_after(_ => {}) == []
+}
+
+test "a comment that overtakes a ban on one server" {
+  expect verdict_after(run => run.feeds[1].entries.swap(1, 2)) == [:same_order, :exactly_once]
+}
+
+test "a server that got past a round that was never committed" {
+  expect verdict_after(run => {
+    for edit log in run.logs[sport] { log.truncate(5) }
+  }) == [:no_passing]
+}
+
+test "an entry that's missing, repeated or from before the subscription" {
+  expect verdict_after(run => run.feeds[1].entries.truncate(2)) == [:exactly_once]
+  expect verdict_after(run => run.feeds[1].entries.push(run.feeds[0].entries[3])) == [:exactly_once]
+  expect verdict_after(run => run.feeds[1].entries.insert(0, run.feeds[0].entries[0]))
+    == [:exactly_once]
+}
+
+test "a replica with its own version of a round" {
+  expect verdict_after(run => { run.logs[sport][2] = [[], []] }) == [:replicas_agree]
+}
+
+test "a confirmed entry that's in no log" {
+  expect verdict_after(run => { run.confirmed.add(9) }) == [:none_lost]
+}
