@@ -1,0 +1,68 @@
+// Puts a finished run into words.
+import printf
+import unicode
+import ./audit { Rule }
+import ./entries { Content, ServerId }
+import ./protocol { Time }
+import ./scenario { Scenario }
+import ./simulation { Outcome }
+
+pub fn report(scenario: Scenario, outcome: Outcome, broken: [Rule]) -> Text {
+  var text = ""
+  for server in 0..scenario.servers.size {
+    text.add("{heading(scenario, server)}\n{timeline(scenario, outcome, server)}\n")
+  }
+
+  submitted = scenario.events.count(event => event.action is :submit(_))
+  text.add(
+    "{if outcome.is_stalled { "Stalled" } else { "Settled" }} at {seconds(outcome.ended_at)}"
+  )
+  text.add(
+    " with seed {scenario.seed}. Entries confirmed: {outcome.cluster.confirmed.size} of {submitted}.\n"
+  )
+  for rule in Rule.all {
+    text.add("{if broken.has(rule) { "BROKEN" } else { "ok" }}: {rule.wording}\n")
+  }
+
+  text
+}
+
+fn heading(scenario: Scenario, id: ServerId) -> Text {
+  server = scenario.servers[id]
+  var text = "== {server.name}, starting with moderation"
+  for section in server.sections.sorted() { text.add(", {scenario.streams[section]}") }
+  printf.replace_control_chars(text)
+}
+
+fn timeline(scenario: Scenario, outcome: Outcome, server: ServerId) -> Text {
+  var rows = List<List<Text>>(), banned = Set<Text>()
+  for sight in outcome.timelines[server] {
+    match sight {
+      :delivery(index, at) => {
+        delivery = outcome.cluster.servers[server].merge.feed[index]
+        stream = scenario.streams[delivery.position.stream]
+        for entry in delivery.batch {
+          if entry.content is :ban(author) { banned.add(author) }
+          words = describe_entry(scenario, entry.content, banned)
+          rows.push([seconds(at), "round {delivery.position.round}", stream, words])
+        }
+      }
+    }
+  }
+
+  if rows.is_empty() { "(no entries)\n" } else { unicode.format_table(rows, [:right]) }
+}
+
+fn describe_entry(scenario: Scenario, content: Content, banned: Set<Text>) -> Text {
+  match content {
+    :comment(comment) if banned.has(comment.author) => "[hidden] {comment.author}: {comment.text}"
+    :comment(comment) => "{comment.author}: {comment.text}"
+    :ban(author) => "{author} is banned"
+    :change(change) => {
+      verb = if change.subscribes { "subscribes to" } else { "leaves" }
+      "{scenario.servers[change.server].name} {verb} {scenario.streams[change.section]}"
+    }
+  }
+}
+
+fn seconds(time: Time) -> Text { "{time.seconds()}.{(time.ms() % 1000).zero_pad(3)}s" }
