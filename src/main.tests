@@ -45,6 +45,19 @@ test "run prints each feed and the audit" with scenarios {
   })
 }
 
+test "a stall is explained, and breaks no rule" with scenarios {
+  with_tool(() => {
+    result = run_command("run", input: "server a\nat 50ms crash moderation\nat 1s ban ann")
+    expect result.exit_code == 0
+    expect result.stdout.starts_with("""
+      == a, starting with moderation
+      0.250s  round 0  moderation  ... held up to the end: no majority, with 0 of 3 replicas in reach
+
+      Stalled at 19.000s with seed 1. Entries confirmed: 0 of 1.
+      """)
+  })
+}
+
 test "bad input exits with 2" with scenarios {
   with_tool(() => {
     expect run_command("run x")

@@ -3,6 +3,7 @@ import printf
 import unicode
 import ./audit { Rule }
 import ./entries { Content, ServerId }
+import ./hold_ups { Cause, HoldUp }
 import ./protocol { Time }
 import ./scenario { Scenario }
 import ./simulation { Outcome }
@@ -38,6 +39,7 @@ fn timeline(scenario: Scenario, outcome: Outcome, server: ServerId) -> Text {
   var rows = List<List<Text>>(), banned = Set<Text>()
   for sight in outcome.timelines[server] {
     match sight {
+      :hold_up(hold_up) => rows.push(hold_up_row(scenario, hold_up, outcome.ended_at))
       :delivery(index, at) => {
         delivery = outcome.cluster.servers[server].merge.feed[index]
         stream = scenario.streams[delivery.position.stream]
@@ -51,6 +53,31 @@ fn timeline(scenario: Scenario, outcome: Outcome, server: ServerId) -> Text {
   }
 
   if rows.is_empty() { "(no entries)\n" } else { unicode.format_table(rows, [:right]) }
+}
+
+fn hold_up_row(scenario: Scenario, hold_up: HoldUp, ended_at: Time) -> List<Text> {
+  HoldUp { from, until, stream, first_round, last_round, cause } = hold_up
+  rounds = if first_round == last_round {
+    "round {first_round}"
+  } else {
+    "rounds {first_round}-{last_round}"
+  }
+
+  length: Text = if until > ended_at { "to the end" } else { seconds(until - from) }
+  words = "... held up {length}: {describe_cause(scenario, cause)}"
+  [seconds(from), rounds, scenario.streams[stream], words]
+}
+
+fn describe_cause(scenario: Scenario, cause: Cause) -> Text {
+  match cause {
+    :server_down => "this server is down"
+    :server_cut_off => "this server is cut off"
+    :no_majority(reachable) =>
+      "no majority, with {reachable} of {scenario.replicas} replicas in reach"
+    :no_leader => "the stream has no leader"
+    :awaiting_votes => "the leader is waiting for votes"
+    :in_transit => "committed, but not here yet"
+  }
 }
 
 fn describe_entry(scenario: Scenario, content: Content, banned: Set<Text>) -> Text {

@@ -1,12 +1,13 @@
 // Plays a scenario on a cluster, in simulated time.
 import ./cluster { Cluster }
 import ./entries { Entry, Round, ServerId }
+import ./hold_ups { HoldUp, diagnose }
 import ./network { Fault }
 import ./protocol { Address, Time }
 import ./scenario { Scenario }
 
 // What a server's readers saw. A delivery is named by its index in the server's feed.
-pub type Sight = delivery(index: Size, at: Time)
+pub type Sight = delivery(index: Size, at: Time) | hold_up(HoldUp)
 
 pub data Outcome {
   cluster: Cluster,
@@ -35,6 +36,12 @@ pub fn run(scenario: Scenario) -> Outcome {
 
 // How often the nodes look at their timers.
 fn tick_length(scenario: Scenario) -> Duration { scenario.round / 10 }
+
+// How long after a round closes its feed counts as late. With nothing lost, a round takes at most a
+// tick, a proposal, a vote and an answer. An election and a new fetch add two messages each.
+fn allowance(scenario: Scenario) -> Duration {
+  tick_length(scenario) + scenario.conditions.longest_delay * 7
+}
 
 // How long a run goes on with no progress. That's time for many retries, and for an election and a
 // commit among nodes that stay slow.
@@ -112,11 +119,7 @@ fn Simulation.step(edit self) {
     @move_goal()
   }
 
-  if @now == @next_tick {
-    @note_progress()
-    @cluster.tick(@now)
-    @next_tick += tick_length(@scenario)
-  }
+  if @now == @next_tick { @cluster.tick(@now) }
 
   confirmed = @cluster.confirmed.size
   while @cluster.deliver(@now) is some(node) {
@@ -124,6 +127,12 @@ fn Simulation.step(edit self) {
   }
 
   if @cluster.confirmed.size > confirmed { @move_goal() }
+
+  if @now == @next_tick {
+    @next_tick += tick_length(@scenario)
+    @note_progress()
+    for server in 0..@timelines.size { @note_hold_up(server) }
+  }
 }
 
 fn Simulation.note_progress(edit self) {
@@ -150,6 +159,25 @@ fn Simulation.play(edit self, event: Size) {
       }
     }
   }
+}
+
+// A feed that's late now counts as held up until the next tick.
+fn Simulation.note_hold_up(edit self, server: ServerId) {
+  next = @cluster.servers[server].merge.next
+  if @now < @scenario.round * (next.round + 1) + allowance(@scenario) { return }
+
+  hold_up = HoldUp {
+    from: @now,
+    until: @next_tick,
+    stream: next.stream,
+    first_round: next.round,
+    last_round: next.round,
+    cause: diagnose(@cluster, server),
+  }
+
+  edit timeline = @timelines[server]
+  if edit timeline.last() is some(:hold_up(latest)) and latest.absorb(hold_up) { return }
+  timeline.push(:hold_up(hold_up))
 }
 
 fn Simulation.note_deliveries(edit self, server: ServerId) {
