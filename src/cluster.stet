@@ -13,11 +13,6 @@ pub data Stream {
   last_elected: Ballot = Ballot { attempt: 0, owner: 0 },  // The highest ballot that has won.
 }
 
-// The replica that has published the most rounds.
-pub fn Stream.furthest(self) -> read Replica {
-  @replicas.max_by(replica => replica.log.rounds.size) else panic("a stream has a replica")
-}
-
 pub type Cluster {
   pub readonly network: Network,
   pub readonly streams: List<Stream>,

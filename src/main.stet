@@ -1,8 +1,10 @@
 // streams run [FILE] [--seed N]
+// streams generate SEED
 import cli
 import io
 import system
 import ./audit { Evidence }
+import ./generator
 import ./report { report }
 import ./scenario { Scenario }
 import ./scenario_parser
@@ -10,7 +12,8 @@ import ./simulation
 
 // Simulates display servers that merge replicated comment streams.
 type Command =
-  | run(Run)  // play a scenario, and print each server's feed
+  | run(Run)             // play a scenario, and print each server's feed
+  | generate(seed: Int)  // print a random scenario, full of faults
 
 data Run {
   file: cli.File?,  // the scenario, or else standard input
@@ -59,6 +62,7 @@ fn main() -> u8 {
   command = cli.read<Command>("streams") catch e { return cli.report(e) }
   match command {
     :run(options) => run(options)
+    :generate(seed) => print(generator.generate(seed))
   } catch e {
     return io.report(e.exit_code, "streams: {system.unquoted_line(e.message)}")
   }

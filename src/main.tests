@@ -58,6 +58,13 @@ test "a stall is explained, and breaks no rule" with scenarios {
   })
 }
 
+test "what generate prints can be run" with scenarios {
+  with_tool(() => {
+    result = run_command("run", input: run_command("generate 7").stdout)
+    expect result.exit_code == 0 and result.stdout.contains("with seed 7.")
+  })
+}
+
 test "bad input exits with 2" with scenarios {
   with_tool(() => {
     expect run_command("run x")
