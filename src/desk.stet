@@ -9,7 +9,7 @@ data Sent { entry: Entry, overdue_at: Time }
 data Channel {
   unconfirmed: SortedMap<EntryId, Sent>,
   retry_at: Time = 0s,
-  has_answered: Bool = false,  // Since the last retry.
+  confirmations: Size = 0,  // Since the last retry.
 }
 
 pub type Desk {
@@ -44,7 +44,7 @@ pub fn Desk.confirm(
   edit outbox: Outbox,
 ) -> Bool {
   sent = @channels[stream].unconfirmed.remove(id) else return false
-  @channels[stream].has_answered = true
+  @channels[stream].confirmations += 1
   if sent.entry.content is :change(change) {
     key = (change.server, change.section)
     @changes[key].pop_front()
@@ -54,19 +54,21 @@ pub fn Desk.confirm(
   true
 }
 
-// Sends overdue entries again. A stream that isn't answering gets only the oldest, so that a long
-// outage doesn't flood the network.
+// Sends overdue entries again. A stream gets the oldest, and four more for each that it has just
+// confirmed, so that one that's down or catching up isn't flooded.
 pub fn Desk.tick(edit self, now: Time, edit outbox: Outbox) {
   for stream, edit channel in @channels {
     if now < channel.retry_at { continue }
+    var budget = 1 + 4 * channel.confirmations
     for (_, sent) in channel.unconfirmed.pairs() {
       if now < sent.overdue_at { continue }
       @settings.send_to_stream(stream, :submit(sent.entry), edit outbox)
-      if not channel.has_answered { break }
+      budget -= 1
+      if budget == 0 { break }
     }
 
     channel.retry_at = now + @settings.retry_after()
-    channel.has_answered = false
+    channel.confirmations = 0
   }
 }
 

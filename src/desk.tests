@@ -9,16 +9,16 @@ fn drain(edit outbox: Outbox) -> List<EntryId> {
   })
 }
 
-test "a silent stream is probed with one entry, and gets the rest once it answers" {
+test "a silent stream is probed with one entry, and gets more once it answers" {
   var desk = Desk.new(Settings { replicas: 1 }, 3), outbox: Outbox = []
-  for id in 0..3 { desk.submit(0s, comment(id), edit outbox) }
-  expect drain(edit outbox) == [0, 1, 2]
+  for id in 0..7 { desk.submit(0s, comment(id), edit outbox) }
+  expect drain(edit outbox) == [0, 1, 2, 3, 4, 5, 6]
   desk.tick(1s, edit outbox)
   expect drain(edit outbox) == [0]
   expect desk.confirm(1s, sport, 0, edit outbox)
   expect not desk.confirm(1s, sport, 0, edit outbox)
   desk.tick(2s, edit outbox)
-  expect drain(edit outbox) == [1, 2]
+  expect drain(edit outbox) == [1, 2, 3, 4, 5]
 }
 
 test "a change waits for the one before it, if it's to the same subscription" {

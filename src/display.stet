@@ -2,12 +2,12 @@
 // merges what they send.
 import ./entries { Round, ServerId, StreamId }
 import ./merge { Merge, Position }
-import ./protocol { Outbox, Rounds, Settings, Time }
+import ./protocol { Fetch, Outbox, Rounds, Settings, Time }
 
-// The latest fetch from a stream.
-data Fetch { first: Round = 0, repeat_at: Time = 0s }
+// Where the latest fetch from a stream began, and when to repeat it.
+data Cursor { first: Round = 0, repeat_at: Time = 0s }
 
-pub type Display { pub readonly merge: Merge, settings: Settings, fetches: List<Fetch> }
+pub type Display { pub readonly merge: Merge, settings: Settings, cursors: List<Cursor> }
 
 pub fn Display.new(
   settings: Settings,
@@ -16,21 +16,21 @@ pub fn Display.new(
   sections: [StreamId],
 ) -> Display {
   merge = Merge.new(id, stream_count, Set.of(sections))
-  Display { merge, settings, fetches: List.filled(stream_count, Fetch {}) }
+  Display { merge, settings, cursors: List.filled(stream_count, Cursor {}) }
 }
 
 pub fn Display.restart(edit self) {
   @merge.crash()
-  for edit fetch in @fetches { fetch = Fetch {} }
+  for edit cursor in @cursors { cursor = Cursor {} }
 }
 
 // Repeats unanswered fetches, and starts those for new subscriptions.
 pub fn Display.tick(edit self, now: Time, edit outbox: Outbox) {
-  for stream in 0..@fetches.size {
+  for stream in 0..@cursors.size {
     if not @merge.follows(stream) {
-      @fetches[stream].repeat_at = now
-    } else if now >= @fetches[stream].repeat_at {
-      @fetch(now, stream, @first_missing(stream), edit outbox)
+      @cursors[stream].repeat_at = now
+    } else if now >= @cursors[stream].repeat_at {
+      @fetch(now, stream, @first_missing(stream), edit outbox, is_probe: true)
     }
   }
 }
@@ -50,10 +50,18 @@ pub fn Display.receive(edit self, now: Time, rounds: Rounds, edit outbox: Outbox
 }
 
 fn Display.first_missing(self, stream: StreamId) -> Round {
-  max(@fetches[stream].first, @merge.next_round(stream))
+  max(@cursors[stream].first, @merge.next_round(stream))
 }
 
-fn Display.fetch(edit self, now: Time, stream: StreamId, first: Round, edit outbox: Outbox) {
-  @fetches[stream] = Fetch { first, repeat_at: now + @settings.retry_after() }
-  @settings.send_to_stream(stream, :fetch(@merge.server, first), edit outbox)
+fn Display.fetch(
+  edit self,
+  now: Time,
+  stream: StreamId,
+  first: Round,
+  edit outbox: Outbox,
+  is_probe: Bool = false,
+) {
+  @cursors[stream] = Cursor { first, repeat_at: now + @settings.retry_after() }
+  fetch = Fetch { server: @merge.server, first, is_probe }
+  @settings.send_to_stream(stream, :fetch(fetch), edit outbox)
 }

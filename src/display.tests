@@ -6,7 +6,11 @@ fn following(sections: [StreamId]) -> Display {
 }
 
 fn fetch(stream: StreamId, first: Round) -> protocol.Packet {
-  :replica(stream, 0, :fetch(0, first))
+  :replica(stream, 0, :fetch(Fetch { server: 0, first, is_probe: false }))
+}
+
+fn probe(stream: StreamId, first: Round) -> protocol.Packet {
+  :replica(stream, 0, :fetch(Fetch { server: 0, first, is_probe: true }))
 }
 
 fn Display.sent_at(edit self, now: Time) -> Outbox {
@@ -23,9 +27,9 @@ fn Display.given(edit self, stream: StreamId, first: Round, batches: List<Batch>
 
 test "a fetch is repeated until it's answered, and only the first answer counts" {
   var display = following([])
-  expect display.sent_at(0s) == [fetch(moderation, 0)]
+  expect display.sent_at(0s) == [probe(moderation, 0)]
   expect display.sent_at(179ms) == []
-  expect display.sent_at(180ms) == [fetch(moderation, 0)]
+  expect display.sent_at(180ms) == [probe(moderation, 0)]
   expect display.given(moderation, 0, [[], []]) == [fetch(moderation, 2)]
   expect display.given(moderation, 0, [[], []]) == []
 }
@@ -33,7 +37,7 @@ test "a fetch is repeated until it's answered, and only the first answer counts"
 test "a new subscription is fetched from its agreed round" {
   var display = following([])
   _ = display.given(moderation, 0, [[], [], [subscribe(0, sport)], []])
-  expect display.sent_at(0s) == [fetch(sport, 2)]
+  expect display.sent_at(0s) == [probe(sport, 2)]
 }
 
 test "after a crash, what wasn't merged is fetched again" {
@@ -41,5 +45,5 @@ test "after a crash, what wasn't merged is fetched again" {
   _ = display.given(moderation, 0, [[], [], []])
   display.restart()
   expect display.given(moderation, 3, [[]]) == []
-  expect display.sent_at(0s) == [fetch(moderation, 1), fetch(sport, 0)]
+  expect display.sent_at(0s) == [probe(moderation, 1), probe(sport, 0)]
 }

@@ -47,14 +47,15 @@ pub type Peer {
   pub readonly promised: Ballot = Ballot { attempt: 0, owner: 0 },
   pub readonly committed: Map<Round, Batch> = Map(),
   pub readonly first_open: Round = 0,  // Every round before this one is in `committed`.
+  repair_window: Size,  // How many rounds to send again at a time, so as not to flood a slow peer.
   votes: Map<Round, Proposal> = Map(),
   role: Role = :follower,
 }
 
-pub fn Peer.new(id: PeerId, peer_count: Size) -> Peer {
+pub fn Peer.new(id: PeerId, peer_count: Size, repair_window: Size) -> Peer {
   require id < peer_count
 
-  Peer { id, peer_count }
+  Peer { id, peer_count, repair_window }
 }
 
 pub fn Peer.is_follower(self) -> Bool { @role is :follower }
@@ -179,13 +180,16 @@ fn Peer.learn(edit self, round: Round, batch: Batch) {
   while @committed.has(@first_open) { @first_open += 1 }
 }
 
-// The commits that a peer lacks, and the proposals that it hasn't voted on.
+// The oldest commits that a peer lacks, and the oldest proposals that it hasn't voted on.
 fn Peer.missed_by(self, peer: PeerId, first_open: Round) -> List<Message> {
   var missed = List<Message>()
-  for round in first_open..@first_open { missed.push(:commit(round, @committed[round])) }
-  if @role is :leader(term) {
-    for round, poll in term.polls {
-      if poll.voters[peer] { continue }
+  for round in first_open..min(first_open + @repair_window, @first_open) {
+    missed.push(:commit(round, @committed[round]))
+  }
+
+  :leader(term) = @role else return missed
+  for round in @first_open..min(@first_open + @repair_window, term.next_round) {
+    if term.polls.get(round) is some(poll) and not poll.voters[peer] {
       missed.push(:accept(Proposal { ballot: @promised, round, batch: poll.batch }))
     }
   }

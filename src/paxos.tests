@@ -7,7 +7,7 @@ data Letter { from: PeerId, to: PeerId, message: Message }
 type Group { peers: List<Peer>, mail: List<Letter> = [] }
 
 fn Group.new(size: Size) -> Group {
-  Group { peers: List.filled_by(size, id => Peer.new(id, size)) }
+  Group { peers: List.filled_by(size, id => Peer.new(id, size, 8)) }
 }
 
 fn Group.broadcast(edit self, from: PeerId, message: Message) {
@@ -90,6 +90,18 @@ test "a heartbeat repairs lost proposals and lost commits" {
   group.announce(0)
   group.settle([0, 1, 2])
   expect group.peers.all(peer => peer.first_open == 2)
+}
+
+test "a peer that's far behind is repaired a window at a time" {
+  var group = Group.new(3)
+  group.elect(0, [0, 1])
+  for _ in 0..20 { group.propose(0, []) }
+  group.settle([0, 1])
+  for first_open in [8, 16, 20] {
+    group.announce(0)
+    group.settle([0, 1, 2])
+    expect group.peers[2].first_open == first_open
+  }
 }
 
 type GroupSize = Int where 1 <= it <= 5

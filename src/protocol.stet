@@ -10,7 +10,13 @@ pub type Address = desk | replica(StreamId, PeerId) | server(ServerId)
 // Consecutive committed rounds of a stream.
 pub data Rounds { stream: StreamId, first: Round, batches: List<Batch> }
 
-pub type ToReplica = submit(Entry) | fetch(ServerId, first: Round) | peer(PeerId, paxos.Message)
+// Asks for the committed rounds from `first` on. A probe asks for just a few, since it's repeated
+// for as long as there's no answer.
+pub data Fetch { server: ServerId, first: Round, is_probe: Bool }
+
+pub const probe_rounds = 8
+
+pub type ToReplica = submit(Entry) | fetch(Fetch) | peer(PeerId, paxos.Message)
 
 // A message, and the node that it's for.
 pub type Packet =
@@ -40,6 +46,9 @@ pub fn Settings.round_at(self, time: Time) -> Round { time / @round }
 pub fn Settings.retry_after(self) -> Duration { @round + @longest_delay * 4 }
 
 pub fn Settings.election_timeout(self) -> Duration { @retry_after() * 3 }
+
+// A replica that has fallen behind catches up at about 32 times the pace of the clock.
+pub fn Settings.repair_window(self) -> Size { @retry_after() * 32 / @round }
 
 pub fn Settings.send_to_stream(self, stream: StreamId, message: ToReplica, edit outbox: Outbox) {
   for peer in 0..@replicas { outbox.push(:replica(stream, peer, message)) }

@@ -2,7 +2,7 @@
 // in or else with a skip. Any replica serves the rounds that it knows to be committed.
 import ./entries { Batch, Entry, EntryId, Round, ServerId, StreamId }
 import ./paxos { Peer, PeerId }
-import ./protocol { Outbox, Rounds, Settings, Time, ToReplica }
+import ./protocol { Fetch, Outbox, Rounds, Settings, Time, ToReplica, probe_rounds }
 import ./stream_log { StreamLog }
 
 data Pending { entry: Entry, arrived_in: Round }
@@ -12,7 +12,7 @@ data Memory {
   campaign_at: Time,
   announce_at: Time = 0s,
   pending: Map<EntryId, Pending> = Map(),
-  fetches: Map<ServerId, Round> = Map(),  // Each is answered when its round is published.
+  fetches: Map<ServerId, Fetch> = Map(),  // Each is answered when its round is published.
 }
 
 pub type Replica {
@@ -26,7 +26,8 @@ pub type Replica {
 // The first replica campaigns at once, so that a run doesn't begin with a timeout.
 pub fn Replica.new(settings: Settings, stream: StreamId, id: PeerId) -> Replica {
   memory = Memory { campaign_at: if id == 0 { 0s } else { settings.election_timeout() } }
-  Replica { stream, peer: Peer.new(id, settings.replicas), log: StreamLog.new(), settings, memory }
+  peer = Peer.new(id, settings.replicas, settings.repair_window())
+  Replica { stream, peer, log: StreamLog.new(), settings, memory }
 }
 
 pub fn Replica.restart(edit self, now: Time) {
@@ -68,13 +69,11 @@ pub fn Replica.receive(edit self, now: Time, message: ToReplica, edit outbox: Ou
     :submit(entry) => if not @memory.pending.has(entry.id) {
       @memory.pending[entry.id] = Pending { entry, arrived_in: @settings.round_at(now) }
     }
-    :fetch(server, first) => {
-      // A server's fetches can overtake each other, so an old one mustn't replace one that waits.
-      if first < @log.rounds.size {
-        @answer(server, first, edit outbox)
-      } else {
-        @memory.fetches[server] = max(first, @memory.fetches.get(server) else first)
-      }
+    :fetch(fetch) if fetch.first < @log.rounds.size => @answer(fetch, edit outbox)
+    :fetch(fetch) => {
+      // A server's fetches can overtake each other, and an old one mustn't replace a newer one.
+      if @memory.fetches.get(fetch.server) is some(held) and held.first >= fetch.first { return }
+      @memory.fetches[fetch.server] = fetch
     }
     :peer(sender, inner) => {
       @take_part(now, sender, inner, edit outbox)
@@ -112,15 +111,17 @@ fn Replica.publish(edit self, edit outbox: Outbox) {
     }
   }
 
-  for server, first in @memory.fetches {
-    if first < @log.rounds.size { @answer(server, first, edit outbox) }
+  for _, fetch in @memory.fetches {
+    if fetch.first < @log.rounds.size { @answer(fetch, edit outbox) }
   }
 
-  @memory.fetches.retain((_, first) => first >= @log.rounds.size)
+  @memory.fetches.retain((_, fetch) => fetch.first >= @log.rounds.size)
 }
 
-fn Replica.answer(self, server: ServerId, first: Round, edit outbox: Outbox) {
-  outbox.push(:server(server, Rounds { stream: @stream, first, batches: @log.rounds[first..] }))
+fn Replica.answer(self, fetch: Fetch, edit outbox: Outbox) {
+  ready = @log.rounds[fetch.first..]
+  batches = if fetch.is_probe { ready.first_items(probe_rounds) } else { ready }
+  outbox.push(:server(fetch.server, Rounds { stream: @stream, first: fetch.first, batches }))
 }
 
 fn Replica.send(self, to: PeerId, message: paxos.Message, edit outbox: Outbox) {

@@ -25,8 +25,16 @@ fn Replica.step(edit self, now: Time, messages: [ToReplica]) -> Outbox {
 
 test "a quiet stream commits a skip when its round closes, and not before" {
   var replica = lone_leader()
-  expect replica.step(99ms, [:fetch(7, 0)]) == []
+  expect replica.step(99ms, [:fetch(Fetch { server: 7, first: 0, is_probe: false })]) == []
   expect replica.step(100ms, []) == [:server(7, Rounds { stream: sport, first: 0, batches: [[]] })]
+}
+
+test "a probe gets only a few of the rounds that are ready" {
+  (is_probe, count) = each((true, 8), (false, 18))
+  var replica = lone_leader()
+  _ = replica.step(2s, [])
+  expect replica.step(2s, [:fetch(Fetch { server: 7, first: 2, is_probe })])
+    == [:server(7, Rounds { stream: sport, first: 2, batches: List.filled(count, List<Entry>()) })]
 }
 
 test "an entry is confirmed once it's committed, and again if it's sent again" {

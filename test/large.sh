@@ -1,0 +1,25 @@
+#!/bin/sh
+# Plays long, busy and very slow runs on the built program, $PROGRAM. Each has to settle, and a
+# broken rule would make it exit with 1.
+set -eu
+
+settles() {
+  { printf 'section a\nsection b\nserver x follows a b\nserver y follows a\n'; cat; } > in
+  "$PROGRAM" run in > out
+  grep -q "^Settled .* confirmed: $1 of $1\." out || { tail out; exit 1; }
+}
+
+comments() {
+  awk -v count="$1" -v gap="$2" \
+    'BEGIN { for (i = 0; i < count; i++) print "at " i * gap "ms comment a ann Number " i }'
+}
+
+{ echo 'at 1s crash a for 1h'; comments 36000 100; } | settles 36000
+{ printf 'at 1s crash a.2 for 10m\nat 1s crash a.3 for 10m\n'; comments 6000 100; } | settles 6000
+comments 50000 0 | settles 50000
+printf 'at 1s slow a.2 by 5m\nat 1s slow x by 5m\nat 20m ban ann\n' | settles 1
+
+for seed in $(seq 1 200); do
+  "$PROGRAM" generate "$seed" | "$PROGRAM" run > out
+  grep -q '^Settled' out || { echo "seed $seed stalled"; exit 1; }
+done
