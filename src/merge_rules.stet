@@ -1,0 +1,130 @@
+// What a feed should hold, given what the streams committed.
+part of merge
+
+// The rounds that the streams have committed, or ever will.
+pub type History = Map<Position, Batch>
+
+// Whether a server follows a section after these entries. Its last change decides.
+pub spec fn follows_after(
+  entries: [Entry],
+  server: ServerId,
+  section: StreamId,
+  before: Bool,
+) -> Bool {
+  last = entries.last() else return before
+  if last.content is :change(change) and change.server == server and change.section == section {
+    return change.subscribes
+  }
+
+  follows_after(entries[..entries.size - 1], server, section, before)
+}
+
+// The same, after this many rounds of moderation.
+pub spec fn follows_after_rounds(
+  history: History,
+  rounds: Int,
+  server: ServerId,
+  section: StreamId,
+  at_first: Bool,
+) -> Bool {
+  round = Round.of(rounds - 1) else return at_first
+  before = follows_after_rounds(history, rounds - 1, server, section, at_first)
+  batch = history.get(Position { round, stream: moderation }) else return before
+  follows_after(batch, server, section, before)
+}
+
+// This depends on the history alone, and not on what reached the server or when.
+pub spec fn Merge.is_owed(self, history: History, position: Position) -> Bool {
+  at_first = @first_sections.has(position.stream)
+  position.stream < @stream_count
+    and (position.stream == moderation
+      or follows_after_rounds(history, position.round + 1, @server, position.stream, at_first))
+}
+
+// Every turn that was owed and has passed was committed, and is in the feed unless it was a skip.
+pub spec fn Merge.misses_nothing(self, history: History) -> Bool {
+  every position: Position {
+    if position.is_before(@next) and @is_owed(history, position) {
+      history.get(position) is some(batch)
+        and (batch.is_empty() or any delivery in @feed { delivery.position == position })
+    }
+  }
+}
+
+pub spec fn Merge.adds_nothing(self, history: History) -> Bool {
+  every delivery in @feed {
+    @is_owed(history, delivery.position) and history.get(delivery.position) == delivery.batch
+  }
+}
+
+spec fn Merge.knows_sections(self, history: History) -> Bool {
+  rounds = if @next.stream == moderation { @next.round } else { @next.round + 1 }
+  every section: StreamId {
+    @sections.has(section)
+      == follows_after_rounds(history, rounds, @server, section, @first_sections.has(section))
+  }
+}
+
+pub spec fn Merge.is_faithful(self, history: History) -> Bool {
+  @misses_nothing(history)
+    and @adds_nothing(history)
+    and @knows_sections(history)
+    and every position, batch in @inbox { history.get(position) == batch }
+}
+
+// Where an entry is in a feed.
+pub data Place { delivery: Size, index: Size }
+
+pub spec fn Place.is_before(self, other: Place) -> Bool {
+  @delivery < other.delivery or (@delivery == other.delivery and @index < other.index)
+}
+
+pub spec fn Merge.shows(self, id: EntryId, place: Place) -> Bool {
+  @feed.get(place.delivery) is some(delivery) and holds(delivery.batch, place.index, id)
+}
+
+pub spec fn holds(batch: [Entry], index: Int, id: EntryId) -> Bool {
+  0 <= index < batch.size and batch[index].id == id
+}
+
+pub spec fn has_no_repeats(history: History) -> Bool {
+  every position, batch in history {
+    every other_position, other_batch in history {
+      every i, entry in batch {
+        every j, other in other_batch {
+          if entry.id == other.id { position == other_position and i == j }
+        }
+      }
+    }
+  }
+}
+
+// Two servers agree on whether a ban came before a comment, or any entry before any other.
+pub proof fn servers_agree(
+  history: History,
+  a: Merge,
+  b: Merge,
+  ban: EntryId,
+  comment: EntryId,
+  ban_in_a: Place,
+  comment_in_a: Place,
+  ban_in_b: Place,
+  comment_in_b: Place,
+) {
+  require has_no_repeats(history), a.is_faithful(history), b.is_faithful(history)
+  require a.shows(ban, ban_in_a), a.shows(comment, comment_in_a)
+  require b.shows(ban, ban_in_b), b.shows(comment, comment_in_b)
+  claim ban_in_a.is_before(comment_in_a) == ban_in_b.is_before(comment_in_b)
+}
+
+pub proof fn nothing_is_shown_twice(
+  history: History,
+  merge: Merge,
+  id: EntryId,
+  here: Place,
+  there: Place,
+) {
+  require has_no_repeats(history), merge.is_faithful(history)
+  require merge.shows(id, here), merge.shows(id, there)
+  claim here == there
+}
