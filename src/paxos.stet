@@ -2,6 +2,8 @@
 // clock here: the caller decides when to campaign, propose and repeat, and no choice is unsafe.
 import ./entries { Batch, Round }
 
+part agreement/history
+
 pub type PeerId = Size
 
 // An attempt to lead. The owner breaks ties, so no two peers use the same ballot.

@@ -1,0 +1,155 @@
+// The proof of agreement, first part: what the peers have ever done, and why no round can be
+// chosen twice as long as every proposal is safe.
+part of paxos
+
+pub data Vote { voter: PeerId, ballot: Ballot, round: Round }
+
+// `promised` has each peer's current promise.
+pub spec data History { promised: List<Ballot>, proposals: List<Proposal>, votes: List<Vote> }
+
+spec fn History.is_quorum(self, tally: Tally) -> Bool {
+  tally.size == @promised.size and 2 * tally.count(yes => yes) > tally.size
+}
+
+spec fn History.all_voted(self, tally: Tally, ballot: Ballot, round: Round) -> Bool {
+  every voter, yes in tally {
+    if yes { @votes.has(Vote { voter, ballot, round }) }
+  }
+}
+
+// These peers didn't vote for the ballot in this round, and have promised that they never will.
+spec fn History.all_refused(self, tally: Tally, ballot: Ballot, round: Round) -> Bool {
+  every voter, yes in tally {
+    if yes {
+      @promised.get(voter) is some(promised)
+        and ballot.is_below(promised)
+        and not @votes.has(Vote { voter, ballot, round })
+    }
+  }
+}
+
+spec fn History.has_won(self, ballot: Ballot, round: Round) -> Bool {
+  any tally: Tally { @is_quorum(tally) and @all_voted(tally, ballot, round) }
+}
+
+spec fn History.has_lost(self, ballot: Ballot, round: Round) -> Bool {
+  any tally: Tally { @is_quorum(tally) and @all_refused(tally, ballot, round) }
+}
+
+spec fn History.is_chosen(self, round: Round, batch: Batch) -> Bool {
+  any proposal in @proposals {
+    proposal.round == round and proposal.batch == batch and @has_won(proposal.ballot, round)
+  }
+}
+
+// Every lower ballot proposed the same batch for this round, or can never win it.
+spec fn History.is_safe(self, proposal: Proposal) -> Bool {
+  every ballot: Ballot {
+    if ballot.is_below(proposal.ballot) {
+      @proposals.has(Proposal { ..proposal, ballot }) or @has_lost(ballot, proposal.round)
+    }
+  }
+}
+
+spec fn History.is_sound(self) -> Bool {
+  (every proposal in @proposals { @is_safe(proposal) }) and every a in @proposals {
+    every b in @proposals {
+      if a.ballot == b.ballot and a.round == b.round { a.batch == b.batch }
+    }
+  }
+}
+
+proof fn disjoint_tallies(a: [Bool], b: [Bool]) {
+  require a.size == b.size, every i in 0..a.size { not (a[i] and b[i]) }
+  claim a.count(yes => yes) + b.count(yes => yes) <= a.size
+
+  if a.size > 0 { disjoint_tallies(a[..a.size - 1], b[..b.size - 1]) }
+}
+
+proof fn no_ballot_wins_and_loses(history: History, ballot: Ballot, round: Round) {
+  claim not (history.has_won(ballot, round) and history.has_lost(ballot, round))
+
+  prove every ayes: Tally {
+    every noes: Tally {
+      if history.all_voted(ayes, ballot, round)
+          and history.all_refused(noes, ballot, round)
+          and ayes.size == noes.size {
+        not (history.is_quorum(ayes) and history.is_quorum(noes))
+      }
+    }
+  } by {
+    disjoint_tallies(ayes, noes)
+  }
+}
+
+pub proof fn only_one_is_chosen(history: History, round: Round, a: Batch, b: Batch) {
+  require history.is_sound(), history.is_chosen(round, a), history.is_chosen(round, b)
+  claim a == b
+
+  prove every proposal in history.proposals {
+    not (history.has_won(proposal.ballot, round) and history.has_lost(proposal.ballot, round))
+  } by {
+    no_ballot_wins_and_loses(history, proposal.ballot, round)
+  }
+}
+
+// All that one peer may add to the history: a higher promise, proposals under its own ballots, and
+// votes that keep its promise.
+spec fn History.leads_to(self, later: History, actor: PeerId) -> Bool {
+  later.promised.size == @promised.size
+    and (every peer, ballot in @promised {
+      later.promised[peer] == ballot or (peer == actor and ballot.is_below(later.promised[peer]))
+    })
+    and (every proposal in @proposals { later.proposals.has(proposal) })
+    and (every proposal in later.proposals {
+      @proposals.has(proposal) or proposal.ballot.owner == actor
+    })
+    and (every vote in @votes { later.votes.has(vote) })
+    and every vote in later.votes {
+      @votes.has(vote) or (vote.voter == actor and later.promised.get(actor) == vote.ballot)
+    }
+}
+
+proof fn outcomes_last(
+  history: History,
+  later: History,
+  actor: PeerId,
+  ballot: Ballot,
+  round: Round,
+) {
+  require history.leads_to(later, actor)
+  claim if history.has_won(ballot, round) { later.has_won(ballot, round) }
+  claim if history.has_lost(ballot, round) { later.has_lost(ballot, round) }
+
+  prove every tally: Tally {
+    if history.all_refused(tally, ballot, round) { later.all_refused(tally, ballot, round) }
+  }
+}
+
+pub proof fn safety_lasts(history: History, later: History, actor: PeerId, proposal: Proposal) {
+  require history.leads_to(later, actor), history.is_safe(proposal)
+  claim later.is_safe(proposal)
+
+  prove every ballot: Ballot {
+    if history.has_lost(ballot, proposal.round) { later.has_lost(ballot, proposal.round) }
+  } by {
+    outcomes_last(history, later, actor, ballot, proposal.round)
+  }
+}
+
+pub proof fn a_choice_lasts(
+  history: History,
+  later: History,
+  actor: PeerId,
+  round: Round,
+  batch: Batch,
+) {
+  require history.leads_to(later, actor), history.is_chosen(round, batch)
+  claim later.is_chosen(round, batch)
+
+  prove every ballot: Ballot {
+    if history.has_won(ballot, round) { later.has_won(ballot, round) }
+  } by {
+    outcomes_last(history, later, actor, ballot, round)
+  }
+}
