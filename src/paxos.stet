@@ -2,7 +2,7 @@
 // clock here: the caller decides when to campaign, propose and repeat, and no choice is unsafe.
 import ./entries { Batch, Round }
 
-part agreement/history
+part agreement/history, agreement/peers
 
 pub type PeerId = Size
 
