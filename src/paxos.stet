@@ -2,7 +2,7 @@
 // clock here: the caller decides when to campaign, propose and repeat, and no choice is unsafe.
 import ./entries { Batch, Round }
 
-part agreement/history, agreement/peers
+part agreement/history, agreement/peers, agreement/world
 
 pub type PeerId = Size
 
@@ -53,6 +53,10 @@ pub type Peer {
   votes: Map<Round, Proposal> = Map(),
   role: Role = :follower,
 }
+  claim every round in 0..@first_open { @committed.has(round) }
+  claim every method {
+    every round, _ in old @committed { @committed.has(round) }
+  }
 
 pub fn Peer.new(id: PeerId, peer_count: Size, repair_window: Size) -> Peer {
   require id < peer_count
@@ -148,6 +152,12 @@ fn Peer.vote(edit self, proposal: Proposal) -> Bool {
 }
 
 fn Peer.count_promise(edit self, promise: Promise) {
+  claim every history: History {
+    if history.explains(old self) and history.justifies(:promise(promise)) {
+      history.explains(self)
+    }
+  }
+
   if promise.ballot != @promised { return }
   if edit @role is :candidate(campaign) and promise.from == campaign.from {
     campaign.backers[promise.voter] = true
@@ -159,7 +169,19 @@ fn Peer.count_promise(edit self, promise: Promise) {
   }
 }
 
+spec fn outranks(highest: Map<Round, Proposal>, votes: Map<Round, Proposal>) -> Bool {
+  every round, vote in votes {
+    highest.get(round) is some(kept) and not kept.ballot.is_below(vote.ballot)
+  }
+}
+
 fn keep_highest(edit highest: Map<Round, Proposal>, votes: Map<Round, Proposal>) {
+  claim every round, kept in highest {
+    votes.get(round) == kept or (old highest).get(round) == kept
+  }
+
+  claim outranks(highest, votes) and outranks(highest, old highest)
+
   for round, vote in votes {
     if highest.get(round) is some(known) and not known.ballot.is_below(vote.ballot) { continue }
     highest[round] = vote
@@ -168,6 +190,12 @@ fn keep_highest(edit highest: Map<Round, Proposal>, votes: Map<Round, Proposal>)
 
 // Returns the round's batch if this vote commits it.
 fn Peer.count_vote(edit self, voter: PeerId, ballot: Ballot, round: Round) -> Batch? {
+  claim every history: History {
+    if history.explains(old self) and history.justifies(:accepted(voter, ballot, round)) {
+      history.explains(self) and if result is some(batch) { history.is_chosen(round, batch) }
+    }
+  }
+
   if ballot != @promised { return none }
   if edit @role is :leader(term) and edit term.polls.get(round) is some(poll) {
     poll.voters[voter] = true
@@ -178,12 +206,22 @@ fn Peer.count_vote(edit self, voter: PeerId, ballot: Ballot, round: Round) -> Ba
 }
 
 fn Peer.learn(edit self, round: Round, batch: Batch) {
+  claim every history: History {
+    if history.explains(old self) and history.is_chosen(round, batch) { history.explains(self) }
+  }
+
   @committed[round] = batch
   while @committed.has(@first_open) { @first_open += 1 }
 }
 
 // The oldest commits that a peer lacks, and the oldest proposals that it hasn't voted on.
 fn Peer.missed_by(self, peer: PeerId, first_open: Round) -> List<Message> {
+  claim every history: History {
+    if history.explains(self) {
+      every message in result { history.justifies(message) }
+    }
+  }
+
   var missed = List<Message>()
   for round in first_open..min(first_open + @repair_window, @first_open) {
     missed.push(:commit(round, @committed[round]))

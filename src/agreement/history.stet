@@ -2,10 +2,10 @@
 // chosen twice as long as every proposal is safe.
 part of paxos
 
-pub data Vote { voter: PeerId, ballot: Ballot, round: Round }
+data Vote { voter: PeerId, ballot: Ballot, round: Round }
 
 // `promised` has each peer's current promise.
-pub spec data History { promised: List<Ballot>, proposals: List<Proposal>, votes: List<Vote> }
+spec data History { promised: List<Ballot>, proposals: List<Proposal>, votes: List<Vote> }
 
 spec fn History.is_quorum(self, tally: Tally) -> Bool {
   tally.size == @promised.size and 2 * tally.count(yes => yes) > tally.size
@@ -51,12 +51,17 @@ spec fn History.is_safe(self, proposal: Proposal) -> Bool {
   }
 }
 
-spec fn History.is_sound(self) -> Bool {
-  (every proposal in @proposals { @is_safe(proposal) }) and every a in @proposals {
+// A ballot proposes only one batch for a round.
+spec fn History.has_no_rivals(self) -> Bool {
+  every a in @proposals {
     every b in @proposals {
       if a.ballot == b.ballot and a.round == b.round { a.batch == b.batch }
     }
   }
+}
+
+spec fn History.is_sound(self) -> Bool {
+  @has_no_rivals() and every proposal in @proposals { @is_safe(proposal) }
 }
 
 proof fn disjoint_tallies(a: [Bool], b: [Bool]) {
@@ -82,7 +87,7 @@ proof fn no_ballot_wins_and_loses(history: History, ballot: Ballot, round: Round
   }
 }
 
-pub proof fn only_one_is_chosen(history: History, round: Round, a: Batch, b: Batch) {
+proof fn only_one_is_chosen(history: History, round: Round, a: Batch, b: Batch) {
   require history.is_sound(), history.is_chosen(round, a), history.is_chosen(round, b)
   claim a == b
 
@@ -126,7 +131,7 @@ proof fn outcomes_last(
   }
 }
 
-pub proof fn safety_lasts(history: History, later: History, actor: PeerId, proposal: Proposal) {
+proof fn safety_lasts(history: History, later: History, actor: PeerId, proposal: Proposal) {
   require history.leads_to(later, actor), history.is_safe(proposal)
   claim later.is_safe(proposal)
 
@@ -137,7 +142,7 @@ pub proof fn safety_lasts(history: History, later: History, actor: PeerId, propo
   }
 }
 
-pub proof fn a_choice_lasts(
+proof fn a_choice_lasts(
   history: History,
   later: History,
   actor: PeerId,

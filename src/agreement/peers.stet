@@ -102,7 +102,7 @@ spec fn History.explains(self, peer: Peer) -> Bool {
   }
 }
 
-pub proof fn messages_stay_justified(
+proof fn messages_stay_justified(
   history: History,
   later: History,
   actor: PeerId,
@@ -148,7 +148,7 @@ proof fn knowledge_lasts(history: History, later: History, actor: PeerId, peer: 
   }
 }
 
-pub proof fn others_stay_explained(history: History, later: History, actor: PeerId, peer: Peer) {
+proof fn others_stay_explained(history: History, later: History, actor: PeerId, peer: Peer) {
   require history.leads_to(later, actor), history.explains(peer), peer.id != actor
   claim later.explains(peer)
 
@@ -157,7 +157,7 @@ pub proof fn others_stay_explained(history: History, later: History, actor: Peer
 
 // The heart of Paxos. A ballot above the inherited vote has lost, since the leader's backers didn't
 // vote for it. For the rest, the inherited proposal was itself safe.
-pub proof fn a_leader_proposes_safely(
+proof fn a_leader_proposes_safely(
   history: History,
   proposal: Proposal,
   inherited: Map<Round, Proposal>,
