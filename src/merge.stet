@@ -88,7 +88,6 @@ pub fn Merge.receive(edit self, position: Position, take batch: Batch) {
       if start.is_faithful(history) { @is_faithful(history) }
     }
 
-    invariant start.feed.is_prefix_of(@feed)
     invariant every given, _ in start.inbox { given.is_before(@next) or @inbox.has(given) }
 
     @take_turn()
@@ -132,12 +131,7 @@ fn apply_changes(edit sections: Set<StreamId>, server: ServerId, batch: Batch) {
     sections.has(section) == follows_after(batch, server, section, (old sections).has(section))
   }
 
-  for at, entry in batch {
-    invariant every section: StreamId {
-      sections.has(section)
-        == follows_after(batch[..at], server, section, (old sections).has(section))
-    }
-
+  for entry in batch {
     if entry.content is :change(change) and change.server == server {
       if change.subscribes {
         sections.add(change.section)

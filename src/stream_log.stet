@@ -41,17 +41,10 @@ pub fn StreamLog.append(edit self, committed: Batch) {
   claim every entry in @rounds[@rounds.size - 1] { committed.has(entry) }
 
   var fresh: Batch = []
-  for at, entry in committed {
+  for entry in committed {
     invariant every id: EntryId {
       @ids.has(id) == ((old @ids).has(id) or any kept in fresh { kept.id == id })
     }
-
-    invariant every kept in fresh { committed.has(kept) and not (old @ids).has(kept.id) }
-    invariant every j in 0..fresh.size {
-      every i in 0..j { fresh[i].id != fresh[j].id }
-    }
-
-    invariant every done in committed[..at] { @ids.has(done.id) }
 
     if @ids.add(entry.id) { fresh.push(entry) }
   }

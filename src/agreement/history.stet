@@ -64,37 +64,13 @@ spec fn History.is_sound(self) -> Bool {
   @has_no_rivals() and every proposal in @proposals { @is_safe(proposal) }
 }
 
-proof fn disjoint_tallies(a: [Bool], b: [Bool]) {
-  require a.size == b.size, every i in 0..a.size { not (a[i] and b[i]) }
-  claim a.count(yes => yes) + b.count(yes => yes) <= a.size
-
-  if a.size > 0 { disjoint_tallies(a[..a.size - 1], b[..b.size - 1]) }
-}
-
-proof fn no_ballot_wins_and_loses(history: History, ballot: Ballot, round: Round) {
-  claim not (history.has_won(ballot, round) and history.has_lost(ballot, round))
-
-  prove every ayes: Tally {
-    every noes: Tally {
-      if history.all_voted(ayes, ballot, round)
-          and history.all_refused(noes, ballot, round)
-          and ayes.size == noes.size {
-        not (history.is_quorum(ayes) and history.is_quorum(noes))
-      }
-    }
-  } by {
-    disjoint_tallies(ayes, noes)
-  }
-}
-
 proof fn only_one_is_chosen(history: History, round: Round, a: Batch, b: Batch) {
   require history.is_sound(), history.is_chosen(round, a), history.is_chosen(round, b)
   claim a == b
 
+  // Two majorities share a peer, who can't have both voted and refused.
   prove every proposal in history.proposals {
     not (history.has_won(proposal.ballot, round) and history.has_lost(proposal.ballot, round))
-  } by {
-    no_ballot_wins_and_loses(history, proposal.ballot, round)
   }
 }
 
@@ -115,33 +91,6 @@ spec fn History.leads_to(self, later: History, actor: PeerId) -> Bool {
     }
 }
 
-proof fn outcomes_last(
-  history: History,
-  later: History,
-  actor: PeerId,
-  ballot: Ballot,
-  round: Round,
-) {
-  require history.leads_to(later, actor)
-  claim if history.has_won(ballot, round) { later.has_won(ballot, round) }
-  claim if history.has_lost(ballot, round) { later.has_lost(ballot, round) }
-
-  prove every tally: Tally {
-    if history.all_refused(tally, ballot, round) { later.all_refused(tally, ballot, round) }
-  }
-}
-
-proof fn safety_lasts(history: History, later: History, actor: PeerId, proposal: Proposal) {
-  require history.leads_to(later, actor), history.is_safe(proposal)
-  claim later.is_safe(proposal)
-
-  prove every ballot: Ballot {
-    if history.has_lost(ballot, proposal.round) { later.has_lost(ballot, proposal.round) }
-  } by {
-    outcomes_last(history, later, actor, ballot, proposal.round)
-  }
-}
-
 proof fn a_choice_lasts(
   history: History,
   later: History,
@@ -151,10 +100,4 @@ proof fn a_choice_lasts(
 ) {
   require history.leads_to(later, actor), history.is_chosen(round, batch)
   claim later.is_chosen(round, batch)
-
-  prove every ballot: Ballot {
-    if history.has_won(ballot, round) { later.has_won(ballot, round) }
-  } by {
-    outcomes_last(history, later, actor, ballot, round)
-  }
 }

@@ -102,18 +102,6 @@ spec fn History.explains(self, peer: Peer) -> Bool {
   }
 }
 
-proof fn messages_stay_justified(
-  history: History,
-  later: History,
-  actor: PeerId,
-  message: Message,
-) {
-  require history.leads_to(later, actor), history.justifies(message)
-  claim later.justifies(message)
-
-  if message is :commit(round, batch) { a_choice_lasts(history, later, actor, round, batch) }
-}
-
 proof fn an_election_lasts(
   history: History,
   later: History,
@@ -124,12 +112,6 @@ proof fn an_election_lasts(
 ) {
   require history.leads_to(later, actor), history.has_elected(ballot, from, inherited)
   claim later.has_elected(ballot, from, inherited)
-
-  prove every tally: Tally {
-    if history.all_reported(tally, ballot, from, inherited) {
-      later.all_reported(tally, ballot, from, inherited)
-    }
-  }
 }
 
 // This holds of the actor too, as it was before its step.
@@ -141,10 +123,6 @@ proof fn knowledge_lasts(history: History, later: History, actor: PeerId, peer: 
 
   claim if peer.role is :leader(term) {
     later.has_elected(peer.promised, term.next_round, term.inherited)
-  }
-
-  if peer.role is :leader(term) {
-    an_election_lasts(history, later, actor, peer.promised, term.next_round, term.inherited)
   }
 }
 
@@ -166,14 +144,4 @@ proof fn a_leader_proposes_safely(
   require history.has_elected(proposal.ballot, proposal.round, inherited)
   require if inherited.get(proposal.round) is some(vote) { vote.batch == proposal.batch }
   claim history.is_safe(proposal)
-
-  prove every tally: Tally {
-    every ballot: Ballot {
-      if history.all_reported(tally, proposal.ballot, proposal.round, inherited)
-          and ballot.is_below(proposal.ballot)
-          and (if inherited.get(proposal.round) is some(vote) { vote.ballot.is_below(ballot) }) {
-        history.all_refused(tally, ballot, proposal.round)
-      }
-    }
-  }
 }

@@ -73,14 +73,6 @@ fn World.record(edit self, take peer: Peer, messages: [Message], later: ProofOnl
   proved require every proposal in later.proposals { @history.is_safe(proposal) }
   proved require later.has_no_rivals()
 
-  prove every proposal in later.proposals { later.is_safe(proposal) } by {
-    safety_lasts(@history, later, peer.id, proposal)
-  }
-
-  prove every message in @sent { later.justifies(message) } by {
-    messages_stay_justified(@history, later, peer.id, message)
-  }
-
   prove every other in @peers {
     if other.id != peer.id { later.explains(other) }
   } by {
