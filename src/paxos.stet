@@ -206,6 +206,8 @@ fn Peer.count_vote(edit self, voter: PeerId, ballot: Ballot, round: Round) -> Ba
 }
 
 fn Peer.learn(edit self, round: Round, batch: Batch) {
+  claim @committed.get(round) == batch
+  claim every other, kept in old @committed { other == round or @committed.get(other) == kept }
   claim every history: History {
     if history.explains(old self) and history.is_chosen(round, batch) { history.explains(self) }
   }

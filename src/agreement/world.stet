@@ -8,8 +8,15 @@ pub type World { pub readonly peers: List<Peer>, sent: List<Message>, history: P
   claim every id, peer in @peers { peer.id == id and @history.explains(peer) }
   claim every message in @sent { @history.justifies(message) }
 
+  // A committed round is final.
+  claim every method {
+    @peers.size == (old @peers).size and every id, before in old @peers {
+      every round, batch in before.committed { @peers[id].committed.get(round) == batch }
+    }
+  }
+
 // No two replicas hold different versions of a round, and no commit that was ever sent differs
-// from them, so a committed round is final.
+// from them.
 pub proof fn replicas_agree(world: World, a: PeerId, b: PeerId, round: Round, batch: Batch) {
   require a < world.peers.size, b < world.peers.size
   require world.peers[a].committed.get(round) == batch
@@ -72,6 +79,9 @@ fn World.record(edit self, take peer: Peer, messages: [Message], later: ProofOnl
   proved require every message in messages { later.justifies(message) }
   proved require every proposal in later.proposals { @history.is_safe(proposal) }
   proved require later.has_no_rivals()
+  proved require if @peers.get(peer.id) is some(before) {
+    every round, batch in before.committed { peer.committed.get(round) == batch }
+  }
 
   prove every other in @peers {
     if other.id != peer.id { later.explains(other) }
@@ -110,7 +120,13 @@ spec fn History.allows_reaction(self, reaction: Reaction) -> Bool {
 }
 
 fn explained_receive(edit peer: Peer, message: Message, history: ProofOnly<History>) -> Reaction {
-  proved require history.explains(peer), history.justifies(message)
+  proved require history.is_sound(), history.explains(peer), history.justifies(message)
+  claim every round, batch in (old peer).committed { peer.committed.get(round) == batch } by {
+    if message is :commit(other_round, other) and other_round == round {
+      only_one_is_chosen(history, round, batch, other)
+    }
+  }
+
   claim peer.id == (old peer).id
   claim history.leads_to(history.after(peer, message), peer.id)
   claim history.after(peer, message).explains(peer)
