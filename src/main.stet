@@ -50,7 +50,10 @@ fn print(text: Str) {
 fn run(options: Run) {
   var scenario = read_scenario(options.file)
   if options.seed is some(seed) { scenario.seed = seed }
-  outcome = simulation.run(scenario)
+  outcome = simulation.run(scenario) catch _ {
+    fail Failure { exit_code: bad_input, message: "the run outlasts the simulated clock" }
+  }
+
   broken = Evidence.of(outcome.cluster).broken_rules(scenario)
   print(report(scenario, outcome, broken))
   if not broken.is_empty() {

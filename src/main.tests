@@ -67,6 +67,8 @@ test "what generate prints can be run" with scenarios {
 
 test "bad input exits with 2" with scenarios {
   with_tool(() => {
+    expect run_command("run", input: "server a\nround 30000y\nat 1s ban ann")
+      == CommandResult { exit_code: 2, stderr: "streams: the run outlasts the simulated clock\n" }
     expect run_command("run x")
       == CommandResult { exit_code: 2, stderr: "streams: \"x\": no such file or folder\n" }
     expect run_command("run", input: "\nsection")

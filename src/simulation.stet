@@ -16,6 +16,9 @@ pub data Outcome {
   is_stalled: Bool,
 }
 
+// Durations stop growing at about 36,000 years, so a run that gets there can't go on.
+pub data OutOfTime {}
+
 // A run ends when every event is over, every entry is confirmed and every server has caught up. It
 // ends as stalled if, after the last event, it comes no nearer to that for a long time.
 pub fn run(scenario: Scenario) -> Outcome {
@@ -27,6 +30,7 @@ pub fn run(scenario: Scenario) -> Outcome {
     }
 
     simulation.now = simulation.next_time()
+    if simulation.now + 1us == simulation.now { fail OutOfTime {} }
   }
 
   is_stalled = not simulation.is_settled()
