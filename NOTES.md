@@ -17,3 +17,19 @@
 5. An entry that was confirmed to its sender is never lost.
 
 ## Other rules
+- An entry never goes in a round that closed before it was sent. One that's delayed goes in a later
+  round, so entries can be merged in another order than they were written, even two by one author.
+- The changes to one server's subscription to one section take effect in the order that they were
+  asked for. Subscribing twice, or leaving a section that isn't followed, changes nothing.
+- A server can't escape a dead section by leaving it: it still needs the section's rounds up to its
+  agreed end.
+- A ban is for the whole site and for good. Authors' names are compared exactly.
+- A crash loses memory and never the disk. A replica keeps its promise, votes and log. A server
+  keeps its feed, position and subscriptions, which are saved together. The desk never fails.
+- All nodes read the same clock.
+- Faults may overlap. A node is back when its last crash or cut has ended, and slowness adds up.
+- A feed counts as held up once its next round is overdue by seven of the longest delays and a tenth
+  of a round (150ms by default). Hold-ups are measured from then, to a tenth of a round.
+- A run stalls if, after its last event, it makes no progress for 100 retry periods (18s by
+  default), plus 30 times any slowness that never ends. Very heavy loss can stall a run that would
+  have finished in the end.
