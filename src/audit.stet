@@ -1,9 +1,10 @@
 // Checks a finished run against the rules. It works from the logs and the feeds alone, and shares
 // no logic with the merge.
-import ./cluster { Cluster }
-import ./entries { Batch, Entry, EntryId, ServerId, StreamId, moderation }
+import ./entries { Batch, Entry, EntryId, ServerId, StreamId }
+import ./lookout { Lookout }
 import ./merge { Position }
 import ./scenario { Scenario }
+import ./simulation { Outcome }
 
 pub table Rule   | wording: Str {
   same_order     | "servers order the entries they share identically"
@@ -13,8 +14,11 @@ pub table Rule   | wording: Str {
   none_lost      | "no confirmed entry was lost, and none was made up"
 }
 
-// A server's entries, and the first position that it hasn't merged.
-pub data Feed { entries: List<Entry>, end: Position }
+pub data Feed {
+  entries: List<Entry>,
+  end: Position,           // The first position that the server hasn't merged.
+  has_passed_early: Bool,  // As seen during the run, since the logs may have caught up by now.
+}
 
 pub data Evidence {
   logs: List<List<List<Batch>>>,  // By stream, replica and round.
@@ -22,11 +26,16 @@ pub data Evidence {
   confirmed: Set<EntryId>,
 }
 
-pub fn Evidence.of(cluster: Cluster) -> Evidence {
+pub fn Evidence.of(outcome: Outcome) -> Evidence {
+  cluster = outcome.cluster
   Evidence {
     logs: cluster.streams.map(stream => stream.replicas.map(replica => copy replica.log.rounds)),
     feeds: cluster.servers.map(server => {
-      Feed { entries: server.merge.feed.flat_map(each => copy each.batch), end: server.merge.next }
+      Feed {
+        entries: server.merge.feed.flat_map(each => copy each.batch),
+        end: server.merge.next,
+        has_passed_early: outcome.lookouts[server.merge.server].has_passed_early,
+      }
     }),
     confirmed: cluster.confirmed,
   }
@@ -36,6 +45,7 @@ pub fn Evidence.broken_rules(self, scenario: Scenario) -> List<Rule> {
   var broken = Set<Rule>()
   for server, feed in @feeds {
     if not is_in_same_order(feed, @feeds[..server]) { broken.add(:same_order) }
+    if feed.has_passed_early { broken.add(:no_passing) }
     match @owed_to(server, scenario.servers[server].sections) {
       none => broken.add(:no_passing)
       some(owed) => if owed != feed.entries or has_repeat(feed.entries) {
@@ -71,23 +81,9 @@ fn copies_agree(copies: List<List<Batch>>) -> Bool {
 // What the logs say that a server should have, as far as it got. Returns none if it got past a
 // round that a stream it followed never committed.
 fn Evidence.owed_to(self, server: ServerId, first_sections: [StreamId]) -> List<Entry>? {
-  end = @feeds[server].end
-  var follows =
-    List.filled_by(@logs.size, stream => stream == moderation or first_sections.has(stream))
-  var owed = List<Entry>()
-  for round in 0..=end.round {
-    for stream in 0..(if round == end.round { end.stream } else { @logs.size }) {
-      if not follows[stream] { continue }
-      for entry in try longest(@logs[stream]).get(round) {
-        owed.push(entry)
-        if entry.content is :change(change) and change.server == server {
-          follows[change.section] = change.subscribes
-        }
-      }
-    }
-  }
-
-  owed
+  var lookout = Lookout.new(server, @logs.size, first_sections)
+  lookout.follow(@feeds[server].end, turn => longest(@logs[turn.stream]).get(turn.round))
+  if lookout.has_passed_early { none } else { lookout.owed }
 }
 
 // Whether the logs hold every confirmed entry, and only entries that were sent to them.

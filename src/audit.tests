@@ -13,7 +13,7 @@ fn verdict_after(tamper: fn(edit Evidence)) -> List<Rule> {
     at 320ms ban ann
     at 420ms comment sport ann Second.
     """)
-  var evidence = Evidence.of(simulation.run(scenario).cluster)
+  var evidence = Evidence.of(simulation.run(scenario))
   tamper(edit evidence)
   evidence.broken_rules(scenario)
 }
@@ -30,6 +30,10 @@ test "a server that got past a round that was never committed" {
   expect verdict_after(run => {
     for edit log in run.logs[sport] { log.truncate(5) }
   }) == [:no_passing]
+}
+
+test "a server that got past a round before it was committed" {
+  expect verdict_after(run => { run.feeds[0].has_passed_early = true }) == [:no_passing]
 }
 
 test "an entry that's missing, repeated or from before the subscription" {

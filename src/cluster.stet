@@ -1,7 +1,7 @@
 // All of the nodes, joined by the simulated network.
 import ./desk { Desk }
 import ./display { Display }
-import ./entries { Entry, EntryId, StreamId }
+import ./entries { Batch, Entry, EntryId, Round, StreamId }
 import ./network { Fault, Network }
 import ./paxos { Ballot }
 import ./protocol { Address, Outbox, Packet, Time }
@@ -11,6 +11,15 @@ import ./scenario { Scenario, Target }
 pub data Stream {
   replicas: List<Replica>,
   last_elected: Ballot = Ballot { attempt: 0, owner: 0 },  // The highest ballot that has won.
+}
+
+// The round as it's published by now, if any replica has got that far.
+pub fn Stream.published(self, round: Round) -> Batch? {
+  for replica in @replicas {
+    if replica.log.rounds.get(round) is some(batch) { return batch }
+  }
+
+  none
 }
 
 pub type Cluster {

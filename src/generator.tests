@@ -8,7 +8,7 @@ test "a rough run settles, and keeps every rule" (seed: Int) {
   set_time_limit(120s)
   scenario = parse(generate(seed))
   outcome = simulation.run(scenario)
-  expect Evidence.of(outcome.cluster).broken_rules(scenario) == []
+  expect Evidence.of(outcome).broken_rules(scenario) == []
   expect not outcome.is_stalled
 
   // Each entry is logged once, and not in a round that closed before it was sent.

@@ -54,7 +54,7 @@ fn run(options: Run) {
     fail Failure { exit_code: bad_input, message: "the run outlasts the simulated clock" }
   }
 
-  broken = Evidence.of(outcome.cluster).broken_rules(scenario)
+  broken = Evidence.of(outcome).broken_rules(scenario)
   print(report(scenario, outcome, broken))
   if not broken.is_empty() {
     fail Failure { exit_code: rule_broken, message: "a rule was broken" }

@@ -2,6 +2,7 @@
 import ./cluster { Cluster }
 import ./entries { Entry, Round, ServerId }
 import ./hold_ups { HoldUp, diagnose }
+import ./lookout { Lookout }
 import ./network { Fault }
 import ./protocol { Address, Time }
 import ./scenario { Scenario }
@@ -12,6 +13,7 @@ pub type Sight = delivery(index: Size, at: Time) | hold_up(HoldUp)
 pub data Outcome {
   cluster: Cluster,
   timelines: List<List<Sight>>,  // One for each server.
+  lookouts: List<Lookout>,       // The same.
   ended_at: Time,
   is_stalled: Bool,
 }
@@ -34,8 +36,8 @@ pub fn run(scenario: Scenario) -> Outcome {
   }
 
   is_stalled = not simulation.is_settled()
-  Simulation { cluster, timelines, now, .. } = take simulation
-  Outcome { cluster, timelines, ended_at: now, is_stalled }
+  Simulation { cluster, timelines, lookouts, now, .. } = take simulation
+  Outcome { cluster, timelines, lookouts, ended_at: now, is_stalled }
 }
 
 // How often the nodes look at their timers.
@@ -67,6 +69,7 @@ type Simulation {
   patience: Duration,
   cluster: Cluster,
   timelines: List<List<Sight>>,
+  lookouts: List<Lookout>,
   deliveries_seen: List<Size>,
   now: Time = 0s,
   next_tick: Time = 0s,
@@ -84,6 +87,9 @@ fn Simulation.new(scenario: Scenario) -> Simulation {
     patience: patience(scenario),
     cluster: Cluster.new(scenario),
     timelines: List.filled(scenario.servers.size, List<Sight>()),
+    lookouts: List.filled_by(scenario.servers.size, id => {
+      Lookout.new(id, scenario.streams.size, scenario.servers[id].sections)
+    }),
     deliveries_seen: List.filled(scenario.servers.size, 0),
   }
 }
@@ -120,15 +126,17 @@ fn Simulation.step(edit self) {
 
   while @recoveries.peek()?.at == @now and @recoveries.pop(is_sooner) is some(recovery) {
     @cluster.end_fault(@now, recovery.node, recovery.fault)
+    @watch(recovery.node)
     @move_goal()
   }
 
-  if @now == @next_tick { @cluster.tick(@now) }
+  if @now == @next_tick {
+    @cluster.tick(@now)
+    for id in 0..@lookouts.size { @watch(:server(id)) }
+  }
 
   confirmed = @cluster.confirmed.size
-  while @cluster.deliver(@now) is some(node) {
-    if node is :server(id) { @note_deliveries(id) }
-  }
+  while @cluster.deliver(@now) is some(node) { @watch(node) }
 
   if @cluster.confirmed.size > confirmed { @move_goal() }
 
@@ -158,6 +166,7 @@ fn Simulation.play(edit self, event: Size) {
     }
     :fault(fault, target, lasts) => for node in @cluster.nodes_of(target) {
       @cluster.begin_fault(@now, node, fault)
+      @watch(node)
       if lasts is some(length) {
         @recoveries.push(Recovery { at: @now + length, node, fault }, is_sooner)
       }
@@ -182,6 +191,14 @@ fn Simulation.note_hold_up(edit self, server: ServerId) {
   edit timeline = @timelines[server]
   if edit timeline.last() is some(:hold_up(latest)) and latest.absorb(hold_up) { return }
   timeline.push(:hold_up(hold_up))
+}
+
+// This follows every step of a server, before any log can grow and cover for it.
+fn Simulation.watch(edit self, node: Address) {
+  :server(id) = node else return
+  next = @cluster.servers[id].merge.next
+  @lookouts[id].follow(next, turn => @cluster.streams[turn.stream].published(turn.round))
+  @note_deliveries(id)
 }
 
 fn Simulation.note_deliveries(edit self, server: ServerId) {

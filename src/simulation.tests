@@ -45,3 +45,21 @@ test "odd scenarios come to an end" {
   expect not play("delay 0s\nround 1ms\nreplicas 1\nat 0s crash sport for 0s").is_stalled
   expect play("loss 100%\nat 0s ban ann").is_stalled
 }
+
+test "a server that passes a silent stream is noticed, though the stream catches up" {
+  scenario = parse("section sport\nserver fan follows sport\nat 1s ban ann")
+  expect not run(scenario).lookouts[0].has_passed_early
+
+  // This server follows less than the lookout was told, so it doesn't wait for sport.
+  var careless = Simulation.new(scenario)
+  careless.cluster = Cluster.new(parse("section sport\nserver fan"))
+  careless.cluster.begin_fault(0s, :replica(1, 0), :crash)
+  while careless.now < 3s {
+    careless.step()
+    careless.now = careless.next_time()
+  }
+
+  end = careless.cluster.servers[0].merge.next
+  expect careless.cluster.streams[1].published(end.round - 2) is not none
+  expect careless.lookouts[0].has_passed_early
+}
