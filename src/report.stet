@@ -2,7 +2,8 @@
 import printf
 import unicode
 import ./audit { Rule }
-import ./entries { Content, ServerId }
+import ./bans { hidden_comments }
+import ./entries { Entry, EntryId, ServerId }
 import ./hold_ups { Cause, HoldUp }
 import ./protocol { Time }
 import ./scenario { Scenario }
@@ -36,16 +37,17 @@ fn heading(scenario: Scenario, id: ServerId) -> Text {
 }
 
 fn timeline(scenario: Scenario, outcome: Outcome, server: ServerId) -> Text {
-  var rows = List<List<Text>>(), banned = Set<Text>()
+  feed = outcome.cluster.servers[server].merge.feed
+  hidden = hidden_comments(feed)
+  var rows = List<List<Text>>()
   for sight in outcome.timelines[server] {
     match sight {
       :hold_up(hold_up) => rows.push(hold_up_row(scenario, hold_up, outcome.ended_at))
       :delivery(index, at) => {
-        delivery = outcome.cluster.servers[server].merge.feed[index]
+        delivery = feed[index]
         stream = scenario.streams[delivery.position.stream]
         for entry in delivery.batch {
-          if entry.content is :ban(author) { banned.add(author) }
-          words = describe_entry(scenario, entry.content, banned)
+          words = describe_entry(scenario, entry, hidden)
           rows.push([seconds(at), "round {delivery.position.round}", stream, words])
         }
       }
@@ -80,9 +82,9 @@ fn describe_cause(scenario: Scenario, cause: Cause) -> Text {
   }
 }
 
-fn describe_entry(scenario: Scenario, content: Content, banned: Set<Text>) -> Text {
-  match content {
-    :comment(comment) if banned.has(comment.author) => "[hidden] {comment.author}: {comment.text}"
+fn describe_entry(scenario: Scenario, entry: Entry, hidden: Set<EntryId>) -> Text {
+  match entry.content {
+    :comment(comment) if hidden.has(entry.id) => "[hidden] {comment.author}: {comment.text}"
     :comment(comment) => "{comment.author}: {comment.text}"
     :ban(author) => "{author} is banned"
     :change(change) => {
