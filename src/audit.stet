@@ -1,6 +1,7 @@
 // Checks a finished run against the rules. It works from the logs and the feeds alone, and shares
 // no logic with the merge.
-import ./entries { Batch, Entry, EntryId, ServerId, StreamId }
+import ./bans { hidden_comments }
+import ./entries { Batch, Entry, EntryId, Round, ServerId, StreamId, moderation }
 import ./lookout { Lookout }
 import ./merge { Position }
 import ./scenario { Scenario }
@@ -12,10 +13,12 @@ pub table Rule   | wording: Str {
   exactly_once   | "each subscriber got its entries exactly once"
   replicas_agree | "the replicas of each stream agree"
   none_lost      | "no confirmed entry was lost, and none was made up"
+  bans_hide      | "a comment is hidden just if its author's ban came first"
 }
 
 pub data Feed {
   entries: List<Entry>,
+  hidden: Set<EntryId>,
   end: Position,           // The first position that the server hasn't merged.
   has_passed_early: Bool,  // As seen during the run, since the logs may have caught up by now.
 }
@@ -33,6 +36,7 @@ pub fn Evidence.of(outcome: Outcome) -> Evidence {
     feeds: cluster.servers.map(server => {
       Feed {
         entries: server.merge.feed.flat_map(each => copy each.batch),
+        hidden: hidden_comments(server.merge.feed),
         end: server.merge.next,
         has_passed_early: outcome.lookouts[server.merge.server].has_passed_early,
       }
@@ -56,6 +60,7 @@ pub fn Evidence.broken_rules(self, scenario: Scenario) -> List<Rule> {
 
   if not @logs.all(copies_agree) { broken.add(:replicas_agree) }
   if not @logs_match(scenario) { broken.add(:none_lost) }
+  if not @hides_rightly() { broken.add(:bans_hide) }
   Rule.all.filter(rule => broken.has(rule))
 }
 
@@ -99,4 +104,27 @@ fn Evidence.logs_match(self, scenario: Scenario) -> Bool {
   }
 
   logged.has_all(@confirmed)
+}
+
+// This goes by the rounds in the logs, and not by the order of any feed.
+fn Evidence.hides_rightly(self) -> Bool {
+  var first_bans = Map<Text, Round>(), too_late = Set<EntryId>()
+  for round, batch in longest(@logs[moderation]) {
+    for entry in batch {
+      if entry.content is :ban(author) and not first_bans.has(author) { first_bans[author] = round }
+    }
+  }
+
+  for copies in @logs {
+    for round, batch in longest(copies) {
+      for entry in batch {
+        :comment(comment) = entry.content else continue
+        if first_bans.get(comment.author) is some(banned_in) and banned_in <= round {
+          too_late.add(entry.id)
+        }
+      }
+    }
+  }
+
+  @feeds.all(feed => feed.entries.all(entry => feed.hidden.has(entry.id) == too_late.has(entry.id)))
 }

@@ -50,3 +50,8 @@ test "a replica with its own version of a round" {
 test "a confirmed entry that's in no log" {
   expect verdict_after(run => { run.confirmed.add(9) }) == [:none_lost]
 }
+
+test "a comment that's shown after its ban, or hidden before it" {
+  expect verdict_after(run => run.feeds[1].hidden.clear()) == [:bans_hide]
+  expect verdict_after(run => { run.feeds[0].hidden.add(0) }) == [:bans_hide]
+}

@@ -36,6 +36,7 @@ test "run prints each feed and the audit" with scenarios {
     ok: each subscriber got its entries exactly once
     ok: the replicas of each stream agree
     ok: no confirmed entry was lost, and none was made up
+    ok: a comment is hidden just if its author's ban came first
 
     """
   with_tool(() => {

@@ -1,0 +1,63 @@
+// What's printed, against a model that knows only the scenario and the logs.
+import ./entries { moderation }
+import ./generator { generate }
+import ./scenario_parser { parse }
+import ./simulation
+
+// Each line that a server should print for an entry, less its time and with single spaces.
+fn expected_lines(scenario: Scenario, outcome: Outcome, server: ServerId) -> List<Text> {
+  end = outcome.cluster.servers[server].merge.next
+  var follows = Set.of(scenario.servers[server].sections + [moderation])
+  var banned = List<Text>(), lines = List<Text>()
+  for round in 0..=end.round {
+    for stream, name in scenario.streams {
+      if not follows.has(stream) or (round, stream) >= (end.round, end.stream) { continue }
+      batch = outcome.cluster.streams[stream].published(round) else panic("it was passed over")
+      for entry in batch {
+        var line = "round {round} {name} "
+        match entry.content {
+          :ban(author) => {
+            banned.push(author)
+            line.add("{author} is banned")
+          }
+          :comment(comment) => {
+            if banned.has(comment.author) { line.add("[hidden] ") }
+            line.add("{comment.author}: {comment.text}")
+          }
+          :change(change) => {
+            if change.server == server { follows.swap_remove(change.section) }
+            if change.server == server and change.subscribes { follows.add(change.section) }
+            verb = if change.subscribes { "subscribes to" } else { "leaves" }
+            line.add("{scenario.servers[change.server].name} {verb} ")
+            line.add(scenario.streams[change.section])
+          }
+        }
+
+        lines.push(line)
+      }
+    }
+  }
+
+  lines
+}
+
+test "each feed is printed whole, in order, and with the right comments hidden" (seed: Int) {
+  set_time_limit(120s)
+  scenario = parse(generate(seed))
+  outcome = simulation.run(scenario)
+  text = report(scenario, outcome, [])
+  blocks = text.split_text("\n\n").list()
+  for server in 0..scenario.servers.size {
+    rows = blocks[server].lines()
+      .filter(line => line.contains(" round ") and not line.contains("... held up"))
+    expect rows.map(row => row.words().list()[1..].join(" "))
+      == expected_lines(scenario, outcome, server)
+  }
+}
+
+test "a broken rule is printed as broken, and no other" {
+  scenario = parse("")
+  rule = each(Rule.all)
+  text = report(scenario, simulation.run(scenario), [rule])
+  expect text.count("BROKEN") == 1 and text.contains("BROKEN: {rule.wording}\n")
+}
