@@ -7,13 +7,15 @@ import ./merge { Position }
 import ./scenario { Scenario }
 import ./simulation { Outcome }
 
-pub table Rule   | wording: Str {
-  same_order     | "servers order the entries they share identically"
-  no_passing     | "no stream was passed over without a committed skip"
-  exactly_once   | "each subscriber got its entries exactly once"
-  replicas_agree | "the replicas of each stream agree"
-  none_lost      | "no confirmed entry was lost, and none was made up"
-  bans_hide      | "a comment is hidden just if its author's ban came first"
+pub table Rule     | wording: Str {
+  same_order       | "servers order the entries they share identically"
+  no_passing       | "no stream was passed over without a committed skip"
+  exactly_once     | "each subscriber got its entries exactly once"
+  replicas_agree   | "the replicas of each stream agree"
+  none_lost        | "no confirmed entry was lost, and none was made up"
+  bans_hide        | "a comment is hidden just if its author's ban came first"
+  not_backdated    | "no entry is in a round that closed before it was sent"
+  changes_in_order | "the changes to each subscription kept their order"
 }
 
 pub data Feed {
@@ -61,6 +63,8 @@ pub fn Evidence.broken_rules(self, scenario: Scenario) -> List<Rule> {
   if not @logs.all(copies_agree) { broken.add(:replicas_agree) }
   if not @logs_match(scenario) { broken.add(:none_lost) }
   if not @hides_rightly() { broken.add(:bans_hide) }
+  if @has_backdated_entry(scenario) { broken.add(:not_backdated) }
+  if not @keeps_changes_in_order(scenario) { broken.add(:changes_in_order) }
   Rule.all.filter(rule => broken.has(rule))
 }
 
@@ -127,4 +131,35 @@ fn Evidence.hides_rightly(self) -> Bool {
   }
 
   @feeds.all(feed => feed.entries.all(entry => feed.hidden.has(entry.id) == too_late.has(entry.id)))
+}
+
+fn Evidence.has_backdated_entry(self, scenario: Scenario) -> Bool {
+  for copies in @logs {
+    for round, batch in longest(copies) {
+      closed_at = scenario.round * (round + 1)
+      if batch.any(entry => scenario.events.get(entry.id) is some(sent) and sent.at >= closed_at) {
+        return true
+      }
+    }
+  }
+
+  false
+}
+
+// The log may lack the last changes to a subscription, but none before one that it has.
+fn Evidence.keeps_changes_in_order(self, scenario: Scenario) -> Bool {
+  sent = List.filled_by(scenario.events.size, id => id).filter_map(id => scenario.entry(id))
+  asked = changes_by_subscription(sent)
+  logged = changes_by_subscription(longest(@logs[moderation]).flat_map(batch => copy batch))
+  logged.all((key, ids) => asked.get(key) is some(all) and all.first_items(ids.size) == ids)
+}
+
+fn changes_by_subscription(entries: [Entry]) -> Map<(ServerId, StreamId), List<EntryId>> {
+  var changes = Map<(ServerId, StreamId), List<EntryId>>()
+  for entry in entries {
+    :change(change) = entry.content else continue
+    changes.get_or_insert((change.server, change.section), []).push(entry.id)
+  }
+
+  changes
 }

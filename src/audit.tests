@@ -3,7 +3,7 @@ import ./samples { sport }
 import ./scenario_parser { parse }
 import ./simulation
 
-fn verdict_after(tamper: fn(edit Evidence)) -> List<Rule> {
+fn verdict_after(tamper: fn(edit Evidence), more_events: Str = "") -> List<Rule> {
   scenario = parse("""
     section sport
     server fan follows sport
@@ -12,6 +12,7 @@ fn verdict_after(tamper: fn(edit Evidence)) -> List<Rule> {
     at 220ms subscribe newcomer sport
     at 320ms ban ann
     at 420ms comment sport ann Second.
+    {more_events}
     """)
   var evidence = Evidence.of(simulation.run(scenario))
   tamper(edit evidence)
@@ -54,4 +55,30 @@ test "a confirmed entry that's in no log" {
 test "a comment that's shown after its ban, or hidden before it" {
   expect verdict_after(run => run.feeds[1].hidden.clear()) == [:bans_hide]
   expect verdict_after(run => { run.feeds[0].hidden.add(0) }) == [:bans_hide]
+}
+
+const leaving = "at 500ms leave newcomer sport"
+
+// These clear the feeds, which would otherwise disagree with the altered logs as well.
+test "an entry in a round that closed just as it was sent" {
+  expect verdict_after(_ => {}, leaving) == []
+  expect verdict_after(run => {
+    run.feeds.clear()
+    for edit log in run.logs[moderation] { log.swap(4, 5) }
+  }, leaving) == [:not_backdated]
+}
+
+test "a leave that overtakes its subscribe, or gets in without it" {
+  expect verdict_after(run => {
+    run.feeds.clear()
+    for edit log in run.logs[moderation] {
+      subscribe = replace(edit log[2], [])
+      log[5].append(subscribe)
+    }
+  }, leaving) == [:changes_in_order]
+
+  expect verdict_after(run => {
+    run.feeds.clear()
+    for edit log in run.logs[moderation] { log[2].clear() }
+  }, leaving) == [:none_lost, :changes_in_order]
 }

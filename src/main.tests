@@ -37,6 +37,8 @@ test "run prints each feed and the audit" with scenarios {
     ok: the replicas of each stream agree
     ok: no confirmed entry was lost, and none was made up
     ok: a comment is hidden just if its author's ban came first
+    ok: no entry is in a round that closed before it was sent
+    ok: the changes to each subscription kept their order
 
     """
   with_tool(() => {
