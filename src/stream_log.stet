@@ -1,7 +1,7 @@
 // A stream as its subscribers see it. An entry that was sent twice can be committed in two rounds,
 // and only the first counts. That has to be settled here, since a server that subscribes between
 // the two would take the second for new.
-import ./entries { Batch, EntryId }
+import ./entries { Batch, Entry, EntryId }
 
 pub type StreamLog { pub readonly rounds: List<Batch> = [], ids: Set<EntryId> = Set() }
   claim every batch in @rounds {
@@ -24,6 +24,25 @@ pub type StreamLog { pub readonly rounds: List<Batch> = [], ids: Set<EntryId> = 
     }
   }
 
+pub spec fn is_in(id: EntryId, rounds: [Batch]) -> Bool {
+  any batch in rounds {
+    any entry in batch { entry.id == id }
+  }
+}
+
+// What's published of a committed batch: in its order, the entries that haven't been seen before.
+pub spec fn first_copies(committed: [Entry], earlier: [Batch]) -> [Entry] {
+  claim every entry in result { committed.has(entry) }
+
+  last = committed.last() else return []
+  kept = first_copies(committed[..committed.size - 1], earlier)
+  if is_in(last.id, earlier) or any entry in kept { entry.id == last.id } {
+    kept
+  } else {
+    kept + [last]
+  }
+}
+
 pub fn StreamLog.new() -> StreamLog { StreamLog {} }
 
 pub fn StreamLog.has(self, id: EntryId) -> Bool {
@@ -40,8 +59,12 @@ pub fn StreamLog.append(edit self, committed: Batch) {
   claim every entry in committed { @has(entry.id) }
   claim every entry in @rounds[@rounds.size - 1] { committed.has(entry) }
 
+  // Nothing is left free, so replicas that commit the same batches publish the same rounds.
+  claim @rounds[@rounds.size - 1] == first_copies(committed, old @rounds)
+
   var fresh: Batch = []
-  for entry in committed {
+  for index, entry in committed {
+    invariant fresh == first_copies(committed[..index], @rounds)
     invariant every id: EntryId {
       @ids.has(id) == ((old @ids).has(id) or any kept in fresh { kept.id == id })
     }
