@@ -2,7 +2,7 @@
 // clock here: the caller decides when to campaign, propose and repeat, and no choice is unsafe.
 import ./entries { Batch, Round }
 
-part agreement/history, agreement/peers, agreement/world
+part agreement/history, agreement/peers, agreement/steps, agreement/world
 
 pub type PeerId = Size
 
@@ -60,6 +60,7 @@ pub type Peer {
 
 pub fn Peer.new(id: PeerId, peer_count: Size, repair_window: Size) -> Peer {
   require id < peer_count
+  claim result.id == id and History.at_start(peer_count).explains(result)
 
   Peer { id, peer_count, repair_window }
 }
@@ -74,6 +75,15 @@ pub fn Peer.next_round(self) -> Round? {
 pub fn Peer.crash(edit self) { @role = :follower }
 
 pub fn Peer.campaign(edit self) {
+  claim every history: History {
+    if history.is_sound() and history.explains(old self) {
+      history.allows_step(history.with_promise_of(self), old self, self)
+    }
+  } by {
+    knowledge_lasts(history, history.with_promise_of(self), @id, old self)
+    soundness_lasts(history, history.with_promise_of(self), @id)
+  }
+
   @promised = Ballot { attempt: @promised.attempt + 1, owner: @id }
   backers = List.filled(@peer_count, false)
   @role = :candidate(Campaign { from: @first_open, backers, inherited: Map() })
@@ -92,6 +102,37 @@ pub fn Peer.announcement(self) -> Message? {
 // Opens the leader's next round, with this batch unless it inherited one. Every peer should be
 // asked to accept the result.
 pub fn Peer.propose(edit self, wanted: Batch) -> Proposal {
+  claim (old self).next_round() == result.round
+  claim every history: History {
+    if history.is_sound() and history.explains(old self) {
+      history.allows_step(history.with_proposal(result), old self, self)
+    }
+  } by {
+    if (old @role) is :leader(term) {
+      a_leader_proposes_safely(history, result, term.inherited)
+      an_election_lasts(
+        history,
+        history.with_proposal(result),
+        @id,
+        result.ballot,
+        result.round,
+        term.inherited,
+      )
+    }
+
+    knowledge_lasts(history, history.with_proposal(result), @id, old self)
+    soundness_lasts(history, history.with_proposal(result), @id)
+  }
+
+  // No batch is made up, or moved to another round.
+  claim every history: History {
+    if history.explains(old self) {
+      result.batch == wanted or any earlier in history.proposals {
+        earlier.round == result.round and earlier.batch == result.batch
+      }
+    }
+  }
+
   if edit @role is :leader(term) {
     round = term.next_round
     batch = term.inherited.get(round)?.batch else wanted
@@ -106,6 +147,20 @@ pub fn Peer.propose(edit self, wanted: Batch) -> Proposal {
 pub type Reaction = nothing | reply(Message) | broadcast(Message) | resend(List<Message>)
 
 pub fn Peer.receive(edit self, message: Message) -> Reaction {
+  claim every history: History {
+    if history.is_sound() and history.explains(old self) and history.justifies(message) {
+      history.allows_step(history.after(self, message), old self, self)
+        and history.after(self, message).allows_reaction(result)
+    }
+  } by {
+    if message is :commit(round, batch) and (old @committed).get(round) is some(known) {
+      only_one_is_chosen(history, round, batch, known)
+    }
+
+    knowledge_lasts(history, history.after(self, message), @id, old self)
+    soundness_lasts(history, history.after(self, message), @id)
+  }
+
   match message {
     :prepare(ballot, from) => {
       if @defer_to(ballot) { return :reply(:promise(@promise(from))) }

@@ -2,10 +2,10 @@
 // chosen twice as long as every proposal is safe.
 part of paxos
 
-data Vote { voter: PeerId, ballot: Ballot, round: Round }
+pub data Vote { voter: PeerId, ballot: Ballot, round: Round }
 
 // `promised` has each peer's current promise.
-spec data History { promised: List<Ballot>, proposals: List<Proposal>, votes: List<Vote> }
+pub spec data History { promised: List<Ballot>, proposals: List<Proposal>, votes: List<Vote> }
 
 spec fn History.is_quorum(self, tally: Tally) -> Bool {
   tally.size == @promised.size and 2 * tally.count(yes => yes) > tally.size
@@ -36,7 +36,7 @@ spec fn History.has_lost(self, ballot: Ballot, round: Round) -> Bool {
   any tally: Tally { @is_quorum(tally) and @all_refused(tally, ballot, round) }
 }
 
-spec fn History.is_chosen(self, round: Round, batch: Batch) -> Bool {
+pub spec fn History.is_chosen(self, round: Round, batch: Batch) -> Bool {
   any proposal in @proposals {
     proposal.round == round and proposal.batch == batch and @has_won(proposal.ballot, round)
   }
@@ -60,11 +60,11 @@ spec fn History.has_no_rivals(self) -> Bool {
   }
 }
 
-spec fn History.is_sound(self) -> Bool {
+pub spec fn History.is_sound(self) -> Bool {
   @has_no_rivals() and every proposal in @proposals { @is_safe(proposal) }
 }
 
-proof fn only_one_is_chosen(history: History, round: Round, a: Batch, b: Batch) {
+pub proof fn only_one_is_chosen(history: History, round: Round, a: Batch, b: Batch) {
   require history.is_sound(), history.is_chosen(round, a), history.is_chosen(round, b)
   claim a == b
 
@@ -76,7 +76,7 @@ proof fn only_one_is_chosen(history: History, round: Round, a: Batch, b: Batch) 
 
 // All that one peer may add to the history: a higher promise, proposals under its own ballots, and
 // votes that keep its promise.
-spec fn History.leads_to(self, later: History, actor: PeerId) -> Bool {
+pub spec fn History.leads_to(self, later: History, actor: PeerId) -> Bool {
   later.promised.size == @promised.size
     and (every peer, ballot in @promised {
       later.promised[peer] == ballot or (peer == actor and ballot.is_below(later.promised[peer]))
@@ -91,7 +91,7 @@ spec fn History.leads_to(self, later: History, actor: PeerId) -> Bool {
     }
 }
 
-proof fn a_choice_lasts(
+pub proof fn a_choice_lasts(
   history: History,
   later: History,
   actor: PeerId,

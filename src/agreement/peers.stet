@@ -39,7 +39,7 @@ spec fn History.all_reported(
   }
 }
 
-spec fn History.justifies(self, message: Message) -> Bool {
+pub spec fn History.justifies(self, message: Message) -> Bool {
   match message {
     :promise(promise) => @all_proposed(promise.votes)
       and @has_reported(promise.voter, promise.ballot, promise.from, promise.votes)
@@ -93,7 +93,7 @@ spec fn History.explains_disk(self, peer: Peer) -> Bool {
     and every round, batch in peer.committed { @is_chosen(round, batch) }
 }
 
-spec fn History.explains(self, peer: Peer) -> Bool {
+pub spec fn History.explains(self, peer: Peer) -> Bool {
   @explains_disk(peer) and match peer.role {
     :follower => true
     :candidate(campaign) =>
@@ -126,7 +126,7 @@ proof fn knowledge_lasts(history: History, later: History, actor: PeerId, peer: 
   }
 }
 
-proof fn others_stay_explained(history: History, later: History, actor: PeerId, peer: Peer) {
+pub proof fn others_stay_explained(history: History, later: History, actor: PeerId, peer: Peer) {
   require history.leads_to(later, actor), history.explains(peer), peer.id != actor
   claim later.explains(peer)
 
