@@ -25,7 +25,13 @@ pub type Network {
   faults: Map<Address, List<Fault>> = Map(),  // They may overlap, even two of a kind.
 }
 
+pub spec fn Network.carries(self, packet: Packet) -> Bool {
+  any flight in @flights.items() { identical(flight.packet, packet) }
+}
+
 pub fn Network.new(conditions: Conditions, seed: Int) -> Network {
+  claim every packet: Packet { not result.carries(packet) }
+
   Network { conditions, rng: random.new(seed) }
 }
 
@@ -49,6 +55,11 @@ pub fn Network.is_reachable(self, node: Address) -> Bool {
 
 // A node's packets to itself don't cross the network, and arrive at once.
 pub fn Network.send(edit self, now: Time, from: Address, take packet: Packet) {
+  // Whatever else it does, the network never makes up or alters a packet.
+  claim every other: Packet {
+    if @carries(other) { (old self).carries(other) or identical(other, old packet) }
+  }
+
   to = packet.destination()
   if to == from {
     @flights.push(Flight { arrives_at: now, from, packet }, is_sooner)
@@ -62,6 +73,11 @@ pub fn Network.next_arrival(self) -> Time? { @flights.peek()?.arrives_at }
 
 // The next packet that has arrived by now, at a node that's there to take it.
 pub fn Network.receive(edit self, now: Time) -> Packet? {
+  claim if result is some(packet) { (old self).carries(packet) }
+  claim every other: Packet {
+    if @carries(other) { (old self).carries(other) }
+  }
+
   while @next_arrival() is some(time) and time <= now and @flights.pop(is_sooner) is some(flight) {
     to = flight.packet.destination()
     if to == flight.from or @is_reachable(to) { return flight.packet }
