@@ -1,26 +1,15 @@
 // All of the nodes, joined by the simulated network.
 import ./desk { Desk }
 import ./display { Display }
-import ./entries { Batch, Entry, EntryId, Round, StreamId }
+import ./entries { Entry, EntryId, StreamId }
 import ./network { Fault, Network }
-import ./paxos { Ballot }
+import ./paxos { PeerId }
 import ./protocol { Address, Outbox, Packet, Time }
-import ./replica { Replica }
 import ./scenario { Scenario, Target }
+import ./stream { Stream }
+import ./stream_history { a_packet_lasts }
 
-pub data Stream {
-  replicas: List<Replica>,
-  last_elected: Ballot = Ballot { attempt: 0, owner: 0 },  // The highest ballot that has won.
-}
-
-// The round as it's published by now, if any replica has got that far.
-pub fn Stream.published(self, round: Round) -> Batch? {
-  for replica in @replicas {
-    if replica.log.rounds.get(round) is some(batch) { return batch }
-  }
-
-  none
-}
+part cluster_rules
 
 pub type Cluster {
   pub readonly network: Network,
@@ -29,17 +18,17 @@ pub type Cluster {
   pub readonly confirmed: Set<EntryId> = Set(),
   desk: Desk,
 }
+  claim every id, stream in @streams { stream.history.stream == id }
+  claim every packet: Packet {
+    if @network.carries(packet) { is_true_to(@streams, packet) }
+  }
 
 pub fn Cluster.new(scenario: Scenario) -> Cluster {
   settings = scenario.settings()
   stream_count = scenario.streams.size
   Cluster {
     network: Network.new(scenario.conditions, scenario.seed),
-    streams: List.filled_by(stream_count, stream => {
-      Stream {
-        replicas: List.filled_by(settings.replicas, id => Replica.new(settings, stream, id)),
-      }
-    }),
+    streams: List.filled_by(stream_count, id => Stream.new(settings, id)),
     servers: List.filled_by(scenario.servers.size, id => {
       Display.new(settings, id, stream_count, scenario.servers[id].sections)
     }),
@@ -68,7 +57,10 @@ fn Cluster.tick_node(edit self, now: Time, node: Address) {
   match node {
     :desk => @desk.tick(now, edit outbox)
     :server(id) => @servers[id].tick(now, edit outbox)
-    :replica(stream, id) => @streams[stream].replicas[id].tick(now, edit outbox)
+    :replica(stream, id) => {
+      @streams[stream].tick(now, id, edit outbox)
+      proof packets_stay_true(old @streams, @streams, stream, id)
+    }
   }
 
   @send(now, node, outbox)
@@ -82,12 +74,8 @@ pub fn Cluster.deliver(edit self, now: Time) -> Address? {
     :desk(stream, id) => if @desk.confirm(now, stream, id, edit outbox) { @confirmed.add(id) }
     :server(id, rounds) => @servers[id].receive(now, rounds, edit outbox)
     :replica(stream, id, message) => {
-      edit group = @streams[stream]
-      edit replica = group.replicas[id]
-      replica.receive(now, message, edit outbox)
-      if replica.is_leader() and group.last_elected.is_below(replica.peer.promised) {
-        group.last_elected = replica.peer.promised
-      }
+      @streams[stream].receive(now, id, message, edit outbox)
+      proof packets_stay_true(old @streams, @streams, stream, id)
     }
   }
 
@@ -118,10 +106,12 @@ fn Cluster.restart(edit self, now: Time, node: Address) {
   match node {
     :desk => panic("no scenario can name the desk")
     :server(id) => @servers[id].restart()
-    :replica(stream, id) => @streams[stream].replicas[id].restart(now)
+    :replica(stream, id) => @streams[stream].restart(now, id)
   }
 }
 
 fn Cluster.send(edit self, now: Time, from: Address, take outbox: Outbox) {
+  proved require every packet in outbox { is_true_to(@streams, packet) }
+
   for packet in take outbox { @network.send(now, from, packet) }
 }

@@ -21,11 +21,17 @@ pub type Desk {
   changes: Map<(ServerId, StreamId), Deque<Entry>> = Map(),
 }
 
+pub spec fn only_submits(outbox: Outbox) -> Bool {
+  every packet in outbox { packet is :replica(_, _, :submit(_)) }
+}
+
 pub fn Desk.new(settings: Settings, stream_count: Size) -> Desk {
   Desk { settings, channels: List.filled(stream_count, Channel { unconfirmed: SortedMap.new() }) }
 }
 
 pub fn Desk.submit(edit self, now: Time, entry: Entry, edit outbox: Outbox) {
+  claim if only_submits(old outbox) { only_submits(outbox) }
+
   if entry.content is :change(change) {
     edit queue = @changes.get_or_insert((change.server, change.section), Deque())
     queue.push_back(entry)
@@ -43,6 +49,8 @@ pub fn Desk.confirm(
   id: EntryId,
   edit outbox: Outbox,
 ) -> Bool {
+  claim if only_submits(old outbox) { only_submits(outbox) }
+
   sent = @channels[stream].unconfirmed.remove(id) else return false
   @channels[stream].confirmations += 1
   if sent.entry.content is :change(change) {
@@ -57,6 +65,8 @@ pub fn Desk.confirm(
 // Sends overdue entries again. A stream gets the oldest, and four more for each that it has just
 // confirmed, so that one that's down or catching up isn't flooded.
 pub fn Desk.tick(edit self, now: Time, edit outbox: Outbox) {
+  claim if only_submits(old outbox) { only_submits(outbox) }
+
   for stream, edit channel in @channels {
     if now < channel.retry_at { continue }
     var budget = 1 + 4 * channel.confirmations

@@ -9,6 +9,10 @@ data Cursor { first: Round = 0, repeat_at: Time = 0s }
 
 pub type Display { pub readonly merge: Merge, settings: Settings, cursors: List<Cursor> }
 
+pub spec fn only_fetches(outbox: Outbox) -> Bool {
+  every packet in outbox { packet is :replica(_, _, :fetch(_)) }
+}
+
 pub fn Display.new(
   settings: Settings,
   id: ServerId,
@@ -26,6 +30,8 @@ pub fn Display.restart(edit self) {
 
 // Repeats unanswered fetches, and starts those for new subscriptions.
 pub fn Display.tick(edit self, now: Time, edit outbox: Outbox) {
+  claim if only_fetches(old outbox) { only_fetches(outbox) }
+
   for stream in 0..@cursors.size {
     if not @merge.follows(stream) {
       @cursors[stream].repeat_at = now
@@ -36,6 +42,8 @@ pub fn Display.tick(edit self, now: Time, edit outbox: Outbox) {
 }
 
 pub fn Display.receive(edit self, now: Time, rounds: Rounds, edit outbox: Outbox) {
+  claim if only_fetches(old outbox) { only_fetches(outbox) }
+
   stream = rounds.stream
   end = rounds.first + rounds.batches.size
 

@@ -3,6 +3,9 @@
 import ./entries { Batch, Entry, EntryId, Round, ServerId, StreamId }
 import ./paxos { Peer, PeerId }
 import ./protocol { Fetch, Outbox, Rounds, Settings, Time, ToReplica, probe_rounds }
+import ./stream_history {
+  StreamHistory, a_packet_lasts, a_paxos_step_is_sound, publishing_is_sound,
+}
 import ./stream_log { StreamLog }
 
 data Pending { entry: Entry, arrived_in: Round }
@@ -19,41 +22,118 @@ pub type Replica {
   pub readonly stream: StreamId,
   pub readonly peer: Peer,
   pub readonly log: StreamLog,
-  settings: Settings,
+  pub readonly settings: Settings,
   memory: Memory,
+}
+
+// The history is sound, and accounts for all that this replica holds.
+pub spec fn Replica.fits(self, history: StreamHistory) -> Bool {
+  history.is_sound()
+    and history.stream == @stream
+    and history.paxos.explains(@peer)
+    and @log.rounds.is_prefix_of(history.rounds)
+    and every _, pending in @memory.pending {
+      history.was_offered_by(pending.entry, pending.arrived_in)
+    }
+}
+
+// What every step keeps true. The history's log grows only when this replica's outgrows it.
+pub spec fn Replica.steps_from(
+  self,
+  before: Replica,
+  earlier: StreamHistory,
+  history: StreamHistory,
+) -> Bool {
+  @peer.id == before.peer.id
+    and @settings == before.settings
+    and @fits(history)
+    and earlier.leads_to(history, @peer.id)
+    and before.log.rounds.size <= @log.rounds.size
+    and history.rounds.size == max(earlier.rounds.size, @log.rounds.size)
+    and every round, batch in before.peer.committed { @peer.committed.get(round) == batch }
 }
 
 // The first replica campaigns at once, so that a run doesn't begin with a timeout.
 pub fn Replica.new(settings: Settings, stream: StreamId, id: PeerId) -> Replica {
+  claim result.peer.id == id and result.settings == settings
+  claim result.fits(StreamHistory.at_start(stream, settings.replicas))
+
   memory = Memory { campaign_at: if id == 0 { 0s } else { settings.election_timeout() } }
   peer = Peer.new(id, settings.replicas, settings.repair_window())
   Replica { stream, peer, log: StreamLog.new(), settings, memory }
 }
 
 pub fn Replica.restart(edit self, now: Time) {
+  claim every history: StreamHistory {
+    if (old self).fits(history) { @steps_from(old self, history, history) }
+  }
+
   @peer.crash()
   @memory = Memory { campaign_at: now + @settings.election_timeout() }
 }
 
 pub fn Replica.is_leader(self) -> Bool { @peer.next_round() is not none }
 
-pub fn Replica.tick(edit self, now: Time, edit outbox: Outbox) {
-  if @peer.is_follower() and now >= @memory.campaign_at { @peer.campaign() }
+pub fn Replica.tick(
+  edit self,
+  now: Time,
+  edit outbox: Outbox,
+  edit history: ProofOnly<StreamHistory>,
+) {
+  proved require @fits(history), outbox.is_empty()
+  claim @steps_from(old self, old history, history) and history.justifies_all(outbox)
+  claim history.offers == (old history).offers
+
+  if @peer.is_follower() and now >= @memory.campaign_at {
+    @peer.campaign()
+    spec later = history.paxos.with_promise_of(@peer)
+    proof a_paxos_step_is_sound(history, later, @peer.id)
+    history = proof_only(history.with_paxos(later))
+  }
+
   if now >= @memory.announce_at and @peer.announcement() is some(message) {
     @broadcast(message, edit outbox)
     @memory.announce_at = now + @settings.retry_after()
   }
 
   while @peer.next_round() is some(round) and round < @settings.round_at(now) {
-    proposal = @peer.propose(@batch_for(round))
-    for entry in proposal.batch { @memory.pending.swap_remove(entry.id) }
-    @broadcast(:accept(proposal), edit outbox)
+    invariant @steps_from(old self, old history, history) and history.justifies_all(outbox)
+    invariant history.offers == (old history).offers
+      and history.paxos.votes == (old history).paxos.votes
+
+    @propose(round, edit outbox, edit history)
   }
+}
+
+fn Replica.propose(
+  edit self,
+  round: Round,
+  edit outbox: Outbox,
+  edit history: ProofOnly<StreamHistory>,
+) {
+  proved require @fits(history), history.justifies_all(outbox), @peer.next_round() == round
+  claim @steps_from(old self, old history, history) and history.justifies_all(outbox)
+  claim history.offers == (old history).offers and history.paxos.votes == (old history).paxos.votes
+
+  proposal = @peer.propose(@batch_for(round))
+  spec later = history.with_paxos(history.paxos.with_proposal(proposal))
+  proof a_paxos_step_is_sound(history, later.paxos, @peer.id)
+  prove every packet in outbox { later.justifies(packet) } by {
+    a_packet_lasts(history, later, @peer.id, packet)
+  }
+
+  history = proof_only(later)
+  for entry in proposal.batch { @memory.pending.swap_remove(entry.id) }
+  @broadcast(:accept(proposal), edit outbox)
 }
 
 // A leader that's catching up after an outage mustn't put an entry in a round that closed before
 // it arrived, or a comment could get ahead of a ban from long before.
 fn Replica.batch_for(self, round: Round) -> Batch {
+  claim every entry in result {
+    any _, pending in @memory.pending { pending.entry == entry and pending.arrived_in <= round }
+  }
+
   var batch = @memory.pending.filter_map((_, pending) => {
     if pending.arrived_in <= round { some(pending.entry) } else { none }
   })
@@ -62,12 +142,30 @@ fn Replica.batch_for(self, round: Round) -> Batch {
   batch
 }
 
-pub fn Replica.receive(edit self, now: Time, message: ToReplica, edit outbox: Outbox) {
+pub fn Replica.receive(
+  edit self,
+  now: Time,
+  message: ToReplica,
+  edit outbox: Outbox,
+  edit history: ProofOnly<StreamHistory>,
+) {
+  proved require @fits(history), outbox.is_empty()
+  proved require if message is :peer(_, inner) { history.paxos.justifies(inner) }
+  claim @steps_from(old self, old history, history) and history.justifies_all(outbox)
+  claim every offer in history.offers {
+    (old history).offers.has(offer)
+      or (message == :submit(offer.entry)
+        and offer.arrived_in == @settings.round_at(now)
+        and offer.published == history.rounds.size)
+  }
+
   match message {
     :submit(entry) if @log.has(entry.id) => outbox.push(:desk(@stream, entry.id))
     // A follower keeps it too, in case it comes to lead.
     :submit(entry) => if not @memory.pending.has(entry.id) {
-      @memory.pending[entry.id] = Pending { entry, arrived_in: @settings.round_at(now) }
+      arrived_in = @settings.round_at(now)
+      history = proof_only(history.with_offer(entry, arrived_in))
+      @memory.pending[entry.id] = Pending { entry, arrived_in }
     }
     :fetch(fetch) if fetch.first < @log.rounds.size => @answer(fetch, edit outbox)
     :fetch(fetch) => {
@@ -76,8 +174,8 @@ pub fn Replica.receive(edit self, now: Time, message: ToReplica, edit outbox: Ou
       @memory.fetches[fetch.server] = fetch
     }
     :peer(sender, inner) => {
-      @take_part(now, sender, inner, edit outbox)
-      if @log.rounds.size < @peer.first_open { @publish(edit outbox) }
+      @take_part(now, sender, inner, edit outbox, edit history)
+      if @log.rounds.size < @peer.first_open { @publish(edit outbox, edit history) }
     }
   }
 }
@@ -88,8 +186,17 @@ fn Replica.take_part(
   sender: PeerId,
   message: paxos.Message,
   edit outbox: Outbox,
+  edit history: ProofOnly<StreamHistory>,
 ) {
-  match @peer.receive(message) {
+  proved require @fits(history), outbox.is_empty(), history.paxos.justifies(message)
+  claim @steps_from(old self, old history, history) and history.justifies_all(outbox)
+  claim history.offers == (old history).offers
+
+  reaction = @peer.receive(message)
+  spec later = history.paxos.after(@peer, message)
+  proof a_paxos_step_is_sound(history, later, @peer.id)
+  history = proof_only(history.with_paxos(later))
+  match reaction {
     :nothing => {}
     :reply(reply) => {
       // A peer only replies to the candidate or leader that it backs, so that one is alive.
@@ -102,9 +209,24 @@ fn Replica.take_part(
 }
 
 // Moves newly committed rounds to the log, and tells those who are waiting for them.
-fn Replica.publish(edit self, edit outbox: Outbox) {
+fn Replica.publish(edit self, edit outbox: Outbox, edit history: ProofOnly<StreamHistory>) {
+  proved require @fits(history), history.justifies_all(outbox), @log.rounds.size <= @peer.first_open
+  claim @steps_from(old self, old history, history) and history.justifies_all(outbox)
+  claim history.offers == (old history).offers and identical(history.paxos, (old history).paxos)
+
+  // Nothing that could be published is held back.
+  claim @log.rounds.size == @peer.first_open
+
   for round in @log.rounds.size..@peer.first_open {
-    @log.append(@peer.committed[round])
+    invariant @log.rounds.size == round and identical(@peer, old @peer)
+    invariant @steps_from(old self, old history, history) and history.justifies_all(outbox)
+    invariant history.offers == (old history).offers
+      and identical(history.paxos, (old history).paxos)
+
+    batch = @peer.committed[round]
+    proof publishing_is_sound(history, round, batch)
+    history = proof_only(history.with_published(round, batch))
+    @log.append(batch)
     for entry in @log.rounds[round] {
       @memory.pending.swap_remove(entry.id)
       outbox.push(:desk(@stream, entry.id))
@@ -119,6 +241,10 @@ fn Replica.publish(edit self, edit outbox: Outbox) {
 }
 
 fn Replica.answer(self, fetch: Fetch, edit outbox: Outbox) {
+  claim every history: StreamHistory {
+    if @fits(history) and history.justifies_all(old outbox) { history.justifies_all(outbox) }
+  }
+
   ready = @log.rounds[fetch.first..]
   batches = if fetch.is_probe { ready.first_items(probe_rounds) } else { ready }
   outbox.push(:server(fetch.server, Rounds { stream: @stream, first: fetch.first, batches }))

@@ -9,12 +9,14 @@ fn lone_leader() -> Replica {
 // Hands over the messages, ticks, and returns what the replica sends to anyone but itself.
 fn Replica.step(edit self, now: Time, messages: [ToReplica]) -> Outbox {
   var outbox: Outbox = [], sent: Outbox = []
-  for message in messages { @receive(now, message, edit outbox) }
-  @tick(now, edit outbox)
+  var history: ProofOnly<StreamHistory> =
+    proof_only(StreamHistory.at_start(@stream, @settings.replicas))
+  for message in messages { @receive(now, message, edit outbox, edit history) }
+  @tick(now, edit outbox, edit history)
   while not outbox.is_empty() {
     packet = outbox.remove(0)
     if packet is :replica(_, to, message) and to == @peer.id {
-      @receive(now, message, edit outbox)
+      @receive(now, message, edit outbox, edit history)
     } else {
       sent.push(packet)
     }

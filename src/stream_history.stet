@@ -84,6 +84,7 @@ pub spec fn StreamHistory.leads_to(self, later: StreamHistory, actor: PeerId) ->
   later.stream == @stream
     and @paxos.leads_to(later.paxos, actor)
     and @rounds.is_prefix_of(later.rounds)
+    and every offer in @offers { later.offers.has(offer) }
 }
 
 pub proof fn a_packet_lasts(
@@ -98,6 +99,10 @@ pub proof fn a_packet_lasts(
   if packet is :replica(_, _, :peer(_, message)) {
     paxos.a_message_lasts(history.paxos, later.paxos, actor, message)
   }
+}
+
+pub spec fn StreamHistory.with_offer(self, entry: Entry, arrived_in: Round) -> StreamHistory {
+  StreamHistory { ..self, offers: @offers + [Offer { entry, arrived_in, published: @rounds.size }] }
 }
 
 pub spec fn StreamHistory.with_paxos(self, later: paxos.History) -> StreamHistory {

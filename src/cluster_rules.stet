@@ -1,0 +1,34 @@
+// Why the nodes keep the rules together: each packet in flight is true to the history of the stream
+// that it's about, and no step of any node can make it false.
+part of cluster
+
+spec fn is_true_to(streams: [Stream], packet: Packet) -> Bool {
+  match packet {
+    :replica(_, _, :submit(_) | :fetch(_)) => true
+    :replica(stream, _, :peer(_, _)) | :desk(stream, _) =>
+      stream < streams.size and streams[stream].history.justifies(packet)
+    :server(_, answer) =>
+      answer.stream < streams.size and streams[answer.stream].history.justifies(packet)
+  }
+}
+
+// A replica of one stream has taken a step.
+spec fn leads_to(streams: [Stream], later: [Stream], stream: StreamId, actor: PeerId) -> Bool {
+  later.size == streams.size
+    and stream < streams.size
+    and streams[stream].history.leads_to(later[stream].history, actor)
+    and every other in 0..streams.size {
+      other == stream or identical(later[other].history, streams[other].history)
+    }
+}
+
+proof fn packets_stay_true(streams: [Stream], later: [Stream], stream: StreamId, actor: PeerId) {
+  require leads_to(streams, later, stream, actor)
+  claim every packet: Packet {
+    if is_true_to(streams, packet) { is_true_to(later, packet) }
+  } by {
+    if streams[stream].history.justifies(packet) {
+      a_packet_lasts(streams[stream].history, later[stream].history, actor, packet)
+    }
+  }
+}

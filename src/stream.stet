@@ -1,0 +1,106 @@
+// All the replicas of one stream.
+import ./entries { Batch, Round, StreamId }
+import ./paxos { Ballot, PeerId }
+import ./protocol { Outbox, Packet, Settings, Time, ToReplica }
+import ./replica { Replica }
+import ./stream_history { StreamHistory, a_packet_lasts }
+
+pub type Stream {
+  pub readonly replicas: List<Replica>,
+  // The highest ballot that has won.
+  pub readonly last_elected: Ballot = Ballot { attempt: 0, owner: 0 },
+  pub readonly history: ProofOnly<StreamHistory>,
+}
+  claim every id, replica in @replicas { replica.peer.id == id and replica.fits(@history) }
+
+  // Each replica's log is the start of one common log, and some replica has all of that.
+  claim every replica in @replicas { replica.log.rounds.is_prefix_of(@history.rounds) }
+  claim any replica in @replicas { replica.log.rounds == @history.rounds }
+
+  // No replica changes or drops a round that it has committed or published.
+  claim every method {
+    @replicas.size == (old @replicas).size and every id, before in old @replicas {
+      before.log.rounds.is_prefix_of(@replicas[id].log.rounds)
+        and before.settings == @replicas[id].settings
+        and every round, batch in before.peer.committed {
+          @replicas[id].peer.committed.get(round) == batch
+        }
+    }
+  }
+
+pub fn Stream.new(settings: Settings, id: StreamId) -> Stream {
+  claim identical(result.history, StreamHistory.at_start(id, settings.replicas))
+
+  Stream {
+    replicas: List.filled_by(settings.replicas, peer => Replica.new(settings, id, peer)),
+    history: proof_only(StreamHistory.at_start(id, settings.replicas)),
+  }
+}
+
+// The round as it's published by now, if any replica has got that far.
+pub fn Stream.published(self, round: Round) -> Batch? {
+  claim result == @history.rounds.get(round)
+
+  for replica in @replicas {
+    if replica.log.rounds.get(round) is some(batch) { return batch }
+  }
+
+  none
+}
+
+pub fn Stream.restart(edit self, now: Time, id: PeerId) { @replicas[id].restart(now) }
+
+pub fn Stream.tick(edit self, now: Time, id: PeerId, edit outbox: Outbox) {
+  proved require outbox.is_empty()
+  claim (old @history).leads_to(@history, id) and @history.justifies_all(outbox)
+  claim @history.offers == (old @history).offers
+
+  @replicas[id].tick(now, edit outbox, edit @history)
+  proof others_still_fit(old @replicas, old @history, @history, id)
+}
+
+pub fn Stream.receive(edit self, now: Time, id: PeerId, message: ToReplica, edit outbox: Outbox) {
+  proved require outbox.is_empty()
+  proved require if message is :peer(_, inner) { @history.paxos.justifies(inner) }
+  claim (old @history).leads_to(@history, id) and @history.justifies_all(outbox)
+
+  edit replica = @replicas[id]
+  replica.receive(now, message, edit outbox, edit @history)
+  if replica.is_leader() and @last_elected.is_below(replica.peer.promised) {
+    @last_elected = replica.peer.promised
+  }
+
+  proof others_still_fit(old @replicas, old @history, @history, id)
+}
+
+proof fn others_still_fit(
+  replicas: [Replica],
+  history: StreamHistory,
+  later: StreamHistory,
+  actor: PeerId,
+) {
+  require history.leads_to(later, actor), later.is_sound()
+  require every replica in replicas { replica.fits(history) }
+  claim every replica in replicas { replica.peer.id == actor or replica.fits(later) } by {
+    if replica.peer.id != actor {
+      paxos.others_stay_explained(history.paxos, later.paxos, actor, replica.peer)
+    }
+  }
+}
+
+// No two replicas commit or publish different versions of a round.
+pub proof fn replicas_agree(stream: Stream, a: Replica, b: Replica, round: Round, batch: Batch) {
+  require any replica in stream.replicas { identical(replica, a) }
+  require any replica in stream.replicas { identical(replica, b) }
+  claim if a.peer.committed.get(round) == batch and b.peer.committed.get(round) is some(other) {
+    other == batch
+  }
+
+  claim if a.log.rounds.get(round) == batch and b.log.rounds.get(round) is some(other) {
+    other == batch
+  }
+
+  if a.peer.committed.get(round) == batch and b.peer.committed.get(round) is some(other) {
+    paxos.only_one_is_chosen(stream.history.paxos, round, batch, other)
+  }
+}
