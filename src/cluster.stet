@@ -2,6 +2,7 @@
 import ./desk { Desk }
 import ./display { Display }
 import ./entries { Entry, EntryId, StreamId }
+import ./merge { History, a_feed_stays_faithful }
 import ./network { Fault, Network }
 import ./paxos { PeerId }
 import ./protocol { Address, Outbox, Packet, Time }
@@ -21,6 +22,20 @@ pub type Cluster {
   claim every id, stream in @streams { stream.history.stream == id }
   claim every packet: Packet {
     if @network.carries(packet) { is_true_to(@streams, packet) }
+  }
+
+  // Each feed holds just what its server is owed of the logs, as they are at this moment.
+  claim every id, server in @servers {
+    server.merge.server == id
+      and server.merge.stream_count == @streams.size
+      and server.merge.is_faithful(published(@streams))
+  }
+
+  // No log or feed ever takes anything back.
+  claim every method {
+    published(old @streams).grows_to(published(@streams))
+      and @servers.size == (old @servers).size
+      and every id, server in @servers { server.merge.continues((old @servers)[id].merge) }
   }
 
 pub fn Cluster.new(scenario: Scenario) -> Cluster {
@@ -60,6 +75,7 @@ fn Cluster.tick_node(edit self, now: Time, node: Address) {
     :replica(stream, id) => {
       @streams[stream].tick(now, id, edit outbox)
       proof packets_stay_true(old @streams, @streams, stream, id)
+      proof feeds_stay_faithful(@servers, old @streams, @streams, stream, id)
     }
   }
 
@@ -76,6 +92,7 @@ pub fn Cluster.deliver(edit self, now: Time) -> Address? {
     :replica(stream, id, message) => {
       @streams[stream].receive(now, id, message, edit outbox)
       proof packets_stay_true(old @streams, @streams, stream, id)
+      proof feeds_stay_faithful(@servers, old @streams, @streams, stream, id)
     }
   }
 

@@ -2,6 +2,10 @@
 // that it's about, and no step of any node can make it false.
 part of cluster
 
+pub spec fn published(streams: [Stream]) -> History {
+  History { logs: streams.map(stream => stream.history.rounds) }
+}
+
 spec fn is_true_to(streams: [Stream], packet: Packet) -> Bool {
   match packet {
     :replica(_, _, :submit(_) | :fetch(_)) => true
@@ -30,5 +34,20 @@ proof fn packets_stay_true(streams: [Stream], later: [Stream], stream: StreamId,
     if streams[stream].history.justifies(packet) {
       a_packet_lasts(streams[stream].history, later[stream].history, actor, packet)
     }
+  }
+}
+
+proof fn feeds_stay_faithful(
+  servers: [Display],
+  streams: [Stream],
+  later: [Stream],
+  stream: StreamId,
+  actor: PeerId,
+) {
+  require leads_to(streams, later, stream, actor)
+  require every server in servers { server.merge.is_faithful(published(streams)) }
+  claim published(streams).grows_to(published(later))
+  claim every server in servers { server.merge.is_faithful(published(later)) } by {
+    a_feed_stays_faithful(server.merge, published(streams), published(later))
   }
 }

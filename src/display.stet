@@ -1,16 +1,22 @@
 // A display server. It keeps a fetch waiting at the replicas of each stream that it follows, and
 // merges what they send.
 import ./entries { Round, ServerId, StreamId }
-import ./merge { Merge, Position }
+import ./merge { History, Merge, Position }
 import ./protocol { Fetch, Outbox, Rounds, Settings, Time }
 
 // Where the latest fetch from a stream began, and when to repeat it.
 data Cursor { first: Round = 0, repeat_at: Time = 0s }
 
 pub type Display { pub readonly merge: Merge, settings: Settings, cursors: List<Cursor> }
+  claim every method { @merge.continues(old @merge) }
 
 pub spec fn only_fetches(outbox: Outbox) -> Bool {
   every packet in outbox { packet is :replica(_, _, :fetch(_)) }
+}
+
+pub spec fn is_part_of(history: History, rounds: Rounds) -> Bool {
+  history.logs.get(rounds.stream) is some(log)
+    and every offset, batch in rounds.batches { log.get(rounds.first + offset) == batch }
 }
 
 pub fn Display.new(
@@ -19,11 +25,22 @@ pub fn Display.new(
   stream_count: Size,
   sections: [StreamId],
 ) -> Display {
+  claim result.merge.server == id and result.merge.stream_count == stream_count
+  claim every section: StreamId {
+    result.merge.first_sections.has(section) == sections.has(section)
+  }
+
+  claim every history: History { result.merge.is_faithful(history) }
+
   merge = Merge.new(id, stream_count, Set.of(sections))
   Display { merge, settings, cursors: List.filled(stream_count, Cursor {}) }
 }
 
 pub fn Display.restart(edit self) {
+  claim every history: History {
+    if (old @merge).is_faithful(history) { @merge.is_faithful(history) }
+  }
+
   @merge.crash()
   for edit cursor in @cursors { cursor = Cursor {} }
 }
@@ -31,6 +48,9 @@ pub fn Display.restart(edit self) {
 // Repeats unanswered fetches, and starts those for new subscriptions.
 pub fn Display.tick(edit self, now: Time, edit outbox: Outbox) {
   claim if only_fetches(old outbox) { only_fetches(outbox) }
+
+  // No timeout moves a feed on.
+  claim identical(@merge, old @merge)
 
   for stream in 0..@cursors.size {
     if not @merge.follows(stream) {
@@ -43,6 +63,11 @@ pub fn Display.tick(edit self, now: Time, edit outbox: Outbox) {
 
 pub fn Display.receive(edit self, now: Time, rounds: Rounds, edit outbox: Outbox) {
   claim if only_fetches(old outbox) { only_fetches(outbox) }
+  claim every history: History {
+    if (old @merge).is_faithful(history) and is_part_of(history, rounds) {
+      @merge.is_faithful(history)
+    }
+  }
 
   stream = rounds.stream
   end = rounds.first + rounds.batches.size
@@ -51,6 +76,13 @@ pub fn Display.receive(edit self, now: Time, rounds: Rounds, edit outbox: Outbox
   if not (rounds.first <= @first_missing(stream) < end) { return }
 
   for offset, batch in rounds.batches {
+    invariant @merge.continues(old @merge)
+    invariant every history: History {
+      if (old @merge).is_faithful(history) and is_part_of(history, rounds) {
+        @merge.is_faithful(history)
+      }
+    }
+
     @merge.receive(Position { round: rounds.first + offset, stream }, batch)
   }
 

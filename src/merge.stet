@@ -21,7 +21,7 @@ pub type Merge {
   pub readonly feed: List<Delivery>,  // Skips are left out.
   sections: Set<StreamId>,
   inbox: Map<Position, Batch>,  // Committed rounds that arrived before their turn.
-  first_sections: ProofOnly<Set<StreamId>>,
+  pub readonly first_sections: ProofOnly<Set<StreamId>>,
 }
   claim every method {
     @server == old @server

@@ -1,8 +1,18 @@
 // What a feed should hold, given what the streams committed.
 part of merge
 
-// The rounds that the streams have committed, or ever will.
-pub type History = Map<Position, Batch>
+// The rounds that the streams have published, by stream and round.
+pub spec data History { logs: List<List<Batch>> }
+
+pub spec fn History.get(self, position: Position) -> Batch? {
+  log = try @logs.get(position.stream)
+  log.get(position.round)
+}
+
+pub spec fn History.grows_to(self, later: History) -> Bool {
+  later.logs.size == @logs.size
+    and every stream, log in @logs { log.is_prefix_of(later.logs[stream]) }
+}
 
 // Whether a server follows a section after these entries. Its last change decides.
 pub spec fn follows_after(
@@ -72,6 +82,66 @@ pub spec fn Merge.is_faithful(self, history: History) -> Bool {
     and every position, batch in @inbox { history.get(position) == batch }
 }
 
+proof fn subscriptions_are_settled(
+  history: History,
+  later: History,
+  rounds: Int,
+  server: ServerId,
+  section: StreamId,
+  at_first: Bool,
+) {
+  require history.grows_to(later)
+  require rounds <= 0 or (history.logs.get(moderation) is some(log) and rounds <= log.size)
+  claim follows_after_rounds(later, rounds, server, section, at_first)
+    == follows_after_rounds(history, rounds, server, section, at_first)
+}
+
+// Nothing that's published later changes what a server was owed in the turns that it has passed.
+pub proof fn a_feed_stays_faithful(merge: Merge, history: History, later: History) {
+  require merge.is_faithful(history), history.grows_to(later)
+  claim merge.is_faithful(later)
+
+  spec passed = if merge.next.stream == moderation {
+    merge.next.round
+  } else {
+    merge.next.round + 1
+  }
+
+  if Round.of(passed - 1) is some(round) {
+    prove history.get(Position { round, stream: moderation }) is not none
+  }
+
+  prove every section: StreamId {
+    every rounds in 0..=passed {
+      follows_after_rounds(later, rounds, merge.server, section, merge.first_sections.has(section))
+        == follows_after_rounds(
+          history,
+          rounds,
+          merge.server,
+          section,
+          merge.first_sections.has(section),
+        )
+    }
+  } by {
+    subscriptions_are_settled(
+      history,
+      later,
+      rounds,
+      merge.server,
+      section,
+      merge.first_sections.has(section),
+    )
+  }
+}
+
+// It's the same server, and it has taken back nothing that it showed.
+pub spec fn Merge.continues(self, before: Merge) -> Bool {
+  @server == before.server
+    and @stream_count == before.stream_count
+    and identical(@first_sections, before.first_sections)
+    and before.feed.is_prefix_of(@feed)
+}
+
 // Where an entry is in a feed.
 pub data Place { delivery: Size, index: Size }
 
@@ -88,11 +158,13 @@ pub spec fn holds(batch: [Entry], index: Int, id: EntryId) -> Bool {
 }
 
 pub spec fn has_no_repeats(history: History) -> Bool {
-  every position, batch in history {
-    every other_position, other_batch in history {
-      every i, entry in batch {
-        every j, other in other_batch {
-          if entry.id == other.id { position == other_position and i == j }
+  every position: Position {
+    every other_position: Position {
+      if history.get(position) is some(batch) and history.get(other_position) is some(other_batch) {
+        every i, entry in batch {
+          every j, other in other_batch {
+            if entry.id == other.id { position == other_position and i == j }
+          }
         }
       }
     }
