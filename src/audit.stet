@@ -43,7 +43,7 @@ pub fn Evidence.of(outcome: Outcome) -> Evidence {
         has_passed_early: outcome.lookouts[server.merge.server].has_passed_early,
       }
     }),
-    confirmed: cluster.confirmed,
+    confirmed: cluster.desk.confirmed,
   }
 }
 

@@ -1,5 +1,5 @@
 // All of the nodes, joined by the simulated network.
-import ./desk { Desk }
+import ./desk { Desk, Submission }
 import ./display { Display }
 import ./entries { Entry, EntryId, StreamId }
 import ./merge { History, a_feed_stays_faithful }
@@ -16,8 +16,7 @@ pub type Cluster {
   pub readonly network: Network,
   pub readonly streams: List<Stream>,
   pub readonly servers: List<Display>,
-  pub readonly confirmed: Set<EntryId> = Set(),
-  desk: Desk,
+  pub readonly desk: Desk,
 }
   claim every id, stream in @streams { stream.history.stream == id }
   claim every packet: Packet {
@@ -31,6 +30,9 @@ pub type Cluster {
       and server.merge.is_faithful(published(@streams))
   }
 
+  // Only `submit` submits.
+  claim every method except [submit] { identical(@desk.submissions, old @desk.submissions) }
+
   // No log or feed ever takes anything back.
   claim every method {
     published(old @streams).grows_to(published(@streams))
@@ -39,6 +41,8 @@ pub type Cluster {
   }
 
 pub fn Cluster.new(scenario: Scenario) -> Cluster {
+  claim result.has_played(scenario, 0)
+
   settings = scenario.settings()
   stream_count = scenario.streams.size
   Cluster {
@@ -52,6 +56,12 @@ pub fn Cluster.new(scenario: Scenario) -> Cluster {
 }
 
 pub fn Cluster.submit(edit self, now: Time, entry: Entry) {
+  proved require every id, _ in @desk.submissions { id < entry.id }
+  claim identical(@desk.submissions, (old @desk.submissions).with_entry(entry.id, Submission {
+    entry,
+    at: now,
+  }))
+
   var outbox: Outbox = []
   @desk.submit(now, entry, edit outbox)
   @send(now, :desk, outbox)
@@ -87,7 +97,7 @@ pub fn Cluster.deliver(edit self, now: Time) -> Address? {
   packet = try @network.receive(now)
   var outbox: Outbox = []
   match packet {
-    :desk(stream, id) => if @desk.confirm(now, stream, id, edit outbox) { @confirmed.add(id) }
+    :desk(stream, id) => @desk.confirm(now, stream, id, edit outbox)
     :server(id, rounds) => @servers[id].receive(now, rounds, edit outbox)
     :replica(stream, id, message) => {
       @streams[stream].receive(now, id, message, edit outbox)

@@ -26,7 +26,7 @@ test "entries get from the desk to the servers that follow their streams" {
   cluster.submit(0s, comment(0))
   cluster.submit(0s, ban(1))
   cluster.run_second(0)
-  expect cluster.feeds() == [[1, 0], [1]] and cluster.confirmed == Set.of([0, 1])
+  expect cluster.feeds() == [[1, 0], [1]] and cluster.desk.confirmed == Set.of([0, 1])
 }
 
 test "a stream outlives its leader" {

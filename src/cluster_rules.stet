@@ -51,3 +51,24 @@ proof fn feeds_stay_faithful(
     a_feed_stays_faithful(server.merge, published(streams), published(later))
   }
 }
+
+// The servers began as the scenario says, and the desk was given just the entries of its first
+// events, each at its time.
+pub spec fn Cluster.has_played(self, scenario: Scenario, event_count: Int) -> Bool {
+  @streams.size == scenario.streams.size
+    and @servers.size == scenario.servers.size
+    and (every id, server in @servers {
+      every section: StreamId {
+        server.merge.first_sections.has(section) == scenario.servers[id].sections.has(section)
+      }
+    })
+    and every id: EntryId {
+      if id < event_count
+          and scenario.events.get(id) is some(event)
+          and event.action is :submit(content) {
+        @desk.submissions.get(id) == Submission { entry: Entry { id, content }, at: event.at }
+      } else {
+        not @desk.submissions.has(id)
+      }
+    }
+}

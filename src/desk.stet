@@ -3,6 +3,8 @@ import sorted { SortedMap }
 import ./entries { Entry, EntryId, ServerId, StreamId }
 import ./protocol { Outbox, Settings, Time }
 
+part desk_rules
+
 data Sent { entry: Entry, overdue_at: Time }
 
 // The desk's dealings with one stream.
@@ -19,19 +21,32 @@ pub type Desk {
   // The changes to one subscription go out one at a time, or a leave could overtake the subscribe
   // that it was meant to end. The first in each queue has been sent.
   changes: Map<(ServerId, StreamId), Deque<Entry>> = Map(),
+  pub readonly confirmed: Set<EntryId> = Set(),
+  pub readonly submissions: ProofOnly<SpecMap<EntryId, Submission>> = proof_only(SpecMap()),
 }
-
-pub spec fn only_submits(outbox: Outbox) -> Bool {
-  every packet in outbox { packet is :replica(_, _, :submit(_)) }
-}
+  claim every id, submission in @submissions { submission.entry.id == id }
+  claim every id in @confirmed { @submissions.has(id) }
+  claim every channel in @channels { channel.unconfirmed.is_valid() }
+  claim @awaits_only_what_it_may_send()
+  claim @queues_are_in_order()
+  claim @queues_every_open_change()
 
 pub fn Desk.new(settings: Settings, stream_count: Size) -> Desk {
+  claim result.confirmed.is_empty() and every id: EntryId { not result.submissions.has(id) }
+
   Desk { settings, channels: List.filled(stream_count, Channel { unconfirmed: SortedMap.new() }) }
 }
 
 pub fn Desk.submit(edit self, now: Time, entry: Entry, edit outbox: Outbox) {
-  claim if only_submits(old outbox) { only_submits(outbox) }
+  proved require every id, _ in @submissions { id < entry.id }
+  claim identical(@submissions, (old @submissions).with_entry(entry.id, Submission {
+    entry,
+    at: now,
+  }))
 
+  claim if (old outbox).is_empty() { @justifies_all(outbox) }
+
+  @submissions = proof_only(@submissions.with_entry(entry.id, Submission { entry, at: now }))
   if entry.content is :change(change) {
     edit queue = @changes.get_or_insert((change.server, change.section), Deque())
     queue.push_back(entry)
@@ -41,40 +56,51 @@ pub fn Desk.submit(edit self, now: Time, entry: Entry, edit outbox: Outbox) {
   @send(now, entry, edit outbox)
 }
 
-// Returns whether this is the entry's first confirmation.
-pub fn Desk.confirm(
-  edit self,
-  now: Time,
-  stream: StreamId,
-  id: EntryId,
-  edit outbox: Outbox,
-) -> Bool {
-  claim if only_submits(old outbox) { only_submits(outbox) }
+pub fn Desk.confirm(edit self, now: Time, stream: StreamId, id: EntryId, edit outbox: Outbox) {
+  claim if (old outbox).is_empty() { @justifies_all(outbox) }
+  claim every other in old @confirmed { @confirmed.has(other) }
 
-  sent = @channels[stream].unconfirmed.remove(id) else return false
+  // It takes only the word of the entry's own stream.
+  claim every other in @confirmed {
+    (old @confirmed).has(other)
+      or (other == id
+        and @submissions.get(id) is some(submission)
+        and submission.entry.content.stream() == stream)
+  }
+
+  sent = @channels[stream].unconfirmed.remove(id) else return
+  @confirmed.add(id)
   @channels[stream].confirmations += 1
   if sent.entry.content is :change(change) {
     key = (change.server, change.section)
     @changes[key].pop_front()
     if @changes[key].first() is some(next) { @send(now, next, edit outbox) }
   }
-
-  true
 }
 
 // Sends overdue entries again. A stream gets the oldest, and four more for each that it has just
 // confirmed, so that one that's down or catching up isn't flooded.
 pub fn Desk.tick(edit self, now: Time, edit outbox: Outbox) {
-  claim if only_submits(old outbox) { only_submits(outbox) }
+  claim if (old outbox).is_empty() { @justifies_all(outbox) }
 
   for stream, edit channel in @channels {
+    invariant if (old outbox).is_empty() { (old self).justifies_all(outbox) }
+
     if now < channel.retry_at { continue }
-    var budget = 1 + 4 * channel.confirmations
-    for (_, sent) in channel.unconfirmed.pairs() {
-      if now < sent.overdue_at { continue }
-      @settings.send_to_stream(stream, :submit(sent.entry), edit outbox)
-      budget -= 1
-      if budget == 0 { break }
+    prove identical(channel, (old @channels)[stream])
+    prove every each in channel.unconfirmed.entries() {
+      channel.unconfirmed.get(each.key) == each.value
+    }
+
+    prove every each in channel.unconfirmed.entries() {
+      (old self).may_send(each.value.entry) and each.value.entry.content.stream() == stream
+    }
+
+    for entry in channel.overdue(now, 1 + 4 * channel.confirmations) {
+      invariant if (old outbox).is_empty() { (old self).justifies_all(outbox) }
+
+      prove (old self).may_send(entry) and entry.content.stream() == stream
+      @settings.send_to_stream(stream, :submit(entry), edit outbox)
     }
 
     channel.retry_at = now + @settings.retry_after()
@@ -82,7 +108,26 @@ pub fn Desk.tick(edit self, now: Time, edit outbox: Outbox) {
   }
 }
 
+// The oldest of the overdue entries.
+fn Channel.overdue(self, now: Time, limit: Int) -> List<Entry> {
+  proved require @unconfirmed.is_valid()
+  claim every entry in result {
+    any each in @unconfirmed.entries() { each.value.entry == entry }
+  }
+
+  var overdue = List<Entry>()
+  for each in @unconfirmed.iter() {
+    if now >= each.value.overdue_at { overdue.push(each.value.entry) }
+    if overdue.size == limit { break }
+  }
+
+  overdue
+}
+
 fn Desk.send(edit self, now: Time, entry: Entry, edit outbox: Outbox) {
+  proved require @may_send(entry), @is_at_front(entry)
+  claim if (old outbox).is_empty() { @justifies_all(outbox) }
+
   stream = entry.content.stream()
   _ = @channels[stream].unconfirmed.put(entry.id, Sent {
     entry,

@@ -15,8 +15,8 @@ test "a silent stream is probed with one entry, and gets more once it answers" {
   expect drain(edit outbox) == [0, 1, 2, 3, 4, 5, 6]
   desk.tick(1s, edit outbox)
   expect drain(edit outbox) == [0]
-  expect desk.confirm(1s, sport, 0, edit outbox)
-  expect not desk.confirm(1s, sport, 0, edit outbox)
+  for _ in 0..2 { desk.confirm(1s, sport, 0, edit outbox) }
+  expect desk.confirmed == Set.of([0])
   desk.tick(2s, edit outbox)
   expect drain(edit outbox) == [1, 2, 3, 4, 5]
 }
@@ -28,6 +28,6 @@ test "a change waits for the one before it, if it's to the same subscription" {
   }
 
   expect drain(edit outbox) == [0, 2]
-  expect desk.confirm(0s, moderation, 0, edit outbox)
-  expect drain(edit outbox) == [1]
+  desk.confirm(0s, moderation, 0, edit outbox)
+  expect desk.confirmed == Set.of([0]) and drain(edit outbox) == [1]
 }

@@ -25,3 +25,12 @@ pub fn Content.stream(self) -> StreamId {
     :ban(_) | :change(_) => moderation
   }
 }
+
+// Whether this is a change that was asked for before the other, to the same subscription.
+pub spec fn Entry.must_precede(self, other: Entry) -> Bool {
+  @id < other.id
+    and @content is :change(mine)
+    and other.content is :change(theirs)
+    and mine.server == theirs.server
+    and mine.section == theirs.section
+}

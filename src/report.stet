@@ -20,7 +20,7 @@ pub fn report(scenario: Scenario, outcome: Outcome, broken: [Rule]) -> Text {
     "{if outcome.is_stalled { "Stalled" } else { "Settled" }} at {seconds(outcome.ended_at)}"
   )
   text.add(
-    " with seed {scenario.seed}. Entries confirmed: {outcome.cluster.confirmed.size} of {submitted}.\n"
+    " with seed {scenario.seed}. Entries confirmed: {outcome.cluster.desk.confirmed.size} of {submitted}.\n"
   )
   for rule in Rule.all {
     text.add("{if broken.has(rule) { "BROKEN" } else { "ok" }}: {rule.wording}\n")

@@ -24,6 +24,8 @@ pub data OutOfTime {}
 // A run ends when every event is over, every entry is confirmed and every server has caught up. It
 // ends as stalled if, after the last event, it comes no nearer to that for a long time.
 pub fn run(scenario: Scenario) -> Outcome {
+  claim if succeeds { result.cluster.has_played(scenario, scenario.events.size) }
+
   var simulation = Simulation.new(scenario)
   loop {
     simulation.step()
@@ -80,6 +82,8 @@ type Simulation {
   last_rounds_to_go: Int = 0,
   last_progress: Time = 0s,
 }
+  claim @cluster.has_played(@scenario, @next_event)
+  claim every method { identical(@scenario, old @scenario) }
 
 fn Simulation.new(scenario: Scenario) -> Simulation {
   Simulation {
@@ -99,7 +103,7 @@ fn Simulation.is_script_over(self) -> Bool {
 }
 
 fn Simulation.is_settled(self) -> Bool {
-  @cluster.confirmed.size == @submitted and @rounds_to_go() == 0
+  @cluster.desk.confirmed.size == @submitted and @rounds_to_go() == 0
 }
 
 fn Simulation.is_stalled(self) -> Bool { @now >= @last_progress + @patience }
@@ -119,8 +123,7 @@ fn Simulation.next_time(self) -> Time {
 // Does everything that happens at this instant.
 fn Simulation.step(edit self) {
   while @scenario.events.get(@next_event)?.at == @now {
-    @play(@next_event)
-    @next_event += 1
+    @play_next_event()
     @move_goal()
   }
 
@@ -135,10 +138,10 @@ fn Simulation.step(edit self) {
     for id in 0..@lookouts.size { @watch(:server(id)) }
   }
 
-  confirmed = @cluster.confirmed.size
+  confirmed = @cluster.desk.confirmed.size
   while @cluster.deliver(@now) is some(node) { @watch(node) }
 
-  if @cluster.confirmed.size > confirmed { @move_goal() }
+  if @cluster.desk.confirmed.size > confirmed { @move_goal() }
 
   if @now == @next_tick {
     @next_tick += tick_length(@scenario)
@@ -158,10 +161,12 @@ fn Simulation.move_goal(edit self) {
   @last_progress = @now
 }
 
-fn Simulation.play(edit self, event: Size) {
-  match @scenario.events[event].action {
+fn Simulation.play_next_event(edit self) {
+  require @scenario.events.get(@next_event)?.at == @now
+
+  match @scenario.events[@next_event].action {
     :submit(content) => {
-      @cluster.submit(@now, Entry { id: event, content })
+      @cluster.submit(@now, Entry { id: @next_event, content })
       @submitted += 1
     }
     :fault(fault, target, lasts) => for node in @cluster.nodes_of(target) {
@@ -172,6 +177,8 @@ fn Simulation.play(edit self, event: Size) {
       }
     }
   }
+
+  @next_event += 1
 }
 
 // A feed that's late now counts as held up until the next tick.
