@@ -1,14 +1,15 @@
 // All of the nodes, joined by the simulated network.
 import ./desk { Desk, Submission }
 import ./display { Display }
-import ./entries { Entry, EntryId, StreamId }
+import ./entries { Batch, Entry, EntryId, StreamId }
 import ./merge { History, a_feed_stays_faithful }
 import ./network { Fault, Network }
 import ./paxos { PeerId }
-import ./protocol { Address, Outbox, Packet, Time }
+import ./protocol { Address, Outbox, Packet, Settings, Time }
 import ./scenario { Scenario, Target }
 import ./stream { Stream }
-import ./stream_history { a_packet_lasts }
+import ./stream_history { Offer, a_packet_lasts }
+import ./stream_log { is_in }
 
 part cluster_rules
 
@@ -17,11 +18,19 @@ pub type Cluster {
   pub readonly streams: List<Stream>,
   pub readonly servers: List<Display>,
   pub readonly desk: Desk,
+  pub readonly settings: ProofOnly<Settings>,
 }
-  claim every id, stream in @streams { stream.history.stream == id }
-  claim every packet: Packet {
-    if @network.carries(packet) { is_true_to(@streams, packet) }
+  claim every id, stream in @streams {
+    stream.history.stream == id
+      and every replica in stream.replicas { replica.settings == @settings }
   }
+  claim every packet: Packet {
+    if @network.carries(packet) {
+      is_true_to(@streams, packet) and is_desks_word(@desk, packet)
+    }
+  }
+  claim are_offers_fair(@streams, @desk, @settings)
+  claim are_confirmed_entries_logged(@desk, @streams)
 
   // Each feed holds just what its server is owed of the logs, as they are at this moment.
   claim every id, server in @servers {
@@ -36,6 +45,7 @@ pub type Cluster {
   // No log or feed ever takes anything back.
   claim every method {
     published(old @streams).grows_to(published(@streams))
+      and @settings == old @settings
       and @servers.size == (old @servers).size
       and every id, server in @servers { server.merge.continues((old @servers)[id].merge) }
   }
@@ -52,6 +62,7 @@ pub fn Cluster.new(scenario: Scenario) -> Cluster {
       Display.new(settings, id, stream_count, scenario.servers[id].sections)
     }),
     desk: Desk.new(settings, stream_count),
+    settings: proof_only(settings),
   }
 }
 
@@ -94,6 +105,8 @@ fn Cluster.tick_node(edit self, now: Time, node: Address) {
 
 // Delivers one packet that has arrived by now, and returns who got it.
 pub fn Cluster.deliver(edit self, now: Time) -> Address? {
+  proved require every _, submission in @desk.submissions { submission.at <= now }
+
   packet = try @network.receive(now)
   var outbox: Outbox = []
   match packet {
@@ -101,6 +114,15 @@ pub fn Cluster.deliver(edit self, now: Time) -> Address? {
     :server(id, rounds) => @servers[id].receive(now, rounds, edit outbox)
     :replica(stream, id, message) => {
       @streams[stream].receive(now, id, message, edit outbox)
+      prove every offer in @streams[stream].history.offers {
+        if not (old @streams)[stream].history.offers.has(offer) {
+          is_fair(offer, stream, (old @streams)[stream].history.rounds, @desk, @settings)
+        }
+      } by {
+        a_new_offer_is_fair(old @streams, @desk, @settings, stream, offer, now)
+      }
+
+      proof offers_stay_fair(old @streams, @streams, stream, id, @desk, @settings)
       proof packets_stay_true(old @streams, @streams, stream, id)
       proof feeds_stay_faithful(@servers, old @streams, @streams, stream, id)
     }
@@ -138,7 +160,9 @@ fn Cluster.restart(edit self, now: Time, node: Address) {
 }
 
 fn Cluster.send(edit self, now: Time, from: Address, take outbox: Outbox) {
-  proved require every packet in outbox { is_true_to(@streams, packet) }
+  proved require every packet in outbox {
+    is_true_to(@streams, packet) and is_desks_word(@desk, packet)
+  }
 
   for packet in take outbox { @network.send(now, from, packet) }
 }

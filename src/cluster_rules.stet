@@ -16,6 +16,36 @@ spec fn is_true_to(streams: [Stream], packet: Packet) -> Bool {
   }
 }
 
+// Nobody but the desk submits an entry.
+spec fn is_desks_word(desk: Desk, packet: Packet) -> Bool {
+  :replica(stream, _, :submit(entry)) = packet else return true
+  stream == entry.content.stream() and desk.may_send(entry)
+}
+
+// The entry reached its own stream after it was submitted, and after every change that has to
+// precede it was published.
+spec fn is_fair(
+  offer: Offer,
+  stream: StreamId,
+  rounds: [Batch],
+  desk: Desk,
+  settings: Settings,
+) -> Bool {
+  offer.entry.content.stream() == stream
+    and desk.submissions.get(offer.entry.id) is some(submission)
+    and submission.entry == offer.entry
+    and settings.is_before_close(submission.at, offer.arrived_in)
+    and every id, earlier in desk.submissions {
+      if earlier.entry.must_precede(offer.entry) { is_in_first(id, rounds, offer.published) }
+    }
+}
+
+spec fn is_in_first(id: EntryId, rounds: [Batch], count: Int) -> Bool {
+  any round, batch in rounds {
+    round < count and any entry in batch { entry.id == id }
+  }
+}
+
 // A replica of one stream has taken a step.
 spec fn leads_to(streams: [Stream], later: [Stream], stream: StreamId, actor: PeerId) -> Bool {
   later.size == streams.size
@@ -55,7 +85,8 @@ proof fn feeds_stay_faithful(
 // The servers began as the scenario says, and the desk was given just the entries of its first
 // events, each at its time.
 pub spec fn Cluster.has_played(self, scenario: Scenario, event_count: Int) -> Bool {
-  @streams.size == scenario.streams.size
+  @settings.round == scenario.round
+    and @streams.size == scenario.streams.size
     and @servers.size == scenario.servers.size
     and (every id, server in @servers {
       every section: StreamId {
@@ -71,4 +102,55 @@ pub spec fn Cluster.has_played(self, scenario: Scenario, event_count: Int) -> Bo
         not @desk.submissions.has(id)
       }
     }
+}
+
+spec fn are_confirmed_entries_logged(desk: Desk, streams: [Stream]) -> Bool {
+  every id, submission in desk.submissions {
+    if desk.confirmed.has(id) {
+      streams.get(submission.entry.content.stream()) is some(stream)
+        and is_in(id, stream.history.rounds)
+    }
+  }
+}
+
+spec fn are_offers_fair(streams: [Stream], desk: Desk, settings: Settings) -> Bool {
+  every id, stream in streams {
+    every offer in stream.history.offers {
+      is_fair(offer, id, stream.history.rounds, desk, settings)
+    }
+  }
+}
+
+// The desk waited until the earlier changes were confirmed, so they're in the log already.
+proof fn a_new_offer_is_fair(
+  streams: [Stream],
+  desk: Desk,
+  settings: Settings,
+  stream: StreamId,
+  offer: Offer,
+  now: Time,
+) {
+  require are_confirmed_entries_logged(desk, streams), stream < streams.size
+  require desk.may_send(offer.entry), offer.entry.content.stream() == stream
+  require every _, submission in desk.submissions { submission.at <= now }
+  require settings.is_before_close(now, offer.arrived_in)
+  require offer.published >= streams[stream].history.rounds.size
+  claim is_fair(offer, stream, streams[stream].history.rounds, desk, settings)
+}
+
+proof fn offers_stay_fair(
+  streams: [Stream],
+  later: [Stream],
+  stream: StreamId,
+  actor: PeerId,
+  desk: Desk,
+  settings: Settings,
+) {
+  require leads_to(streams, later, stream, actor), are_offers_fair(streams, desk, settings)
+  require every offer in later[stream].history.offers {
+    streams[stream].history.offers.has(offer)
+      or is_fair(offer, stream, streams[stream].history.rounds, desk, settings)
+  }
+
+  claim are_offers_fair(later, desk, settings)
 }

@@ -39,7 +39,15 @@ pub data Settings { replicas: Size = 3, round: Duration = 100ms, longest_delay: 
   where replicas >= 1 and round >= 1ms
 
 // The round that's open at this time. Every earlier one is due.
-pub fn Settings.round_at(self, time: Time) -> Round { time / @round }
+pub fn Settings.round_at(self, time: Time) -> Round {
+  claim @is_before_close(time, result)
+
+  time / @round
+}
+
+pub spec fn Settings.is_before_close(self, time: Time, round: Int) -> Bool {
+  time.micros() < @round.micros() * (round + 1)
+}
 
 // How long a node waits before it says something again. That's time for the round to close, and
 // for a request, a proposal, a vote and an answer.

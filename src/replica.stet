@@ -155,7 +155,7 @@ pub fn Replica.receive(
   claim every offer in history.offers {
     (old history).offers.has(offer)
       or (message == :submit(offer.entry)
-        and offer.arrived_in == @settings.round_at(now)
+        and @settings.is_before_close(now, offer.arrived_in)
         and offer.published == history.rounds.size)
   }
 

@@ -33,7 +33,7 @@ pub fn run(scenario: Scenario) -> Outcome {
       break
     }
 
-    simulation.now = simulation.next_time()
+    simulation.wait_until(simulation.next_time())
     if simulation.now + 1us == simulation.now { fail OutOfTime {} }
   }
 
@@ -83,6 +83,7 @@ type Simulation {
   last_progress: Time = 0s,
 }
   claim @cluster.has_played(@scenario, @next_event)
+  claim every _, submission in @cluster.desk.submissions { submission.at <= @now }
   claim every method { identical(@scenario, old @scenario) }
 
 fn Simulation.new(scenario: Scenario) -> Simulation {
@@ -118,6 +119,12 @@ fn Simulation.next_time(self) -> Time {
   if @scenario.events.get(@next_event) is some(event) { next = min(next, event.at) }
   if @recoveries.peek() is some(recovery) { next = min(next, recovery.at) }
   next
+}
+
+fn Simulation.wait_until(edit self, time: Time) {
+  require time >= @now
+
+  @now = time
 }
 
 // Does everything that happens at this instant.

@@ -56,7 +56,7 @@ test "a server that passes a silent stream is noticed, though the stream catches
   careless.cluster.begin_fault(0s, :replica(1, 0), :crash)
   while careless.now < 3s {
     careless.step()
-    careless.now = careless.next_time()
+    careless.wait_until(careless.next_time())
   }
 
   end = careless.cluster.servers[0].merge.next

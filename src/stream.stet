@@ -30,6 +30,7 @@ pub type Stream {
 
 pub fn Stream.new(settings: Settings, id: StreamId) -> Stream {
   claim identical(result.history, StreamHistory.at_start(id, settings.replicas))
+  claim every replica in result.replicas { replica.settings == settings }
 
   Stream {
     replicas: List.filled_by(settings.replicas, peer => Replica.new(settings, id, peer)),
@@ -63,6 +64,12 @@ pub fn Stream.receive(edit self, now: Time, id: PeerId, message: ToReplica, edit
   proved require outbox.is_empty()
   proved require if message is :peer(_, inner) { @history.paxos.justifies(inner) }
   claim (old @history).leads_to(@history, id) and @history.justifies_all(outbox)
+  claim every offer in @history.offers {
+    (old @history).offers.has(offer)
+      or (message == :submit(offer.entry)
+        and @replicas[id].settings.is_before_close(now, offer.arrived_in)
+        and offer.published == @history.rounds.size)
+  }
 
   edit replica = @replicas[id]
   replica.receive(now, message, edit outbox, edit @history)
