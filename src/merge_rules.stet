@@ -200,3 +200,13 @@ pub proof fn nothing_is_shown_twice(
   require merge.shows(id, here), merge.shows(id, there)
   claim here == there
 }
+
+pub proof fn a_delivered_entry_is_shown(merge: Merge, entry: Entry) {
+  require any delivery in merge.feed { delivery.batch.has(entry) }
+  claim any place: Place { merge.shows(entry.id, place) }
+
+  if merge.feed.find_where(each => each.batch.has(entry)) is some(delivery)
+      and merge.feed[delivery].batch.find(entry) is some(index) {
+    prove merge.shows(entry.id, Place { delivery, index })
+  }
+}
