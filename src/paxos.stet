@@ -55,7 +55,7 @@ pub type Peer {
 }
   claim every round in 0..@first_open { @committed.has(round) }
   claim every method {
-    every round, _ in old @committed { @committed.has(round) }
+    @first_open >= old @first_open and every round, _ in old @committed { @committed.has(round) }
   }
 
 pub fn Peer.new(id: PeerId, peer_count: Size, repair_window: Size) -> Peer {

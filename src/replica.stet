@@ -32,6 +32,7 @@ pub spec fn Replica.fits(self, history: StreamHistory) -> Bool {
     and history.stream == @stream
     and history.paxos.explains(@peer)
     and @log.rounds.is_prefix_of(history.rounds)
+    and @log.rounds.size <= @peer.first_open
     and every _, pending in @memory.pending {
       history.was_offered_by(pending.entry, pending.arrived_in)
     }
@@ -210,7 +211,7 @@ fn Replica.take_part(
 
 // Moves newly committed rounds to the log, and tells those who are waiting for them.
 fn Replica.publish(edit self, edit outbox: Outbox, edit history: ProofOnly<StreamHistory>) {
-  proved require @fits(history), history.justifies_all(outbox), @log.rounds.size <= @peer.first_open
+  proved require @fits(history), history.justifies_all(outbox)
   claim @steps_from(old self, old history, history) and history.justifies_all(outbox)
   claim history.offers == (old history).offers and identical(history.paxos, (old history).paxos)
 

@@ -4,6 +4,7 @@ import ./paxos { Ballot, PeerId }
 import ./protocol { Outbox, Packet, Settings, Time, ToReplica }
 import ./replica { Replica }
 import ./stream_history { StreamHistory, a_packet_lasts }
+import ./stream_log { first_copies }
 
 pub type Stream {
   pub readonly replicas: List<Replica>,
@@ -109,5 +110,22 @@ pub proof fn replicas_agree(stream: Stream, a: Replica, b: Replica, round: Round
 
   if a.peer.committed.get(round) == batch and b.peer.committed.get(round) is some(other) {
     paxos.only_one_is_chosen(stream.history.paxos, round, batch, other)
+  }
+}
+
+// A replica publishes a round only if it has committed it, and leaves out nothing but repeats.
+pub proof fn what_is_published_was_committed(stream: Stream, id: PeerId, round: Round) {
+  require id < stream.replicas.size
+
+  spec replica = stream.replicas[id]
+
+  require round < replica.log.rounds.size
+
+  claim replica.peer.committed.get(round) is some(batch)
+    and replica.log.rounds[round] == first_copies(batch, replica.log.rounds[..round])
+
+  prove replica.log.rounds[..round] == stream.history.rounds[..round]
+  if replica.peer.committed.get(round) is some(batch) {
+    paxos.only_one_is_chosen(stream.history.paxos, round, batch, stream.history.committed[round])
   }
 }
