@@ -91,8 +91,8 @@ fn copies_agree(copies: List<List<Batch>>) -> Bool {
 // round that a stream it followed never committed.
 fn Evidence.owed_to(self, server: ServerId, first_sections: [StreamId]) -> List<Entry>? {
   var lookout = Lookout.new(server, @logs.size, first_sections)
-  lookout.follow(@feeds[server].end, turn => longest(@logs[turn.stream]).get(turn.round))
-  if lookout.has_passed_early { none } else { lookout.owed }
+  owed = lookout.follow(@feeds[server].end, turn => longest(@logs[turn.stream]).get(turn.round))
+  if lookout.has_passed_early { none } else { owed }
 }
 
 // Whether the logs hold every confirmed entry, and only entries that were sent to them.

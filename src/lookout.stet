@@ -7,7 +7,6 @@ pub type Lookout {
   server: ServerId,
   follows: List<Bool>,  // By stream.
   next: Position = Position { round: 0, stream: 0 },
-  pub readonly owed: List<Entry> = [],
 
   // The server got past a round that it needed, which no log had when the lookout looked.
   pub readonly has_passed_early: Bool = false,
@@ -19,24 +18,31 @@ pub fn Lookout.new(server: ServerId, stream_count: Size, first_sections: [Stream
   Lookout { server, follows }
 }
 
-// Catches up with a server that has got as far as `end`.
-pub fn Lookout.follow(edit self, end: Position, published: fn(Position) -> Batch?) {
+// Catches up with a server that has got as far as `end`, and returns what it was owed on the way.
+pub fn Lookout.follow(edit self, end: Position, published: fn(Position) -> Batch?) -> List<Entry> {
+  var owed = List<Entry>()
   while not @has_passed_early and (@next.round, @next.stream) < (end.round, end.stream) {
     if @follows[@next.stream] {
       match published(@next) {
         none => @has_passed_early = true
-        some(batch) => for entry in batch { @expect_entry(entry) }
+        some(batch) => {
+          @note_changes(batch)
+          owed.extend(batch)
+        }
       }
     }
 
     @next.stream = (@next.stream + 1) % @follows.size
     if @next.stream == 0 { @next.round += 1 }
   }
+
+  owed
 }
 
-fn Lookout.expect_entry(edit self, entry: Entry) {
-  @owed.push(entry)
-  if entry.content is :change(change) and change.server == @server {
-    @follows[change.section] = change.subscribes
+fn Lookout.note_changes(edit self, batch: Batch) {
+  for entry in batch {
+    if entry.content is :change(change) and change.server == @server {
+      @follows[change.section] = change.subscribes
+    }
   }
 }

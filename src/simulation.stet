@@ -211,7 +211,7 @@ fn Simulation.note_hold_up(edit self, server: ServerId) {
 fn Simulation.watch(edit self, node: Address) {
   :server(id) = node else return
   next = @cluster.servers[id].merge.next
-  @lookouts[id].follow(next, turn => @cluster.streams[turn.stream].published(turn.round))
+  _ = @lookouts[id].follow(next, turn => @cluster.streams[turn.stream].published(turn.round))
   @note_deliveries(id)
 }
 
