@@ -1,5 +1,5 @@
 // Each test tampers with the evidence of a good run, to show that the audit would notice.
-import ./samples { sport }
+import ./samples { comment, sport }
 import ./scenario_parser { parse }
 import ./simulation
 
@@ -50,6 +50,21 @@ test "a replica with its own version of a round" {
 
 test "a confirmed entry that's in no log" {
   expect verdict_after(run => { run.confirmed.add(9) }) == [:none_lost]
+}
+
+test "an entry that was altered, or is in the wrong stream" {
+  expect verdict_after(run => {
+    run.feeds.clear()
+    for edit log in run.logs[sport] { log[1][0] = comment(0) }
+  }) == [:none_lost]
+
+  expect verdict_after(run => {
+    run.feeds.clear()
+    for id in 0..3 {
+      batch = replace(edit run.logs[sport][id][1], [])
+      run.logs[moderation][id][1] = batch
+    }
+  }) == [:none_lost]
 }
 
 test "a comment that's shown after its ban, or hidden before it" {

@@ -8,7 +8,7 @@ import ./generator
 import ./report { report }
 import ./scenario { Scenario }
 import ./scenario_parser
-import ./simulation
+import ./simulation { Outcome }
 
 // Simulates display servers that merge replicated comment streams.
 type Command =
@@ -54,6 +54,10 @@ fn run(options: Run) {
     fail Failure { exit_code: bad_input, message: "the run outlasts the simulated clock" }
   }
 
+  conclude(scenario, outcome)
+}
+
+fn conclude(scenario: Scenario, outcome: Outcome) {
   broken = Evidence.of(outcome).broken_rules(scenario)
   print(report(scenario, outcome, broken))
   if not broken.is_empty() {

@@ -61,6 +61,26 @@ test "a stall is explained, and breaks no rule" with scenarios {
   })
 }
 
+// No real run breaks a rule, so this audits one run as if it were another.
+fn main_with_wrong_scenario() -> u8 {
+  {
+    outcome = simulation.run(scenario_parser.parse("server a\nat 0s ban ann"))
+    conclude(scenario_parser.parse("server a\nat 0s ban bob"), outcome)
+  } catch e {
+    Failure(failure) = e else panic("both scenarios are good")
+    return failure.exit_code
+  }
+
+  0
+}
+
+test "a broken rule is printed, and exits with 1" with scenarios {
+  scenarios.run(main_with_wrong_scenario, autostart: false, () => {
+    result = run_command("")
+    expect result.exit_code == 1 and result.stdout.contains("BROKEN: no confirmed entry was lost")
+  })
+}
+
 test "what generate prints can be run" with scenarios {
   with_tool(() => {
     result = run_command("run", input: run_command("generate 7").stdout)

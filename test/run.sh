@@ -25,5 +25,12 @@ expect_text out 'round 10  sport  ann: Goal!'
 expect_exit 2 "$PROGRAM" run missing
 expect_text err 'no such file or folder'
 
+printf 'section \377\n' > bytes
+expect_exit 2 "$PROGRAM" run bytes
+expect_text err "isn't UTF-8"
+
+expect_exit 3 sh -c '"$PROGRAM" run in > /dev/full'
+expect_text err 'the output is incomplete'
+
 expect_exit 0 "$PROGRAM" --help
 expect_text out usage
