@@ -37,6 +37,13 @@ test "a server that got past a round before it was committed" {
   expect verdict_after(run => { run.feeds[0].has_passed_early = true }) == [:no_passing]
 }
 
+test "what a lookout saw during the run counts in the verdict" {
+  scenario = parse("server fan\nat 1s ban ann")
+  var outcome = simulation.run(scenario)
+  _ = outcome.lookouts[0].follow(Position { round: 99, stream: moderation }, _ => none)
+  expect Evidence.of(outcome).broken_rules(scenario) == [:no_passing]
+}
+
 test "an entry that's missing, repeated or from before the subscription" {
   expect verdict_after(run => run.feeds[1].entries.truncate(2)) == [:exactly_once]
   expect verdict_after(run => run.feeds[1].entries.push(run.feeds[0].entries[3])) == [:exactly_once]

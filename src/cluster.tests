@@ -50,3 +50,15 @@ test "a stream with no majority holds up its subscribers, and only them" {
   cluster.run_second(2)
   expect cluster.feeds() == [[0], [0]]
 }
+
+test "a crashed leader stops at once, does nothing while it's down, and starts afresh" {
+  var cluster = small_cluster()
+  cluster.run_second(0)
+  promised = cluster.streams[sport].replicas[0].peer.promised
+  cluster.begin_fault(1s, :replica(sport, 0), :crash)
+  expect not cluster.streams[sport].replicas[0].is_leader()
+  cluster.run_second(1)
+  cluster.end_fault(2s, :replica(sport, 0), :crash)
+  cluster.tick(2s)
+  expect cluster.streams[sport].replicas[0].peer.promised == promised
+}

@@ -47,3 +47,11 @@ test "after a crash, what wasn't merged is fetched again" {
   expect display.given(moderation, 3, [[]]) == []
   expect display.sent_at(0s) == [probe(moderation, 1), probe(sport, 0)]
 }
+
+test "a crash loses the rounds that were waiting for their turn" {
+  var display = following([sport])
+  _ = display.given(sport, 0, [[]])
+  display.restart()
+  _ = display.given(moderation, 0, [[]])
+  expect display.merge.next == Position { round: 0, stream: sport }
+}

@@ -64,3 +64,31 @@ test "a follower campaigns only when its leader falls silent" {
   _ = replica.step(1040ms, [])
   expect not replica.peer.is_follower()
 }
+
+test "a crash loses the lead, waiting entries and fetches, and keeps the log and the promise" {
+  var replica = lone_leader()
+  _ = replica.step(50ms, [:submit(comment(0))])
+  _ = replica.step(100ms, [
+    :submit(comment(1)),
+    :fetch(Fetch { server: 7, first: 1, is_probe: false }),
+  ])
+  promised = replica.peer.promised
+  replica.restart(150ms)
+  expect not replica.is_leader() and replica.peer.promised == promised
+  expect replica.log.rounds == [[comment(0)]]
+  for _ in 0..2 { expect replica.step(1s, []) == [] }
+  expect replica.log.rounds[..3] == [[comment(0)], [], []]
+}
+
+test "of a server's waiting fetches, the newest is answered, whichever came first" {
+  var replica = lone_leader()
+  firsts: List<Round> = each([0, 1], [1, 0])
+  _ = replica.step(0s, firsts.map(first => ToReplica.fetch(Fetch {
+    server: 7,
+    first,
+    is_probe: false,
+  })))
+
+  expect replica.step(100ms, []) == []
+  expect replica.step(200ms, []) == [:server(7, Rounds { stream: sport, first: 1, batches: [[]] })]
+}

@@ -63,3 +63,7 @@ test "a server that passes a silent stream is noticed, though the stream catches
   expect careless.cluster.streams[1].published(end.round - 2) is not none
   expect careless.lookouts[0].has_passed_early
 }
+
+test "slowness that never ends puts off a stall by 30 times as much" {
+  expect play("at 0s crash moderation\nat 0s slow fan by 1s").ended_at == 48s
+}
