@@ -30,9 +30,6 @@ pub fn hidden_comments(feed: [Delivery]) -> Set<EntryId> {
 
   var banned = Set<Text>(), hidden = Set<EntryId>()
   for d, delivery in feed {
-    invariant every author: Text { banned.has(author) == is_banned_by(feed, d, 0, author) }
-    invariant every id: EntryId { hidden.has(id) == is_hidden_by(feed, d, 0, id) }
-
     for i, entry in delivery.batch {
       invariant every author: Text { banned.has(author) == is_banned_by(feed, d, i, author) }
       invariant every id: EntryId { hidden.has(id) == is_hidden_by(feed, d, i, id) }

@@ -87,7 +87,6 @@ pub fn Desk.tick(edit self, now: Time, edit outbox: Outbox) {
     invariant if (old outbox).is_empty() { (old self).justifies_all(outbox) }
 
     if now < channel.retry_at { continue }
-    prove identical(channel, (old @channels)[stream])
     prove every each in channel.unconfirmed.entries() {
       channel.unconfirmed.get(each.key) == each.value
     }
@@ -97,9 +96,6 @@ pub fn Desk.tick(edit self, now: Time, edit outbox: Outbox) {
     }
 
     for entry in channel.overdue(now, 1 + 4 * channel.confirmations) {
-      invariant if (old outbox).is_empty() { (old self).justifies_all(outbox) }
-
-      prove (old self).may_send(entry) and entry.content.stream() == stream
       @settings.send_to_stream(stream, :submit(entry), edit outbox)
     }
 

@@ -76,13 +76,6 @@ pub fn Display.receive(edit self, now: Time, rounds: Rounds, edit outbox: Outbox
   if not (rounds.first <= @first_missing(stream) < end) { return }
 
   for offset, batch in rounds.batches {
-    invariant @merge.continues(old @merge)
-    invariant every history: History {
-      if (old @merge).is_faithful(history) and is_part_of(history, rounds) {
-        @merge.is_faithful(history)
-      }
-    }
-
     @merge.receive(Position { round: rounds.first + offset, stream }, batch)
   }
 

@@ -57,17 +57,6 @@ pub proof fn servers_order_entries_alike(
   claim x_in_a.is_before(y_in_a) == x_in_b.is_before(y_in_b)
 
   nothing_is_published_twice(cluster)
-  merge.servers_agree(
-    published(cluster.streams),
-    cluster.servers[a].merge,
-    cluster.servers[b].merge,
-    x,
-    y,
-    x_in_a,
-    y_in_a,
-    x_in_b,
-    y_in_b,
-  )
 }
 
 // The turn is in the server's subscription, and the server has got past it.

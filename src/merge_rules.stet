@@ -82,20 +82,6 @@ pub spec fn Merge.is_faithful(self, history: History) -> Bool {
     and every position, batch in @inbox { history.get(position) == batch }
 }
 
-proof fn subscriptions_are_settled(
-  history: History,
-  later: History,
-  rounds: Int,
-  server: ServerId,
-  section: StreamId,
-  at_first: Bool,
-) {
-  require history.grows_to(later)
-  require rounds <= 0 or (history.logs.get(moderation) is some(log) and rounds <= log.size)
-  claim follows_after_rounds(later, rounds, server, section, at_first)
-    == follows_after_rounds(history, rounds, server, section, at_first)
-}
-
 // Nothing that's published later changes what a server was owed in the turns that it has passed.
 pub proof fn a_feed_stays_faithful(merge: Merge, history: History, later: History) {
   require merge.is_faithful(history), history.grows_to(later)
@@ -107,10 +93,7 @@ pub proof fn a_feed_stays_faithful(merge: Merge, history: History, later: Histor
     merge.next.round + 1
   }
 
-  if Round.of(passed - 1) is some(round) {
-    prove history.get(Position { round, stream: moderation }) is not none
-  }
-
+  // The moderation rounds that it has passed are published, so they settle its subscriptions.
   prove every section: StreamId {
     every rounds in 0..=passed {
       follows_after_rounds(later, rounds, merge.server, section, merge.first_sections.has(section))
@@ -122,15 +105,6 @@ pub proof fn a_feed_stays_faithful(merge: Merge, history: History, later: Histor
           merge.first_sections.has(section),
         )
     }
-  } by {
-    subscriptions_are_settled(
-      history,
-      later,
-      rounds,
-      merge.server,
-      section,
-      merge.first_sections.has(section),
-    )
   }
 }
 

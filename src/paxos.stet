@@ -79,9 +79,6 @@ pub fn Peer.campaign(edit self) {
     if history.is_sound() and history.explains(old self) {
       history.allows_step(history.with_promise_of(self), old self, self)
     }
-  } by {
-    knowledge_lasts(history, history.with_promise_of(self), @id, old self)
-    soundness_lasts(history, history.with_promise_of(self), @id)
   }
 
   @promised = Ballot { attempt: @promised.attempt + 1, owner: @id }
@@ -108,17 +105,7 @@ pub fn Peer.propose(edit self, wanted: Batch) -> Proposal {
       history.allows_step(history.with_proposal(result), old self, self)
     }
   } by {
-    if (old @role) is :leader(term) {
-      a_leader_proposes_safely(history, result, term.inherited)
-      an_election_lasts(
-        history,
-        history.with_proposal(result),
-        @id,
-        result.ballot,
-        result.round,
-        term.inherited,
-      )
-    }
+    if (old @role) is :leader(term) { a_leader_proposes_safely(history, result, term.inherited) }
 
     knowledge_lasts(history, history.with_proposal(result), @id, old self)
     soundness_lasts(history, history.with_proposal(result), @id)

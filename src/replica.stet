@@ -3,9 +3,7 @@
 import ./entries { Batch, Entry, EntryId, Round, ServerId, StreamId }
 import ./paxos { Peer, PeerId }
 import ./protocol { Fetch, Outbox, Rounds, Settings, Time, ToReplica, probe_rounds }
-import ./stream_history {
-  StreamHistory, a_packet_lasts, a_paxos_step_is_sound, publishing_is_sound,
-}
+import ./stream_history { StreamHistory, a_paxos_step_is_sound, publishing_is_sound }
 import ./stream_log { StreamLog }
 
 data Pending { entry: Entry, arrived_in: Round }
@@ -119,9 +117,7 @@ fn Replica.propose(
   proposal = @peer.propose(@batch_for(round))
   spec later = history.with_paxos(history.paxos.with_proposal(proposal))
   proof a_paxos_step_is_sound(history, later.paxos, @peer.id)
-  prove every packet in outbox { later.justifies(packet) } by {
-    a_packet_lasts(history, later, @peer.id, packet)
-  }
+  prove every packet in outbox { later.justifies(packet) }
 
   history = proof_only(later)
   for entry in proposal.batch { @memory.pending.swap_remove(entry.id) }

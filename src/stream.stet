@@ -1,9 +1,9 @@
 // All the replicas of one stream.
 import ./entries { Batch, Round, StreamId }
 import ./paxos { Ballot, PeerId }
-import ./protocol { Outbox, Packet, Settings, Time, ToReplica }
+import ./protocol { Outbox, Settings, Time, ToReplica }
 import ./replica { Replica }
-import ./stream_history { StreamHistory, a_packet_lasts }
+import ./stream_history { StreamHistory }
 import ./stream_log { first_copies }
 
 pub type Stream {
@@ -124,7 +124,6 @@ pub proof fn what_is_published_was_committed(stream: Stream, id: PeerId, round: 
   claim replica.peer.committed.get(round) is some(batch)
     and replica.log.rounds[round] == first_copies(batch, replica.log.rounds[..round])
 
-  prove replica.log.rounds[..round] == stream.history.rounds[..round]
   if replica.peer.committed.get(round) is some(batch) {
     paxos.only_one_is_chosen(stream.history.paxos, round, batch, stream.history.committed[round])
   }

@@ -95,10 +95,6 @@ pub proof fn a_packet_lasts(
 ) {
   require history.leads_to(later, actor), history.justifies(packet)
   claim later.justifies(packet)
-
-  if packet is :replica(_, _, :peer(_, message)) {
-    paxos.a_message_lasts(history.paxos, later.paxos, actor, message)
-  }
 }
 
 pub spec fn StreamHistory.with_offer(self, entry: Entry, arrived_in: Round) -> StreamHistory {

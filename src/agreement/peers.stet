@@ -102,18 +102,6 @@ pub spec fn History.explains(self, peer: Peer) -> Bool {
   }
 }
 
-proof fn an_election_lasts(
-  history: History,
-  later: History,
-  actor: PeerId,
-  ballot: Ballot,
-  from: Round,
-  inherited: Map<Round, Proposal>,
-) {
-  require history.leads_to(later, actor), history.has_elected(ballot, from, inherited)
-  claim later.has_elected(ballot, from, inherited)
-}
-
 // This holds of the actor too, as it was before its step.
 proof fn knowledge_lasts(history: History, later: History, actor: PeerId, peer: Peer) {
   require history.leads_to(later, actor), history.explains(peer)

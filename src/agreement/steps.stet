@@ -49,9 +49,3 @@ proof fn soundness_lasts(history: History, later: History, actor: PeerId) {
   require every proposal in later.proposals { history.is_safe(proposal) }
   claim later.is_sound()
 }
-
-// A message may arrive at any time after it was sent.
-pub proof fn a_message_lasts(history: History, later: History, actor: PeerId, message: Message) {
-  require history.leads_to(later, actor), history.justifies(message)
-  claim later.justifies(message)
-}
