@@ -15,12 +15,15 @@
    none from outside, whatever crashes or is sent again.
 4. A committed round is final: no two replicas of a stream hold different versions of it.
 5. An entry that was confirmed to its sender is never lost.
+6. An entry never goes in a round that closed before it was sent.
+7. The changes to one server's subscription to one section take effect in the order that they were
+   asked for.
+8. A comment is hidden just if its author's ban came before it, on every server that shows it.
 
 ## Other rules
-- An entry never goes in a round that closed before it was sent. One that's delayed goes in a later
-  round, so entries can be merged in another order than they were written, even two by one author.
-- The changes to one server's subscription to one section take effect in the order that they were
-  asked for. Subscribing twice, or leaving a section that isn't followed, changes nothing.
+- An entry that's delayed goes in a later round, so entries can be merged in another order than they
+  were written, even two by one author.
+- Subscribing twice, or leaving a section that isn't followed, changes nothing.
 - A server can't escape a dead section by leaving it: it still needs the section's rounds up to its
   agreed end.
 - A ban is for the whole site and for good. Authors' names are compared exactly.

@@ -66,26 +66,47 @@ Logs are kept whole, skips included, so time and memory grow with the number of 
 of three streams takes about a second and 60 MB.
 
 ## What's proved
-These hold for every input, of calls that return. Freedom from panics isn't proved.
-- **Replicas agree** (src/agreement/). No two hold different versions of a committed round, and none
-  changes one, however messages are lost, repeated or reordered, and whoever crashes or campaigns.
-- **A log publishes each entry that it's given once,** even if it was committed in two rounds, and
-  never changes an earlier round (src/stream_log.stet).
-- **The merge keeps the three rules** (src/merge_rules.stet), through crashes and in any order of
-  arrival, provided that it's given only committed rounds and that they hold no entry twice:
-  - Any two servers order the entries they share identically.
-  - A server never gets past a round of a stream that it follows unless that round was committed,
-    and it shows nothing for the round only if it was a skip.
-  - As far as its feed has got, a subscriber has every entry from its agreed start to its agreed end
-    exactly once, and no others.
+These hold of the real replicas, servers and desk, after every step of every run, whatever the
+network loses, repeats or delays and whoever crashes. Most are stated in src/guarantees.stet, and
+the first in src/stream.stet.
+- **Replicas agree.** No two commit or publish different versions of a round, down to the order of
+  its entries, and none changes or drops one. A replica publishes just what it has committed, less
+  any entry that the stream has published already.
+- **Any two servers order the entries they share identically.**
+- **No stream is passed over.** When a server gets past a round of a stream that it follows, a
+  replica has already published that round, and the server has all of it. So it shows nothing only
+  for a skip, or for a round that held nothing but repeats.
+- **A subscriber has each entry once.** As far as its feed has got, it has every entry from its
+  agreed start to its agreed end exactly once, and no others. A feed never takes anything back.
+- **A comment is marked hidden just if its author was banned in its round or an earlier one,** so
+  every server marks the same ones.
+- **A confirmed entry is never lost.** It's in its stream's log for good, and in that same round on
+  every replica that gets so far.
+- **The logs hold only the scenario's entries,** unaltered, each in its own stream, and none in a
+  round that closed before it was sent.
+- **The changes to a subscription keep their order.** One is logged only after all the earlier ones.
+
+Where the proofs stop:
+- They begin with the parsed scenario, and end with the logs, the feeds and the set of hidden
+  comments. Reading and printing are only tested.
+- They say that nothing wrong happens, and not that anything happens. A cluster that never
+  committed or confirmed anything would meet them, so progress is only tested.
+- They cover calls that return. Freedom from panics isn't proved.
+- They take it that no disk is lost, and that all nodes read one clock, as the simulation has it.
+
+## What's checked at run time
+- The simulated clock never runs backwards, or the run panics. The proof that no entry is backdated
+  relies on that.
+- Every run is audited against the rules above, by code that's apart from the nodes' and the proofs'
+  (src/audit.stet). Whether a server passed a silent stream is checked after each of its steps,
+  against the logs as they are then (src/lookout.stet). The rest is checked when the run ends.
 
 ## What's only tested
-- The code that joins those three parts, and so meets the merge's proviso: a replica publishing and
-  serving its rounds, and a server fetching them. Also that no confirmed entry is lost. Every run
-  ends with an audit of the real feeds against the real logs, which checks all of this
-  (src/audit.stet).
 - Progress: once the faults end, a leader is elected, every entry is committed and every server
   catches up.
-- That no entry is backdated, and that changes to a subscription keep their order.
-- Reading scenarios, the simulated network, the reasons given for hold-ups, and the printed report,
-  including which comments it marks as hidden.
+- The printed report. On generated scenarios, each entry's line is compared with what the logs call
+  for, including `[hidden]`.
+- That the audit notices each broken rule.
+- What a crash loses, and that the network delays, loses and repeats as the scenario asks.
+- Reading scenarios, the reasons given for hold-ups, when a run counts as stalled, and the exit
+  codes.
