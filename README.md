@@ -78,8 +78,8 @@ the first in src/stream.stet.
   for a skip, or for a round that held nothing but repeats.
 - **A subscriber has each entry once.** As far as its feed has got, it has every entry from its
   agreed start to its agreed end exactly once, and no others. A feed never takes anything back.
-- **A comment is marked hidden just if its author was banned in its round or an earlier one,** so
-  every server marks the same ones.
+- **A section's comment is marked hidden just if its author was banned in its round or an earlier
+  one,** so every server marks the same ones.
 - **A confirmed entry is never lost.** It's in its stream's log for good, and in that same round on
   every replica that gets so far.
 - **The logs hold only the scenario's entries,** unaltered, each in its own stream, and none in a
@@ -97,7 +97,7 @@ Where the proofs stop:
 ## What's checked at run time
 - The simulated clock never runs backwards, or the run panics. The proof that no entry is backdated
   relies on that.
-- Every run is audited against the rules above, by code that's apart from the nodes' and the proofs'
+- Every run is audited against the eight rules that it prints, by code of the audit's own
   (src/audit.stet). Whether a server passed a silent stream is checked after each of its steps,
   against the logs as they are then (src/lookout.stet). The rest is checked when the run ends.
 
