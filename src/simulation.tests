@@ -67,3 +67,14 @@ test "a server that passes a silent stream is noticed, though the stream catches
 test "slowness that never ends puts off a stall by 30 times as much" {
   expect play("at 0s crash moderation\nat 0s slow fan by 1s").ended_at == 48s
 }
+
+test "a stream that's catching up unseen hasn't stalled" {
+  set_time_limit(120s)
+  events = each(
+    // No server follows this section.
+    "section arts\nat 1s crash arts for 20m\nat 1s comment arts ann Hello.",
+    // The new leader begins with the rounds that it missed, which the servers have had already.
+    "at 1s crash sport.3 for 20m\nat 20m2s crash sport.leader\nat 20m3s comment sport ann Hello.",
+  )
+  expect not play("delay 1ms\nloss 10%\n{events}").is_stalled
+}
