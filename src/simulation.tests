@@ -1,3 +1,5 @@
+import random
+import ./audit { Evidence }
 import ./scenario_parser { parse }
 
 fn play(events: Str) -> Outcome {
@@ -77,4 +79,29 @@ test "a stream that's catching up unseen hasn't stalled" {
     "at 1s crash sport.3 for 20m\nat 20m2s crash sport.leader\nat 20m3s comment sport ann Hello.",
   )
   expect not play("delay 1ms\nloss 10%\n{events}").is_stalled
+}
+
+// Catching up on such an outage takes longer than a run waits for progress.
+test "once its faults end a run settles, however long they lasted" (seed: Int) {
+  set_time_limit(120s)
+  var rng = random.new(seed)
+  replicas = rng.between(2, 4)
+  follows = ["", "follows sport"][rng.below(2)]
+  fault = ["crash", "cut"][rng.below(2)]
+  targets: List<Text> = ["sport", "sport.leader", "sport.{replicas}", "fan"]
+  scenario = parse("""
+    seed {seed}
+    replicas {replicas}
+    delay 0s to 1ms
+    loss {rng.between(10, 25)}%
+    section sport
+    server fan {follows}
+    at 1s {fault} {targets[rng.below(targets.size)]} for 15m
+    at 5m comment sport ann During the outage.
+    at 15m2s crash sport.leader for {rng.below(3)}s
+    at 15m3s comment sport ann After it.
+    """)
+  outcome = run(scenario)
+  expect not outcome.is_stalled
+  expect Evidence.of(outcome).broken_rules(scenario) == []
 }
