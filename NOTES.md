@@ -34,5 +34,6 @@
 - A feed counts as held up once its next round is overdue by seven of the longest delays and a tenth
   of a round (150ms by default). Hold-ups are measured from then, to a tenth of a round.
 - A run stalls if, after its last event, it makes no progress for 100 retry periods (18s by
-  default), plus 30 times any slowness that never ends. Very heavy loss can stall a run that would
-  have finished in the end.
+  default), plus 30 times any slowness that never ends. Progress is an entry being confirmed, or a
+  server or a replica catching up to the last event or confirmation. Very heavy loss can stall a
+  run that would have finished in the end.

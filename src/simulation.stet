@@ -79,7 +79,7 @@ type Simulation {
   recoveries: Heap<Recovery> = Heap(),
   submitted: Size = 0,
   goal: Round = 0,  // A server has caught up once it has merged this round.
-  last_rounds_to_go: Int = 0,
+  last_backlog: Int = 0,
   last_progress: Time = 0s,
 }
   claim @cluster.has_played(@scenario, @next_event)
@@ -111,6 +111,14 @@ fn Simulation.is_stalled(self) -> Bool { @now >= @last_progress + @patience }
 
 fn Simulation.rounds_to_go(self) -> Int {
   @cluster.servers.sum(server => max(@goal + 1 - server.merge.next.round, 0))
+}
+
+// The rounds that servers and replicas have yet to make up. A stream that's catching up may move no
+// feed for a long time, if nobody follows it or its leader is the one that's behind.
+fn Simulation.backlog(self) -> Int {
+  @rounds_to_go() + @cluster.streams.sum(stream => {
+    stream.replicas.sum(replica => max(@goal - replica.log.rounds.size, 0))
+  })
 }
 
 fn Simulation.next_time(self) -> Time {
@@ -158,9 +166,9 @@ fn Simulation.step(edit self) {
 }
 
 fn Simulation.note_progress(edit self) {
-  rounds_to_go = @rounds_to_go()
-  if rounds_to_go < @last_rounds_to_go { @last_progress = @now }
-  @last_rounds_to_go = rounds_to_go
+  backlog = @backlog()
+  if backlog < @last_backlog { @last_progress = @now }
+  @last_backlog = backlog
 }
 
 fn Simulation.move_goal(edit self) {
