@@ -1,0 +1,24 @@
+#!/bin/sh
+# Checks that long faults don't make a run of the built program, $PROGRAM, much slower. Each run is
+# three busy hours, and may take five times the processor time of one with no faults.
+set -eu
+
+awk 'BEGIN { for (i = 0; i < 108000; i++) print "at " i * 100 "ms ban troll" i }' > entries
+
+# Plays the entries with these events, and expects the run to settle.
+play() {
+  { printf 'delay 1ms\nserver x\n'; printf '%s\n' "$@"; cat entries; } > in
+  "$PROGRAM" run in > out && grep -q '^Settled' out
+}
+
+# The second line of `times` has what the children used, as in 0m1.25s 0m0.10s.
+limit=$(play && times > used && awk -F '[ms ]+' 'NR == 2 { print int(5 * (60 * $1 + $2)) + 2 }' used)
+
+keeps_pace() {
+  (ulimit -t "$limit" && play "$@") || { echo "didn't settle in ${limit}s: $*"; exit 1; }
+}
+
+keeps_pace 'at 90m cut moderation for 90m' 'at 90m crash moderation.1 for 1s'
+keeps_pace 'at 0s crash moderation.1 for 3h' 'at 0s crash moderation.2 for 3h'
+keeps_pace 'at 1s crash moderation.2 for 3h' 'at 1s crash moderation.3 for 3h' \
+  'at 1h crash moderation.1 for 1s'
