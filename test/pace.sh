@@ -22,3 +22,17 @@ keeps_pace 'at 90m cut moderation for 90m' 'at 90m crash moderation.1 for 1s'
 keeps_pace 'at 0s crash moderation.1 for 3h' 'at 0s crash moderation.2 for 3h'
 keeps_pace 'at 1s crash moderation.2 for 3h' 'at 1s crash moderation.3 for 3h' \
   'at 1h crash moderation.1 for 1s'
+
+# Each kind of outage, of a follower, the leader, and a majority with or without the leader. Whoever
+# leads restarts partway, so that there's an election with much to inherit.
+for fault in crash cut; do
+  for replicas in 3 1 '2 3' '1 2'; do
+    outages=$(printf "at 1h $fault moderation.%s for 2h\n" $replicas)
+    keeps_pace "$outages" 'at 2h crash moderation.leader for 1s'
+  done
+done
+
+# A slow node that's far behind asks again many times before its first answer comes.
+for node in x moderation.3; do
+  keeps_pace "at 1s cut $node for 3h" "at 1s slow $node by 1m"
+done
