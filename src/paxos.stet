@@ -21,7 +21,7 @@ pub data Promise { voter: PeerId, ballot: Ballot, from: Round, votes: Map<Round,
 
 pub type Message =
   | prepare(ballot: Ballot, from: Round)
-  | promise(Promise)
+  | promise(Frozen<Promise>)
   | accept(Proposal)
   | accepted(voter: PeerId, ballot: Ballot, round: Round)
   | commit(round: Round, batch: Batch)
@@ -42,7 +42,7 @@ data Poll { batch: Batch, voters: Tally }
 // A candidate's or a leader's ballot is the one that it last promised.
 type Role = follower | candidate(Campaign) | leader(Term)
 
-// Everything but the role is on disk before any message about it is sent.
+// Everything but the role and `last_promise` is on disk before any message about it is sent.
 pub type Peer {
   pub readonly id: PeerId,
   pub readonly peer_count: Size,
@@ -51,9 +51,14 @@ pub type Peer {
   pub readonly first_open: Round = 0,  // Every round before this one is in `committed`.
   repair_window: Size,  // How many rounds to send again at a time, so as not to flood a slow peer.
   votes: Map<Round, Proposal> = Map(),
+  votes_end: Round = 0,
   role: Role = :follower,
+
+  // A promise can hold hours of votes, and a candidate may ask for it over and over.
+  last_promise: Frozen<Promise>? = none,
 }
   claim every round in 0..@first_open { @committed.has(round) }
+  claim every round, _ in @votes { round < @votes_end }
   claim every method {
     @first_open >= old @first_open and every round, _ in old @committed { @committed.has(round) }
   }
@@ -72,7 +77,10 @@ pub fn Peer.next_round(self) -> Round? {
   if @role is :leader(term) { term.next_round } else { none }
 }
 
-pub fn Peer.crash(edit self) { @role = :follower }
+pub fn Peer.crash(edit self) {
+  @role = :follower
+  @last_promise = none
+}
 
 pub fn Peer.campaign(edit self) {
   claim every history: History {
@@ -94,6 +102,11 @@ pub fn Peer.announcement(self) -> Message? {
     :candidate(campaign) => :prepare(@promised, campaign.from)
     :leader(_) => :heartbeat(@promised)
   }
+}
+
+// Whether the leader's next round already has its batch, from an earlier leader.
+pub fn Peer.inherits_next_round(self) -> Bool {
+  @role is :leader(term) and term.inherited.has(term.next_round)
 }
 
 // Opens the leader's next round, with this batch unless it inherited one. Every peer should be
@@ -183,13 +196,31 @@ fn Peer.defer_to(edit self, ballot: Ballot) -> Bool {
   @promised == ballot
 }
 
-fn Peer.promise(self, from: Round) -> Promise {
-  Promise { voter: @id, ballot: @promised, from, votes: @votes.filter((round, _) => round >= from) }
+fn Peer.promise(edit self, from: Round) -> Frozen<Promise> {
+  if @last_promise is some(last) and last.ballot == @promised and last.from == from { return last }
+  promise = Frozen.of(Promise { voter: @id, ballot: @promised, from, votes: @votes_from(from) })
+  @last_promise = promise
+  promise
+}
+
+fn Peer.votes_from(self, from: Round) -> Map<Round, Proposal> {
+  claim every round, vote in result { @votes.get(round) == vote }
+  claim every round, vote in @votes { round < from or result.get(round) == vote }
+
+  var votes = Map<Round, Proposal>()
+  for round in from..@votes_end {
+    invariant every done, vote in @votes { not (from <= done < round) or votes.get(done) == vote }
+
+    if @votes.get(round) is some(vote) { votes[round] = vote }
+  }
+
+  votes
 }
 
 fn Peer.vote(edit self, proposal: Proposal) -> Bool {
   if not @defer_to(proposal.ballot) { return false }
   @votes[proposal.round] = proposal
+  @votes_end = max(@votes_end, proposal.round + 1)
   true
 }
 
@@ -202,6 +233,7 @@ fn Peer.count_promise(edit self, promise: Promise) {
 
   if promise.ballot != @promised { return }
   if edit @role is :candidate(campaign) and promise.from == campaign.from {
+    if campaign.backers[promise.voter] { return }
     campaign.backers[promise.voter] = true
     keep_highest(edit campaign.inherited, promise.votes)
     if is_majority(campaign.backers) {

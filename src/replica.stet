@@ -1,6 +1,6 @@
 // One replica of one stream. The leader closes each round on time, with the entries that have come
 // in or else with a skip. Any replica serves the rounds that it knows to be committed.
-import ./entries { Batch, Entry, EntryId, Round, ServerId, StreamId }
+import ./entries { Batch, Entry, Round, ServerId, StreamId }
 import ./paxos { Peer, PeerId }
 import ./protocol { Fetch, Outbox, Rounds, Settings, Time, ToReplica, probe_rounds }
 import ./stream_history { StreamHistory, a_paxos_step_is_sound, publishing_is_sound }
@@ -12,7 +12,7 @@ data Pending { entry: Entry, arrived_in: Round }
 data Memory {
   campaign_at: Time,
   announce_at: Time = 0s,
-  pending: Map<EntryId, Pending> = Map(),
+  pending: Deque<Pending> = Deque(),      // In order of arrival, with any repeats.
   fetches: Map<ServerId, Fetch> = Map(),  // Each is answered when its round is published.
 }
 
@@ -31,7 +31,7 @@ pub spec fn Replica.fits(self, history: StreamHistory) -> Bool {
     and history.paxos.explains(@peer)
     and @log.rounds.is_prefix_of(history.rounds)
     and @log.rounds.size <= @peer.first_open
-    and every _, pending in @memory.pending {
+    and every pending in @memory.pending.items() {
       history.was_offered_by(pending.entry, pending.arrived_in)
     }
 }
@@ -114,26 +114,29 @@ fn Replica.propose(
   claim @steps_from(old self, old history, history) and history.justifies_all(outbox)
   claim history.offers == (old history).offers and history.paxos.votes == (old history).paxos.votes
 
-  proposal = @peer.propose(@batch_for(round))
+  wanted: Batch = if @peer.inherits_next_round() { [] } else { @memory.take_batch(round) }
+  proposal = @peer.propose(wanted)
   spec later = history.with_paxos(history.paxos.with_proposal(proposal))
   proof a_paxos_step_is_sound(history, later.paxos, @peer.id)
   prove every packet in outbox { later.justifies(packet) }
 
   history = proof_only(later)
-  for entry in proposal.batch { @memory.pending.swap_remove(entry.id) }
   @broadcast(:accept(proposal), edit outbox)
 }
 
 // A leader that's catching up after an outage mustn't put an entry in a round that closed before
 // it arrived, or a comment could get ahead of a ban from long before.
-fn Replica.batch_for(self, round: Round) -> Batch {
+fn Memory.take_batch(edit self, round: Round) -> Batch {
+  claim every pending in @pending.items() { (old @pending).items().has(pending) }
   claim every entry in result {
-    any _, pending in @memory.pending { pending.entry == entry and pending.arrived_in <= round }
+    any pending in (old @pending).items() { pending.entry == entry and pending.arrived_in <= round }
   }
 
-  var batch = @memory.pending.filter_map((_, pending) => {
-    if pending.arrived_in <= round { some(pending.entry) } else { none }
-  })
+  var batch: Batch = []
+  while @pending.first() is some(pending) and pending.arrived_in <= round {
+    batch.push(pending.entry)
+    @pending.pop_front()
+  }
 
   batch.sort_by(entry => entry.id)
   batch
@@ -159,10 +162,10 @@ pub fn Replica.receive(
   match message {
     :submit(entry) if @log.has(entry.id) => outbox.push(:desk(@stream, entry.id))
     // A follower keeps it too, in case it comes to lead.
-    :submit(entry) => if not @memory.pending.has(entry.id) {
+    :submit(entry) => {
       arrived_in = @settings.round_at(now)
       history = proof_only(history.with_offer(entry, arrived_in))
-      @memory.pending[entry.id] = Pending { entry, arrived_in }
+      @memory.pending.push_back(Pending { entry, arrived_in })
     }
     :fetch(fetch) if fetch.first < @log.rounds.size => @answer(fetch, edit outbox)
     :fetch(fetch) => {
@@ -224,10 +227,11 @@ fn Replica.publish(edit self, edit outbox: Outbox, edit history: ProofOnly<Strea
     proof publishing_is_sound(history, round, batch)
     history = proof_only(history.with_published(round, batch))
     @log.append(batch)
-    for entry in @log.rounds[round] {
-      @memory.pending.swap_remove(entry.id)
-      outbox.push(:desk(@stream, entry.id))
-    }
+    for entry in @log.rounds[round] { outbox.push(:desk(@stream, entry.id)) }
+  }
+
+  while @memory.pending.first() is some(pending) and @log.has(pending.entry.id) {
+    @memory.pending.pop_front()
   }
 
   for _, fetch in @memory.fetches {

@@ -56,6 +56,21 @@ test "rounds that closed during an outage are skips, even if an entry is waiting
   expect replica.log.rounds[..5] == [[], [], [], [comment(0), comment(1)], []]
 }
 
+test "an entry waits for a round that the new leader hasn't inherited" {
+  var replica = Replica.new(Settings { replicas: 1 }, sport, 0)
+  skip = paxos.Proposal { ballot: paxos.Ballot { attempt: 1, owner: 0 }, round: 0, batch: [] }
+  _ = replica.step(0s, [:peer(0, :accept(skip)), :submit(comment(0)), :submit(comment(0))])
+  for _ in 0..2 { _ = replica.step(1s, []) }
+  expect replica.log.rounds[..3] == [[], [comment(0)], []]
+}
+
+test "a follower forgets an entry once it's published" {
+  var replica = Replica.new(Settings {}, sport, 1)
+  _ = replica.step(0s, [:submit(comment(0)), :submit(comment(1))])
+  _ = replica.step(100ms, [:peer(0, :commit(0, [comment(0)]))])
+  expect replica.memory.pending.map(pending => pending.entry) == [comment(1)]
+}
+
 test "a follower campaigns only when its leader falls silent" {
   var replica = Replica.new(Settings {}, sport, 1)
   _ = replica.step(500ms, [:peer(0, :heartbeat(paxos.Ballot { attempt: 1, owner: 0 }))])

@@ -94,12 +94,14 @@ spec fn History.explains_disk(self, peer: Peer) -> Bool {
 }
 
 pub spec fn History.explains(self, peer: Peer) -> Bool {
-  @explains_disk(peer) and match peer.role {
-    :follower => true
-    :candidate(campaign) =>
-      peer.promised.owner == peer.id and @allows_campaign(peer.promised, campaign)
-    :leader(term) => peer.promised.owner == peer.id and @allows_term(peer.promised, term)
-  }
+  @explains_disk(peer)
+    and (if peer.last_promise is some(last) { @justifies(:promise(last)) })
+    and match peer.role {
+      :follower => true
+      :candidate(campaign) =>
+        peer.promised.owner == peer.id and @allows_campaign(peer.promised, campaign)
+      :leader(term) => peer.promised.owner == peer.id and @allows_term(peer.promised, term)
+    }
 }
 
 // This holds of the actor too, as it was before its step.
