@@ -105,3 +105,9 @@ test "once its faults end a run settles, however long they lasted" (seed: Int) {
   expect not outcome.is_stalled
   expect Evidence.of(outcome).broken_rules(scenario) == []
 }
+
+test "a slow stream that loses messages still elects a leader" {
+  set_time_limit(120s)
+  outcome = play("loss 25%\nat 0s slow sport by 5s\nat 1s comment sport ann Hello.")
+  expect outcome.feeds() == [[1], []] and not outcome.is_stalled
+}
