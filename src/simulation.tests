@@ -111,3 +111,19 @@ test "a slow stream that loses messages still elects a leader" {
   outcome = play("loss 25%\nat 0s slow sport by 5s\nat 1s comment sport ann Hello.")
   expect outcome.feeds() == [[1], []] and not outcome.is_stalled
 }
+
+test "a stream with a majority up commits, though it stays slow and loses messages" (seed: Int) {
+  set_time_limit(120s)
+  var rng = random.new(seed)
+  replicas = rng.between(2, 5)
+  slowed = ["sport", "sport.leader", "sport.2"][rng.below(3)]
+  outcome = play("""
+    seed {seed}
+    replicas {replicas}
+    loss {rng.between(10, 25)}%
+    at 0s slow {slowed} by {rng.between(500, 8000)}ms
+    at 1s crash sport.leader{if replicas == 2 or rng.chance(0.5) { " for 1s" } else { "" }}
+    at 2s comment sport ann Hello.
+    """)
+  expect outcome.feeds() == [[2], []] and not outcome.is_stalled
+}
