@@ -31,6 +31,8 @@
   keeps its feed, position and subscriptions, which are saved together. The desk never fails.
 - All nodes read the same clock.
 - Faults may overlap. A node is back when its last crash or cut has ended, and slowness adds up.
+- A replica campaigns when its leader has been silent for three retry periods (540ms by default).
+  After an election that came to nothing it waits five times as long, until its log grows again.
 - A feed counts as held up once its next round is overdue by seven of the longest delays and a tenth
   of a round (150ms by default). Hold-ups are measured from then, to a tenth of a round.
 - A run stalls if, after its last event, it makes no progress for 100 retry periods (18s by

@@ -12,6 +12,7 @@ data Pending { entry: Entry, arrived_in: Round }
 data Memory {
   campaign_at: Time,
   announce_at: Time = 0s,
+  fruitful_attempt: Size = 0,             // The promised one, as of the last start or new round.
   pending: Deque<Pending> = Deque(),      // In order of arrival, with any repeats.
   fetches: Map<ServerId, Fetch> = Map(),  // Each is answered when its round is published.
 }
@@ -68,7 +69,10 @@ pub fn Replica.restart(edit self, now: Time) {
   }
 
   @peer.crash()
-  @memory = Memory { campaign_at: now + @settings.election_timeout() }
+  @memory = Memory {
+    campaign_at: now + @settings.election_timeout(),
+    fruitful_attempt: @peer.promised.attempt,
+  }
 }
 
 pub fn Replica.is_leader(self) -> Bool { @peer.next_round() is not none }
@@ -200,12 +204,20 @@ fn Replica.take_part(
     :nothing => {}
     :reply(reply) => {
       // A peer only replies to the candidate or leader that it backs, so that one is alive.
-      @memory.campaign_at = now + @settings.election_timeout()
+      @memory.campaign_at = now + @patience()
       @send(sender, reply, edit outbox)
     }
     :broadcast(news) => @broadcast(news, edit outbox)
     :resend(missed) => for each in missed { @send(sender, each, edit outbox) }
   }
+}
+
+// How long a silence it takes to give up on the candidate or leader that this replica backs. Over
+// slow links an election lasts long enough for a few requests in a row to be lost, so once one has
+// come to nothing, the next gets more time.
+fn Replica.patience(self) -> Duration {
+  has_failed = @peer.promised.attempt > @memory.fruitful_attempt + 1
+  @settings.election_timeout() * if has_failed { 5 } else { 1 }
 }
 
 // Moves newly committed rounds to the log, and tells those who are waiting for them.
@@ -230,6 +242,7 @@ fn Replica.publish(edit self, edit outbox: Outbox, edit history: ProofOnly<Strea
     for entry in @log.rounds[round] { outbox.push(:desk(@stream, entry.id)) }
   }
 
+  @memory.fruitful_attempt = @peer.promised.attempt
   while @memory.pending.first() is some(pending) and @log.has(pending.entry.id) {
     @memory.pending.pop_front()
   }

@@ -80,6 +80,18 @@ test "a follower campaigns only when its leader falls silent" {
   expect not replica.peer.is_follower()
 }
 
+test "after a failed election a follower waits five times as long, until its log grows" {
+  (log_grows, timeout) = each((false, 2700ms), (true, 540ms))
+  var replica = Replica.new(Settings {}, sport, 1)
+  heartbeat = ToReplica.peer(0, :heartbeat(paxos.Ballot { attempt: 2, owner: 0 }))
+  _ = replica.step(0s, [heartbeat])
+  if log_grows { _ = replica.step(0s, [:peer(0, :commit(0, [])), heartbeat]) }
+  _ = replica.step(timeout - 1ms, [])
+  expect replica.peer.is_follower()
+  _ = replica.step(timeout, [])
+  expect not replica.peer.is_follower()
+}
+
 test "a crash loses the lead, waiting entries and fetches, and keeps the log and the promise" {
   var replica = lone_leader()
   _ = replica.step(50ms, [:submit(comment(0))])
