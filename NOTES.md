@@ -6,6 +6,17 @@
   it. Only the sections are optional.
 - **Does a ban reach back?** Here it hides only the comments that come after it in the merged
   order. Moderation goes first in a round, so a ban wins against a comment of the same round.
+- **Should a ban count from when it was sent?** Here it counts from the round that it's committed
+  in. If moderation is down, comments written after the ban was sent can come before it, and every
+  server shows them.
+- **May a server escape a dead section by leaving it?** Here it can't: it still needs the section's
+  rounds up to its agreed end, so it shows nothing more, not even bans. The alternative is to agree
+  on an end at the section's last committed round.
+- **Should a stream that's behind recover faster?** Here lost messages are made up oldest first, a
+  few seconds' worth in each round trip, and any replica may lead. So at 5% loss, a leader that was
+  away for an hour holds its stream up for nearly two minutes. A stream that's slow by 20s and loses
+  10% takes over an hour to show a comment. The alternative is to prefer leaders that are up to
+  date, and to send more again at a time.
 
 ## Rules that must always hold
 1. Any two servers order the entries they share identically, so they agree on whether a ban came
@@ -24,8 +35,6 @@
 - An entry that's delayed goes in a later round, so entries can be merged in another order than they
   were written, even two by one author.
 - Subscribing twice, or leaving a section that isn't followed, changes nothing.
-- A server can't escape a dead section by leaving it: it still needs the section's rounds up to its
-  agreed end.
 - A ban is for the whole site and for good. Authors' names are compared exactly.
 - A crash loses memory and never the disk. A replica keeps its promise, votes and log. A server
   keeps its feed, position and subscriptions, which are saved together. The desk never fails.
@@ -37,5 +46,6 @@
   of a round (150ms by default). Hold-ups are measured from then, to a tenth of a round.
 - A run stalls if, after its last event, it makes no progress for 100 retry periods (18s by
   default), plus 30 times any slowness that never ends. Progress is an entry being confirmed, or a
-  server or a replica catching up to the last event or confirmation. Very heavy loss can stall a
-  run that would have finished in the end.
+  server or a replica catching up to the last event or confirmation. A run that would have finished
+  in the end can still stall under very heavy loss, or under 10% loss if a stream also stays slow
+  by a minute.

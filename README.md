@@ -103,7 +103,8 @@ Where the proofs stop:
 
 ## What's only tested
 - Progress: once the faults end, a leader is elected, every entry is committed and every server
-  catches up.
+  catches up. That includes long outages under loss, and streams that stay slow by a few seconds.
+- That a long outage doesn't make a run take much longer than one with no faults (test/pace.sh).
 - The printed report. On generated scenarios, each entry's line is compared with what the logs call
   for, including `[hidden]`.
 - That the audit notices each broken rule.
