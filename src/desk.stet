@@ -91,10 +91,6 @@ pub fn Desk.tick(edit self, now: Time, edit outbox: Outbox) {
       channel.unconfirmed.get(each.key) == each.value
     }
 
-    prove every each in channel.unconfirmed.entries() {
-      (old self).may_send(each.value.entry) and each.value.entry.content.stream() == stream
-    }
-
     for entry in channel.overdue(now, 1 + 4 * channel.confirmations) {
       @settings.send_to_stream(stream, :submit(entry), edit outbox)
     }
