@@ -1,22 +1,7 @@
 # Notes
 
 ## Open questions
-- **May a server leave moderation?** The spec doesn't say where subscription changes are agreed.
-  Here they are entries of the moderation stream, so every server follows it and none can leave
-  it. Only the sections are optional.
-- **Does a ban reach back?** Here it hides only the comments that come after it in the merged
-  order. Moderation goes first in a round, so a ban wins against a comment of the same round.
-- **Should a ban count from when it was sent?** Here it counts from the round that it's committed
-  in. If moderation is down, comments written after the ban was sent can come before it, and every
-  server shows them.
-- **May a server escape a dead section by leaving it?** Here it can't: it still needs the section's
-  rounds up to its agreed end, so it shows nothing more, not even bans. The alternative is to agree
-  on an end at the section's last committed round.
-- **Should a stream that's behind recover faster?** Here lost messages are made up oldest first, a
-  few seconds' worth in each round trip, and any replica may lead. So at 5% loss, a leader that was
-  away for an hour holds its stream up for nearly two minutes. A stream that's slow by 20s and loses
-  10% takes over an hour to show a comment. The alternative is to prefer leaders that are up to
-  date, and to send more again at a time.
+None.
 
 ## Rules that must always hold
 1. Any two servers order the entries they share identically, so they agree on whether a ban came
@@ -32,6 +17,10 @@
 8. A comment is hidden just if its author's ban came before it, on every server that shows it.
 
 ## Other rules
+- A server may not leave moderation.
+- A ban doesn't reach back, and wins within its round. It counts from the round that it's committed
+  in, not from when it was sent.
+- Leaving a dead section doesn't free a server from the rounds up to its agreed end.
 - An entry that's delayed goes in a later round, so entries can be merged in another order than they
   were written, even two by one author.
 - Subscribing twice, or leaving a section that isn't followed, changes nothing.

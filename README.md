@@ -24,8 +24,9 @@ has a new leader, which commits skips for the rounds before it.
     1.536s  round 12      sport       [hidden] troll: And so were you.
 
 A run ends as *settled* once every entry is confirmed and every server has caught up, or else as
-*stalled*. The exit code is 0 for either, 1 if the audit at the end finds a broken rule, 2 for bad
-input and 3 if output was lost.
+*stalled*. That's a time limit on going without progress, so a run with a stream that's slow and
+lossy as a whole can reach it though it would have finished. The exit code is 0 for either, 1 if the
+audit at the end finds a broken rule, 2 for bad input and 3 if output was lost.
 
 ## How it works
 - **The desk** sends each entry to its stream until the stream confirms it (src/desk.stet).
