@@ -1,6 +1,6 @@
 #!/bin/sh
-# Checks that long faults don't make a run of the built program, $PROGRAM, much slower. Each run is
-# three busy hours, and may take five times the processor time of one with no faults.
+# Checks that long faults don't make a run of the built program, $PROGRAM, much slower. Each may take
+# five times the processor time of three busy hours with no faults.
 set -eu
 
 awk 'BEGIN { for (i = 0; i < 108000; i++) print "at " i * 100 "ms ban troll" i }' > entries
@@ -36,3 +36,8 @@ done
 for node in x moderation.3; do
   keeps_pace "at 1s cut $node for 3h" "at 1s slow $node by 1m"
 done
+
+# From here on there's just one entry. Duplicates multiply whatever a slow replica is sent again.
+echo 'at 2s comment a ann hi' > entries
+keeps_pace 'section a' 'server y follows a' 'delay 5ms to 20ms' 'duplicates 100%' \
+  'at 1s slow a.2 by 30s for 30m'
