@@ -1,3 +1,5 @@
+import random
+import ./network { Conditions }
 import ./samples { ban, comment, sport }
 import ./scenario { Server }
 
@@ -61,4 +63,33 @@ test "a crashed leader stops at once, does nothing while it's down, and starts a
   cluster.end_fault(2s, :replica(sport, 0), :crash)
   cluster.tick(2s)
   expect cluster.streams[sport].replicas[0].peer.promised == promised
+}
+
+// How many packets arrive in half a minute, if these nodes are slow from the first second on.
+fn traffic(scenario: Scenario, slow_nodes: [Address], extra: Duration) -> Int {
+  var cluster = Cluster.new(scenario), count = 0
+  for tick in 0..3000 {
+    now = tick * 10ms
+    if now == 1s {
+      for node in slow_nodes { cluster.begin_fault(now, node, :slow(extra)) }
+    }
+
+    cluster.tick(now)
+    while cluster.deliver(now) is not none { count += 1 }
+  }
+
+  count
+}
+
+test "slowness doesn't multiply the traffic, whoever is slow" (seed: Int) {
+  set_time_limit(120s)
+  var rng = random.new(seed)
+  replicas = rng.between(2, 5)
+  conditions = Conditions { duplicates: [0, 50, 100][rng.below(3)] }
+  servers: List<Server> = [Server { name: "a", sections: [] }]
+  scenario = Scenario { servers, replicas, conditions, seed }
+  nodes = List.filled_by(replicas, id => Address.replica(0, id)) + [Address.server(0)]
+  slow_nodes = nodes.filter(_ => rng.chance(0.5))
+  extra = rng.between(1, [200, 5000][rng.below(2)]) * 1ms
+  expect traffic(scenario, slow_nodes, extra) <= 3 * traffic(scenario, [], 0s)
 }
