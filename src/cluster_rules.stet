@@ -9,7 +9,7 @@ pub spec fn published(streams: [Stream]) -> History {
 spec fn is_true_to(streams: [Stream], packet: Packet) -> Bool {
   match packet {
     :replica(_, _, :submit(_) | :fetch(_)) => true
-    :replica(stream, _, :peer(_, _)) | :desk(stream, _) =>
+    :replica(stream, _, :peer(_, _) | :bundle(_, _)) | :desk(stream, _) =>
       stream < streams.size and streams[stream].history.justifies(packet)
     :server(_, answer) =>
       answer.stream < streams.size and streams[answer.stream].history.justifies(packet)

@@ -16,7 +16,11 @@ pub data Fetch { server: ServerId, first: Round, is_probe: Bool }
 
 pub const probe_rounds = 8
 
-pub type ToReplica = submit(Entry) | fetch(Fetch) | peer(PeerId, paxos.Message)
+pub type ToReplica =
+  | submit(Entry)
+  | fetch(Fetch)
+  | peer(PeerId, paxos.Message)
+  | bundle(PeerId, List<paxos.Message>)  // They all arrive, or none does.
 
 // A message, and the node that it's for.
 pub type Packet =
@@ -57,6 +61,9 @@ pub fn Settings.election_timeout(self) -> Duration { @retry_after() * 3 }
 
 // A replica that has fallen behind catches up at about 32 times the pace of the clock.
 pub fn Settings.repair_window(self) -> Size { @retry_after() * 32 / @round }
+
+// A replica that keeps up never lacks more messages than this. Any more travel as one packet.
+pub fn Settings.most_sent_singly(self) -> Size { @retry_after() * 2 / @round }
 
 pub fn Settings.send_to_stream(self, stream: StreamId, message: ToReplica, edit outbox: Outbox) {
   for peer in 0..@replicas { outbox.push(:replica(stream, peer, message)) }

@@ -154,7 +154,7 @@ pub fn Replica.receive(
   edit history: ProofOnly<StreamHistory>,
 ) {
   proved require @fits(history), outbox.is_empty()
-  proved require if message is :peer(_, inner) { history.paxos.justifies(inner) }
+  proved require message is :submit(_) | :fetch(_) or history.is_peers_word(message)
   claim @steps_from(old self, old history, history) and history.justifies_all(outbox)
   claim every offer in history.offers {
     (old history).offers.has(offer)
@@ -178,12 +178,26 @@ pub fn Replica.receive(
       @memory.fetches[fetch.server] = fetch
     }
     :peer(sender, inner) => {
-      @take_part(now, sender, inner, edit outbox, edit history)
-      if @log.rounds.size < @peer.first_open { @publish(edit outbox, edit history) }
+      if @take_part(now, sender, inner, edit outbox, edit history) is some(reply) {
+        @send(sender, reply, edit outbox)
+      }
+    }
+    :bundle(sender, messages) => {
+      var replies = List<paxos.Message>()
+      for inner in messages {
+        if @take_part(now, sender, inner, edit outbox, edit history) is some(reply) {
+          replies.push(reply)
+        }
+      }
+
+      @send_all(sender, replies, edit outbox)
     }
   }
+
+  if @log.rounds.size < @peer.first_open { @publish(edit outbox, edit history) }
 }
 
+// Returns the reply to the sender, if there is one.
 fn Replica.take_part(
   edit self,
   now: Time,
@@ -191,9 +205,10 @@ fn Replica.take_part(
   message: paxos.Message,
   edit outbox: Outbox,
   edit history: ProofOnly<StreamHistory>,
-) {
-  proved require @fits(history), outbox.is_empty(), history.paxos.justifies(message)
+) -> paxos.Message? {
+  proved require @fits(history), history.justifies_all(outbox), history.paxos.justifies(message)
   claim @steps_from(old self, old history, history) and history.justifies_all(outbox)
+  claim if result is some(reply) { history.paxos.justifies(reply) }
   claim history.offers == (old history).offers
 
   reaction = @peer.receive(message)
@@ -205,11 +220,13 @@ fn Replica.take_part(
     :reply(reply) => {
       // A peer only replies to the candidate or leader that it backs, so that one is alive.
       @memory.campaign_at = now + @patience()
-      @send(sender, reply, edit outbox)
+      return reply
     }
     :broadcast(news) => @broadcast(news, edit outbox)
-    :resend(missed) => for each in missed { @send(sender, each, edit outbox) }
+    :resend(missed) => @send_all(sender, missed, edit outbox)
   }
+
+  none
 }
 
 // How long a silence it takes to give up on the candidate or leader that this replica backs. Over
@@ -266,6 +283,14 @@ fn Replica.answer(self, fetch: Fetch, edit outbox: Outbox) {
 
 fn Replica.send(self, to: PeerId, message: paxos.Message, edit outbox: Outbox) {
   outbox.push(:replica(@stream, to, :peer(@peer.id, message)))
+}
+
+fn Replica.send_all(self, to: PeerId, take messages: List<paxos.Message>, edit outbox: Outbox) {
+  if messages.size > @settings.most_sent_singly() {
+    outbox.push(:replica(@stream, to, :bundle(@peer.id, messages)))
+  } else {
+    for message in messages { @send(to, message, edit outbox) }
+  }
 }
 
 fn Replica.broadcast(self, message: paxos.Message, edit outbox: Outbox) {

@@ -71,6 +71,17 @@ test "a follower forgets an entry once it's published" {
   expect replica.memory.pending.map(pending => pending.entry) == [comment(1)]
 }
 
+test "a bundle is taken in whole, and its answers travel together" {
+  var replica = Replica.new(Settings {}, sport, 1)
+  ballot = paxos.Ballot { attempt: 1, owner: 0 }
+  accepts =
+    List.filled_by(9, round => paxos.Message.accept(paxos.Proposal { ballot, round, batch: [] }))
+  votes = List.filled_by(9, round => paxos.Message.accepted(1, ballot, round))
+  expect replica.step(0s, [:bundle(0, accepts + [paxos.Message.commit(0, [])])])
+    == [:replica(sport, 0, :bundle(1, votes))]
+  expect replica.log.rounds == [[]]
+}
+
 test "a follower campaigns only when its leader falls silent" {
   var replica = Replica.new(Settings {}, sport, 1)
   _ = replica.step(500ms, [:peer(0, :heartbeat(paxos.Ballot { attempt: 1, owner: 0 }))])

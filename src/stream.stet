@@ -63,7 +63,7 @@ pub fn Stream.tick(edit self, now: Time, id: PeerId, edit outbox: Outbox) {
 
 pub fn Stream.receive(edit self, now: Time, id: PeerId, message: ToReplica, edit outbox: Outbox) {
   proved require outbox.is_empty()
-  proved require if message is :peer(_, inner) { @history.paxos.justifies(inner) }
+  proved require message is :submit(_) | :fetch(_) or @history.is_peers_word(message)
   claim (old @history).leads_to(@history, id) and @history.justifies_all(outbox)
   claim every offer in @history.offers {
     (old @history).offers.has(offer)

@@ -2,7 +2,7 @@
 // that.
 import ./entries { Batch, Entry, Round, StreamId }
 import ./paxos { PeerId }
-import ./protocol { Packet }
+import ./protocol { Packet, ToReplica }
 import ./stream_log { first_copies, is_in }
 
 // An entry reached a replica during a round, when the stream had published this many.
@@ -64,11 +64,19 @@ pub spec fn StreamHistory.is_sound(self) -> Bool {
     and @publishes_only_offers()
 }
 
+// Whether the message is from a peer, which may have sent it.
+pub spec fn StreamHistory.is_peers_word(self, message: ToReplica) -> Bool {
+  match message {
+    :peer(_, inner) => @paxos.justifies(inner)
+    :bundle(_, messages) => every inner in messages { @paxos.justifies(inner) }
+    :submit(_) | :fetch(_) => false
+  }
+}
+
 // Whether a replica of this stream may have sent the packet.
 pub spec fn StreamHistory.justifies(self, packet: Packet) -> Bool {
   match packet {
-    :replica(stream, _, message) =>
-      stream == @stream and message is :peer(_, inner) and @paxos.justifies(inner)
+    :replica(stream, _, message) => stream == @stream and @is_peers_word(message)
     :server(_, answer) => answer.stream == @stream
       and every offset, batch in answer.batches { @rounds.get(answer.first + offset) == batch }
     :desk(stream, id) => stream == @stream and is_in(id, @rounds)
