@@ -13,6 +13,18 @@ const ban_race = """
   at 230ms subscribe newcomer sport
   """
 
+const all_ok = """
+  ok: servers order the entries they share identically
+  ok: no stream was passed over without a committed skip
+  ok: each subscriber got its entries exactly once
+  ok: the replicas of each stream agree
+  ok: no confirmed entry was lost, and none was made up
+  ok: a comment is hidden just if its author's ban came first
+  ok: no entry is in a round that closed before it was sent
+  ok: the changes to each subscription kept their order
+
+  """
+
 fn with_tool(scene: fn()) {
   scenarios.run(main, autostart: false, files: [("race", ban_race)], scene)
 }
@@ -31,21 +43,72 @@ test "run prints each feed and the audit" with scenarios {
     0.360s  round 2  sport       [hidden] ann: In the round of the ban.
 
     Settled at 0.430s with seed 1. Entries confirmed: 4 of 4.
-    ok: servers order the entries they share identically
-    ok: no stream was passed over without a committed skip
-    ok: each subscriber got its entries exactly once
-    ok: the replicas of each stream agree
-    ok: no confirmed entry was lost, and none was made up
-    ok: a comment is hidden just if its author's ban came first
-    ok: no entry is in a round that closed before it was sent
-    ok: the changes to each subscription kept their order
-
+    {all_ok}
     """
   with_tool(() => {
     expect run_command("run race") == CommandResult { stdout }
     expect run_command("run", input: ban_race) == CommandResult { stdout }
     expect run_command("run race --seed 5").stdout.contains("with seed 5.")
   })
+}
+
+// Expects just this feed and this last line from a server that follows one section.
+fn expect_run(events: Str, feed: Str, ending: Str) {
+  with_tool(() => {
+    result = run_command("run", input: "section a\nserver x follows a\ndelay 10ms\n{events}")
+    stdout = "== x, starting with moderation, a\n{feed}\n\n{ending}\n{all_ok}"
+    expect result == CommandResult { stdout }
+  })
+}
+
+test "a slow follower is no worse than a dead one" with scenarios {
+  fault = each("slow a.2 by 5s", "slow a.2 by 500ms", "crash a.2")
+  expect_run(
+    "at 1s {fault} for 60s\nat 20s comment a ann hi\nat 30s ban bob",
+    """
+      20.130s  round 200  a           ann: hi
+      30.130s  round 300  moderation  bob is banned
+      """,
+    "Settled at 61.130s with seed 1. Entries confirmed: 2 of 2.",
+  )
+}
+
+test "a follower that stays slow doesn't hold up a ban" with scenarios {
+  expect_run(
+    """
+      at 1s slow moderation.3 by 500ms
+      at 5s comment a bob first
+      at 6s ban bob
+      at 7s comment a bob second
+      """,
+    """
+      5.130s  round 50  a           bob: first
+      6.130s  round 60  moderation  bob is banned
+      7.130s  round 70  a           [hidden] bob: second
+      """,
+    "Settled at 7.230s with seed 1. Entries confirmed: 3 of 3.",
+  )
+}
+
+test "two slow followers of five hold nothing up" with scenarios {
+  expect_run(
+    """
+      replicas 5
+      at 1s slow a.2 by 2s for 20s
+      at 2s slow a.5 by 3s for 20s
+      at 10s comment a ann hi
+      """,
+    "10.130s  round 100  a  ann: hi",
+    "Settled at 22.130s with seed 1. Entries confirmed: 1 of 1.",
+  )
+}
+
+test "a follower that comes back holds nothing up" with scenarios {
+  expect_run(
+    "at 1s cut a.3 for 19s\nat 20s comment a ann hi",
+    "20.130s  round 200  a  ann: hi",
+    "Settled at 20.230s with seed 1. Entries confirmed: 1 of 1.",
+  )
 }
 
 test "a stall is explained, and breaks no rule" with scenarios {
