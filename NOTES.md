@@ -15,6 +15,10 @@ None.
 7. The changes to one server's subscription to one section take effect in the order that they were
    asked for.
 8. A comment is hidden just if its author's ban came before it, on every server that shows it.
+9. While a stream's leader and a majority, counting the leader, are healthy and no messages are lost,
+   the other replicas hold up no feed, whether they're slow, cut off, crashed or coming back.
+10. A leader that's down, cut off or silent is replaced within a second at the default settings, if
+    a majority is healthy.
 
 ## Other rules
 - A server may not leave moderation.
@@ -31,6 +35,8 @@ None.
 - Faults may overlap. A node is back when its last crash or cut has ended, and slowness adds up.
 - A replica campaigns when its leader has been silent for three retry periods (540ms by default).
   After an election that came to nothing it waits five times as long, until its log grows again.
+  Another replica backs it only if the leader had been silent for three retry periods to that one
+  too, going by when the messages were sent. So a leader that's slow but steady keeps its place.
 - A feed counts as held up once its next round is overdue by seven of the longest delays and a tenth
   of a round (150ms by default). Hold-ups are measured from then, to a tenth of a round.
 - A run stalls if, after its last event, it makes no progress for 100 retry periods (18s by

@@ -127,6 +127,19 @@ test "an election that was cut short holds up no feed later on" (seed: Int) {
   expect hold_ups(fan, "{text}at 25s ban ann").filter(each => each.until > 10s) == []
 }
 
+test "a dead leader's late messages don't spoil the election" {
+  late = hold_ups(fan, """
+    seed 31
+    replicas 6
+    delay 5ms to 20ms
+    at 5304ms slow sport.6 by 1870ms for 974ms
+    at 5921ms cut sport.6 for 201ms
+    at 6721ms cut sport.1
+    at 25s ban ann
+    """)
+  expect late.all(each => each.until <= 7721ms)
+}
+
 test "a silent leader is replaced within a second, whatever went before" (seed: Int) {
   set_time_limit(120s)
   var rng = random.new(seed)

@@ -24,6 +24,7 @@ pub type Message =
   | promise(Frozen<Promise>)
   | accept(Proposal)
   | accepted(voter: PeerId, ballot: Ballot, round: Round)
+  | refused(rival: Ballot)  // The answer to a proposal whose ballot is too low.
   | commit(round: Round, batch: Batch)
   | heartbeat(ballot: Ballot)
   | progress(peer: PeerId, first_open: Round)  // The answer to a heartbeat.
@@ -39,10 +40,15 @@ data Campaign { from: Round, backers: Tally, inherited: Map<Round, Proposal> }
 data Term { next_round: Round, inherited: Map<Round, Proposal>, polls: Map<Round, Poll> }
 data Poll { batch: Batch, voters: Tally }
 
+// A ballot that a peer asks the others to promise before it does so itself. Until one of them has,
+// it keeps its role, so a bid that nobody wants changes nothing.
+data Bid { ballot: Ballot, from: Round }
+
 // A candidate's or a leader's ballot is the one that it last promised.
 type Role = follower | candidate(Campaign) | leader(Term)
 
-// Everything but the role and `last_promise` is on disk before any message about it is sent.
+// Everything but the role, the bid and `last_promise` is on disk before any message about it is
+// sent.
 pub type Peer {
   pub readonly id: PeerId,
   pub readonly peer_count: Size,
@@ -53,6 +59,7 @@ pub type Peer {
   votes: Map<Round, Proposal> = Map(),
   votes_end: Round = 0,
   role: Role = :follower,
+  bid: Bid? = none,
 
   // A promise can hold hours of votes, and a candidate may ask for it over and over.
   last_promise: Frozen<Promise>? = none,
@@ -70,7 +77,7 @@ pub fn Peer.new(id: PeerId, peer_count: Size, repair_window: Size) -> Peer {
   Peer { id, peer_count, repair_window }
 }
 
-pub fn Peer.is_follower(self) -> Bool { @role is :follower }
+pub fn Peer.is_follower(self) -> Bool { @role is :follower and @bid is none }
 
 // The round that this peer would propose next, or none if it doesn't lead.
 pub fn Peer.next_round(self) -> Round? {
@@ -79,6 +86,7 @@ pub fn Peer.next_round(self) -> Round? {
 
 pub fn Peer.crash(edit self) {
   @role = :follower
+  @bid = none
   @last_promise = none
 }
 
@@ -89,14 +97,33 @@ pub fn Peer.campaign(edit self) {
     }
   }
 
-  @promised = Ballot { attempt: @promised.attempt + 1, owner: @id }
-  backers = List.filled(@peer_count, false)
-  @role = :candidate(Campaign { from: @first_open, backers, inherited: Map() })
+  bid = @bid_above(@promised)
+
+  // With no other peer, or no lower ballot to lead under, there's no leader to disturb.
+  if @peer_count == 1 or bid.ballot == Ballot { attempt: 1, owner: 0 } {
+    @stand(bid)
+  } else {
+    @bid = bid
+  }
 }
 
-// What a candidate or a leader keeps telling every peer. A candidate repeats its ballot and
-// doesn't raise it, so the highest one wins however slow the network is.
+fn Peer.bid_above(self, ballot: Ballot) -> Bid {
+  Bid { ballot: Ballot { attempt: ballot.attempt + 1, owner: @id }, from: @first_open }
+}
+
+fn Peer.stand(edit self, bid: Bid) {
+  @promised = bid.ballot
+  @bid = none
+  backers = List.filled(@peer_count, false)
+  @role = :candidate(Campaign { from: bid.from, backers, inherited: Map() })
+}
+
+fn Peer.highest_ballot(self) -> Ballot { @bid?.ballot else @promised }
+
+// What a bidder, a candidate or a leader keeps telling every peer. The first two repeat their
+// ballot and don't raise it, so the highest one wins however slow the network is.
 pub fn Peer.announcement(self) -> Message? {
+  if @bid is some(bid) { return :prepare(bid.ballot, bid.from) }
   match @role {
     :follower => none
     :candidate(campaign) => :prepare(@promised, campaign.from)
@@ -163,13 +190,28 @@ pub fn Peer.receive(edit self, message: Message) -> Reaction {
 
   match message {
     :prepare(ballot, from) => {
-      if @defer_to(ballot) { return :reply(:promise(@promise(from))) }
+      if @would_back(ballot) and @defer_to(ballot) { return :reply(:promise(@promise(from))) }
     }
-    :promise(promise) => @count_promise(promise)
+    :promise(promise) => {
+      is_taken_up = @would_stand(promise.ballot)
+      if is_taken_up { @stand(Bid { ballot: promise.ballot, from: promise.from }) }
+      @count_promise(promise)
+
+      // The new candidate has yet to answer its own request.
+      if is_taken_up { return :broadcast(:prepare(promise.ballot, promise.from)) }
+    }
     :accept(proposal) => {
       if @vote(proposal) {
         return :reply(:accepted(@id, proposal.ballot, proposal.round))
       }
+
+      return :reply(:refused(@highest_ballot()))
+    }
+    // A peer that has backed a failed campaign can't vote until the leader has a higher ballot.
+    :refused(rival) => if @role is :leader(_) and @highest_ballot().is_below(rival) {
+      bid = @bid_above(rival)
+      @bid = bid
+      return :broadcast(:prepare(bid.ballot, bid.from))
     }
     :accepted(voter, ballot, round) => {
       if @count_vote(voter, ballot, round) is some(batch) {
@@ -186,14 +228,27 @@ pub fn Peer.receive(edit self, message: Message) -> Reaction {
   :nothing
 }
 
-// Promises the ballot, or returns false if a higher one was promised.
+// A peer stands even for a bid that it has given up, rather than leave its backers waiting.
+fn Peer.would_stand(self, ballot: Ballot) -> Bool {
+  ballot.owner == @id and @promised.is_below(ballot) and not ballot.is_below(@highest_ballot())
+}
+
+// A bidder backs neither its own bid nor a lower one.
+fn Peer.would_back(self, ballot: Ballot) -> Bool {
+  if ballot.owner == @id { ballot == @promised } else { not ballot.is_below(@highest_ballot()) }
+}
+
+// Promises the ballot, or returns false if a higher one was promised. To defer to another peer is
+// to give up any bid.
 fn Peer.defer_to(edit self, ballot: Ballot) -> Bool {
-  if @promised.is_below(ballot) {
+  if ballot.is_below(@promised) { return false }
+  if ballot != @promised or ballot.owner != @id {
     @promised = ballot
     @role = :follower
+    @bid = none
   }
 
-  @promised == ballot
+  true
 }
 
 fn Peer.promise(edit self, from: Round) -> Frozen<Promise> {

@@ -80,6 +80,28 @@ test "a deposed leader can't commit" {
   expect group.peers.all(peer => peer.committed.is_empty())
 }
 
+test "a peer whose bid nobody took up goes back to voting for the leader" {
+  var group = Group.new(3)
+  group.elect(0, [0, 1, 2])
+  group.elect(2, [2])
+  group.propose(0, [comment(0)])
+  group.settle([0, 2])
+  expect group.peers[2].committed[0] == [comment(0)] and group.peers[2].is_follower()
+}
+
+test "a leader wins back a peer that backed a failed campaign" {
+  var group = Group.new(5)
+  group.elect(0, [0, 1, 2])
+  group.elect(4, [3, 4])
+  has_bid_since = each(false, true)
+  if has_bid_since { group.elect(3, [3]) }
+  group.propose(0, [comment(0)])
+  group.settle([0, 1, 3])
+  group.propose(0, [])
+  group.settle([0, 1, 3])
+  expect group.peers[3].committed[0] == [comment(0)]
+}
+
 test "a heartbeat repairs lost proposals and lost commits" {
   var group = Group.new(3)
   group.elect(0, [0, 1])

@@ -16,11 +16,14 @@ pub data Fetch { server: ServerId, first: Round, is_probe: Bool }
 
 pub const probe_rounds = 8
 
+// Which replica sent a message to a peer, and when.
+pub data Stamp { sender: PeerId, sent_at: Time }
+
 pub type ToReplica =
   | submit(Entry)
   | fetch(Fetch)
-  | peer(PeerId, paxos.Message)
-  | bundle(PeerId, List<paxos.Message>)  // They all arrive, or none does.
+  | peer(Stamp, paxos.Message)
+  | bundle(Stamp, List<paxos.Message>)  // They all arrive, or none does.
 
 // A message, and the node that it's for.
 pub type Packet =

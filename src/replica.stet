@@ -2,7 +2,7 @@
 // in or else with a skip. Any replica serves the rounds that it knows to be committed.
 import ./entries { Batch, Entry, Round, ServerId, StreamId }
 import ./paxos { Peer, PeerId }
-import ./protocol { Fetch, Outbox, Rounds, Settings, Time, ToReplica, probe_rounds }
+import ./protocol { Fetch, Outbox, Rounds, Settings, Stamp, Time, ToReplica, probe_rounds }
 import ./stream_history { StreamHistory, a_paxos_step_is_sound, publishing_is_sound }
 import ./stream_log { StreamLog }
 
@@ -12,6 +12,7 @@ data Pending { entry: Entry, arrived_in: Round }
 data Memory {
   campaign_at: Time,
   announce_at: Time = 0s,
+  led_until: Time = 0s,                   // An election timeout after the leader last spoke.
   fruitful_attempt: Size = 0,             // The promised one, as of the last start or new round.
   pending: Deque<Pending> = Deque(),      // In order of arrival, with any repeats.
   fetches: Map<ServerId, Fetch> = Map(),  // Each is answered when its round is published.
@@ -95,7 +96,7 @@ pub fn Replica.tick(
   }
 
   if now >= @memory.announce_at and @peer.announcement() is some(message) {
-    @broadcast(message, edit outbox)
+    @broadcast(now, message, edit outbox)
     @memory.announce_at = now + @settings.retry_after()
   }
 
@@ -104,12 +105,13 @@ pub fn Replica.tick(
     invariant history.offers == (old history).offers
       and history.paxos.votes == (old history).paxos.votes
 
-    @propose(round, edit outbox, edit history)
+    @propose(now, round, edit outbox, edit history)
   }
 }
 
 fn Replica.propose(
   edit self,
+  now: Time,
   round: Round,
   edit outbox: Outbox,
   edit history: ProofOnly<StreamHistory>,
@@ -125,7 +127,7 @@ fn Replica.propose(
   prove every packet in outbox { later.justifies(packet) }
 
   history = proof_only(later)
-  @broadcast(:accept(proposal), edit outbox)
+  @broadcast(now, :accept(proposal), edit outbox)
 }
 
 // A leader that's catching up after an outage mustn't put an entry in a round that closed before
@@ -177,20 +179,20 @@ pub fn Replica.receive(
       if @memory.fetches.get(fetch.server) is some(held) and held.first >= fetch.first { return }
       @memory.fetches[fetch.server] = fetch
     }
-    :peer(sender, inner) => {
-      if @take_part(now, sender, inner, edit outbox, edit history) is some(reply) {
-        @send(sender, reply, edit outbox)
+    :peer(stamp, inner) => {
+      if @take_part(now, stamp, inner, edit outbox, edit history) is some(reply) {
+        @send(now, stamp.sender, reply, edit outbox)
       }
     }
-    :bundle(sender, messages) => {
+    :bundle(stamp, messages) => {
       var replies = List<paxos.Message>()
       for inner in messages {
-        if @take_part(now, sender, inner, edit outbox, edit history) is some(reply) {
+        if @take_part(now, stamp, inner, edit outbox, edit history) is some(reply) {
           replies.push(reply)
         }
       }
 
-      @send_all(sender, replies, edit outbox)
+      @send_all(now, stamp.sender, replies, edit outbox)
     }
   }
 
@@ -201,7 +203,7 @@ pub fn Replica.receive(
 fn Replica.take_part(
   edit self,
   now: Time,
-  sender: PeerId,
+  stamp: Stamp,
   message: paxos.Message,
   edit outbox: Outbox,
   edit history: ProofOnly<StreamHistory>,
@@ -211,6 +213,9 @@ fn Replica.take_part(
   claim if result is some(reply) { history.paxos.justifies(reply) }
   claim history.offers == (old history).offers
 
+  if @is_false_alarm(stamp, message) { return none }
+
+  promised = @peer.promised
   reaction = @peer.receive(message)
   spec later = history.paxos.after(@peer, message)
   proof a_paxos_step_is_sound(history, later, @peer.id)
@@ -218,15 +223,44 @@ fn Replica.take_part(
   match reaction {
     :nothing => {}
     :reply(reply) => {
-      // A peer only replies to the candidate or leader that it backs, so that one is alive.
-      @memory.campaign_at = now + @patience()
+      if stamp.sender == @peer.promised.owner { @note_backing(now, stamp, message, promised) }
       return reply
     }
-    :broadcast(news) => @broadcast(news, edit outbox)
-    :resend(missed) => @send_all(sender, missed, edit outbox)
+    :broadcast(news) => @broadcast(now, news, edit outbox)
+    :resend(missed) => @send_all(now, stamp.sender, missed, edit outbox)
   }
 
   none
+}
+
+// Whether the message would replace a leader that was still speaking. That goes by when each of
+// them was sent, so a slow replica's is no more convincing for being late.
+fn Replica.is_false_alarm(self, stamp: Stamp, message: paxos.Message) -> Bool {
+  ballot = match message {
+    :prepare(asked, _) => asked
+    :promise(promise) => promise.ballot
+    else => return false
+  }
+
+  stamp.sent_at < @memory.led_until and ballot.owner != @peer.promised.owner
+}
+
+// The candidate or leader that this replica backs has shown that it's alive.
+fn Replica.note_backing(
+  edit self,
+  now: Time,
+  stamp: Stamp,
+  message: paxos.Message,
+  before: paxos.Ballot,
+) {
+  if message is not :prepare(_, _) {
+    @memory.led_until = max(@memory.led_until, stamp.sent_at + @settings.election_timeout())
+  } else if stamp.sent_at < @memory.led_until {
+    // The leader is only raising its ballot, so no election has failed.
+    @memory.fruitful_attempt += @peer.promised.attempt - before.attempt
+  }
+
+  @memory.campaign_at = now + @patience()
 }
 
 // How long a silence it takes to give up on the candidate or leader that this replica backs. Over
@@ -281,18 +315,26 @@ fn Replica.answer(self, fetch: Fetch, edit outbox: Outbox) {
   outbox.push(:server(fetch.server, Rounds { stream: @stream, first: fetch.first, batches }))
 }
 
-fn Replica.send(self, to: PeerId, message: paxos.Message, edit outbox: Outbox) {
-  outbox.push(:replica(@stream, to, :peer(@peer.id, message)))
+fn Replica.stamp(self, now: Time) -> Stamp { Stamp { sender: @peer.id, sent_at: now } }
+
+fn Replica.send(self, now: Time, to: PeerId, message: paxos.Message, edit outbox: Outbox) {
+  outbox.push(:replica(@stream, to, :peer(@stamp(now), message)))
 }
 
-fn Replica.send_all(self, to: PeerId, take messages: List<paxos.Message>, edit outbox: Outbox) {
+fn Replica.send_all(
+  self,
+  now: Time,
+  to: PeerId,
+  take messages: List<paxos.Message>,
+  edit outbox: Outbox,
+) {
   if messages.size > @settings.most_sent_singly() {
-    outbox.push(:replica(@stream, to, :bundle(@peer.id, messages)))
+    outbox.push(:replica(@stream, to, :bundle(@stamp(now), messages)))
   } else {
-    for message in messages { @send(to, message, edit outbox) }
+    for message in messages { @send(now, to, message, edit outbox) }
   }
 }
 
-fn Replica.broadcast(self, message: paxos.Message, edit outbox: Outbox) {
-  @settings.send_to_stream(@stream, :peer(@peer.id, message), edit outbox)
+fn Replica.broadcast(self, now: Time, message: paxos.Message, edit outbox: Outbox) {
+  @settings.send_to_stream(@stream, :peer(@stamp(now), message), edit outbox)
 }

@@ -6,6 +6,10 @@ fn lone_leader() -> Replica {
   replica
 }
 
+fn from(sender: PeerId, sent_at: Time, message: paxos.Message) -> ToReplica {
+  :peer(Stamp { sender, sent_at }, message)
+}
+
 // Hands over the messages, ticks, and returns what the replica sends to anyone but itself.
 fn Replica.step(edit self, now: Time, messages: [ToReplica]) -> Outbox {
   var outbox: Outbox = [], sent: Outbox = []
@@ -59,7 +63,7 @@ test "rounds that closed during an outage are skips, even if an entry is waiting
 test "an entry waits for a round that the new leader hasn't inherited" {
   var replica = Replica.new(Settings { replicas: 1 }, sport, 0)
   skip = paxos.Proposal { ballot: paxos.Ballot { attempt: 1, owner: 0 }, round: 0, batch: [] }
-  _ = replica.step(0s, [:peer(0, :accept(skip)), :submit(comment(0)), :submit(comment(0))])
+  _ = replica.step(0s, [from(0, 0s, :accept(skip)), :submit(comment(0)), :submit(comment(0))])
   for _ in 0..2 { _ = replica.step(1s, []) }
   expect replica.log.rounds[..3] == [[], [comment(0)], []]
 }
@@ -67,7 +71,7 @@ test "an entry waits for a round that the new leader hasn't inherited" {
 test "a follower forgets an entry once it's published" {
   var replica = Replica.new(Settings {}, sport, 1)
   _ = replica.step(0s, [:submit(comment(0)), :submit(comment(1))])
-  _ = replica.step(100ms, [:peer(0, :commit(0, [comment(0)]))])
+  _ = replica.step(100ms, [from(0, 100ms, :commit(0, [comment(0)]))])
   expect replica.memory.pending.map(pending => pending.entry) == [comment(1)]
 }
 
@@ -77,26 +81,49 @@ test "a bundle is taken in whole, and its answers travel together" {
   accepts =
     List.filled_by(9, round => paxos.Message.accept(paxos.Proposal { ballot, round, batch: [] }))
   votes = List.filled_by(9, round => paxos.Message.accepted(1, ballot, round))
-  expect replica.step(0s, [:bundle(0, accepts + [paxos.Message.commit(0, [])])])
-    == [:replica(sport, 0, :bundle(1, votes))]
+  expect replica.step(0s, [
+    :bundle(Stamp { sender: 0, sent_at: 0s }, accepts + [paxos.Message.commit(0, [])]),
+  ]) == [:replica(sport, 0, :bundle(Stamp { sender: 1, sent_at: 0s }, votes))]
   expect replica.log.rounds == [[]]
 }
 
 test "a follower campaigns only when its leader falls silent" {
   var replica = Replica.new(Settings {}, sport, 1)
-  _ = replica.step(500ms, [:peer(0, :heartbeat(paxos.Ballot { attempt: 1, owner: 0 }))])
+  _ = replica.step(500ms, [from(0, 500ms, :heartbeat(paxos.Ballot { attempt: 1, owner: 0 }))])
   _ = replica.step(1039ms, [])
   expect replica.peer.is_follower()
   _ = replica.step(1040ms, [])
   expect not replica.peer.is_follower()
 }
 
+test "a follower backs a rival only if the leader was silent when the rival asked" {
+  (sent_at, is_backed) = each((1039ms, false), (1040ms, true))
+  var replica = Replica.new(Settings {}, sport, 1)
+  _ = replica.step(500ms, [from(0, 500ms, :heartbeat(paxos.Ballot { attempt: 1, owner: 0 }))])
+  rival = paxos.Ballot { attempt: 2, owner: 2 }
+  _ = replica.step(5s, [from(2, sent_at, :prepare(rival, 0))])
+  expect (replica.peer.promised == rival) == is_backed
+}
+
+test "a leader may raise its ballot, and that doesn't count as a failed election" {
+  var replica = Replica.new(Settings {}, sport, 1)
+  raised = paxos.Ballot { attempt: 3, owner: 0 }
+  _ = replica.step(0s, [from(0, 0s, :heartbeat(paxos.Ballot { attempt: 1, owner: 0 }))])
+  _ = replica.step(100ms, [from(0, 100ms, :prepare(raised, 0))])
+  expect replica.peer.promised == raised
+  _ = replica.step(640ms, [])
+  expect not replica.peer.is_follower()
+}
+
 test "after a failed election a follower waits five times as long, until its log grows" {
   (log_grows, timeout) = each((false, 2700ms), (true, 540ms))
   var replica = Replica.new(Settings {}, sport, 1)
-  heartbeat = ToReplica.peer(0, :heartbeat(paxos.Ballot { attempt: 2, owner: 0 }))
+  heartbeat = from(0, 0s, :heartbeat(paxos.Ballot { attempt: 2, owner: 0 }))
   _ = replica.step(0s, [heartbeat])
-  if log_grows { _ = replica.step(0s, [:peer(0, :commit(0, [])), heartbeat]) }
+  if log_grows {
+    _ = replica.step(0s, [from(0, 0s, :commit(0, [])), heartbeat])
+  }
+
   _ = replica.step(timeout - 1ms, [])
   expect replica.peer.is_follower()
   _ = replica.step(timeout, [])

@@ -46,7 +46,7 @@ pub spec fn History.justifies(self, message: Message) -> Bool {
     :accept(proposal) => @proposals.has(proposal)
     :accepted(voter, ballot, round) => @votes.has(Vote { voter, ballot, round })
     :commit(round, batch) => @is_chosen(round, batch)
-    :prepare(_, _) | :heartbeat(_) | :progress(_, _) => true
+    :prepare(_, _) | :refused(_) | :heartbeat(_) | :progress(_, _) => true
   }
 }
 
