@@ -106,6 +106,27 @@ test "once its faults end a run settles, however long they lasted" (seed: Int) {
   expect Evidence.of(outcome).broken_rules(scenario) == []
 }
 
+// Any of the replicas but one may be away, so a stream may also have had no majority meanwhile.
+test "a comment is shown within three seconds once replicas are back from an absence" (seed: Int) {
+  set_time_limit(120s)
+  var rng = random.new(seed)
+  replicas = rng.between(2, 5)
+  var numbers = List.filled_by(replicas, id => id + 1)
+  rng.shuffle(edit numbers)
+  var events = "seed {seed}\nreplicas {replicas}\nloss {rng.between(0, 5)}%\n"
+  for number in numbers[..rng.between(1, replicas - 1)] {
+    start = [1, 1, 150][rng.below(3)]
+    events.add("at {start}s {["crash", "cut"][rng.below(2)]} sport.{number} for {300 - start}s\n")
+  }
+
+  if rng.chance(0.7) {
+    events.add("at {300_000 + rng.below(200)}ms crash sport.leader for 1s\n")
+  }
+
+  outcome = play("{events}at 302s comment sport ann Hello.")
+  expect outcome.timelines[0].any(sight => sight is :delivery(_, at) and at <= 305s)
+}
+
 test "a slow stream that loses messages still elects a leader" {
   set_time_limit(120s)
   outcome = play("loss 25%\nat 0s slow sport by 5s\nat 1s comment sport ann Hello.")
