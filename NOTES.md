@@ -19,6 +19,8 @@ None.
    the other replicas hold up no feed, whether they're slow, cut off, crashed or coming back.
 10. A leader that's down, cut off or silent is replaced within a second at the default settings, if
     a majority is healthy.
+11. When a majority is healthy and one of them is up to date, a hold-up doesn't grow with the length
+    of another replica's absence.
 
 ## Other rules
 - A server may not leave moderation.

@@ -222,7 +222,7 @@ pub fn Peer.receive(edit self, message: Message) -> Reaction {
     :heartbeat(ballot) => {
       if @defer_to(ballot) { return :reply(:progress(@id, @first_open)) }
     }
-    :progress(peer, first_open) => return :resend(@missed_by(peer, first_open))
+    :progress(peer, first_open) => return :resend(@missed_by(peer, first_open, @repair_window))
   }
 
   :nothing
@@ -345,8 +345,9 @@ fn Peer.learn(edit self, round: Round, batch: Batch) {
   while @committed.has(@first_open) { @first_open += 1 }
 }
 
-// The oldest commits that a peer lacks, and the oldest proposals that it hasn't voted on.
-fn Peer.missed_by(self, peer: PeerId, first_open: Round) -> List<Message> {
+// The oldest commits that a peer lacks, and the oldest proposals that it hasn't voted on, from this
+// many rounds of each.
+pub fn Peer.missed_by(self, peer: PeerId, first_open: Round, window: Size) -> List<Message> {
   claim every history: History {
     if history.explains(self) {
       every message in result { history.justifies(message) }
@@ -354,12 +355,12 @@ fn Peer.missed_by(self, peer: PeerId, first_open: Round) -> List<Message> {
   }
 
   var missed = List<Message>()
-  for round in first_open..min(first_open + @repair_window, @first_open) {
+  for round in first_open..min(first_open + window, @first_open) {
     missed.push(:commit(round, @committed[round]))
   }
 
   :leader(term) = @role else return missed
-  for round in @first_open..min(@first_open + @repair_window, term.next_round) {
+  for round in @first_open..min(@first_open + window, term.next_round) {
     if term.polls.get(round) is some(poll) and not poll.voters[peer] {
       missed.push(:accept(Proposal { ballot: @promised, round, batch: poll.batch }))
     }

@@ -62,7 +62,7 @@ pub fn Settings.retry_after(self) -> Duration { @round + @longest_delay * 4 }
 
 pub fn Settings.election_timeout(self) -> Duration { @retry_after() * 3 }
 
-// A replica that has fallen behind catches up at about 32 times the pace of the clock.
+// How many rounds a replica is sent again while a full repair may still be on its way to it.
 pub fn Settings.repair_window(self) -> Size { @retry_after() * 32 / @round }
 
 // A replica that keeps up never lacks more messages than this. Any more travel as one packet.

@@ -12,10 +12,11 @@ data Pending { entry: Entry, arrived_in: Round }
 data Memory {
   campaign_at: Time,
   announce_at: Time = 0s,
-  led_until: Time = 0s,                   // An election timeout after the leader last spoke.
-  fruitful_attempt: Size = 0,             // The promised one, as of the last start or new round.
-  pending: Deque<Pending> = Deque(),      // In order of arrival, with any repeats.
-  fetches: Map<ServerId, Fetch> = Map(),  // Each is answered when its round is published.
+  led_until: Time = 0s,                    // An election timeout after the leader last spoke.
+  fruitful_attempt: Size = 0,              // The promised one, as of the last start or new round.
+  pending: Deque<Pending> = Deque(),       // In order of arrival, with any repeats.
+  fetches: Map<ServerId, Fetch> = Map(),   // Each is answered when its round is published.
+  repaired_at: Map<PeerId, Time> = Map(),  // When each peer was last sent all that it lacked.
 }
 
 pub type Replica {
@@ -227,7 +228,9 @@ fn Replica.take_part(
       return reply
     }
     :broadcast(news) => @broadcast(now, news, edit outbox)
-    :resend(missed) => @send_all(now, stamp.sender, missed, edit outbox)
+    :resend(oldest) => if message is :progress(_, first_open) and not oldest.is_empty() {
+      @repair(now, stamp, first_open, oldest, edit outbox)
+    }
   }
 
   none
@@ -261,6 +264,28 @@ fn Replica.note_backing(
   }
 
   @memory.campaign_at = now + @patience()
+}
+
+// A peer gets all that it lacks, so that catching up takes no longer after a long absence. But a
+// slow one goes on asking until that arrives, and meanwhile it gets only the oldest rounds again.
+fn Replica.repair(
+  edit self,
+  now: Time,
+  report: Stamp,
+  first_open: Round,
+  take oldest: List<paxos.Message>,
+  edit outbox: Outbox,
+) {
+  peer = report.sender
+  lag = @settings.round_at(now) - min(first_open, @peer.first_open)
+  transit = now - report.sent_at
+  is_on_its_way = @memory.repaired_at.get(peer) is some(last) and report.sent_at <= last + transit
+  if lag > @settings.repair_window() and not is_on_its_way {
+    @memory.repaired_at[peer] = now
+    @send_all(now, peer, @peer.missed_by(peer, first_open, lag), edit outbox)
+  } else {
+    @send_all(now, peer, oldest, edit outbox)
+  }
 }
 
 // How long a silence it takes to give up on the candidate or leader that this replica backs. Over

@@ -87,6 +87,16 @@ test "a bundle is taken in whole, and its answers travel together" {
   expect replica.log.rounds == [[]]
 }
 
+test "a peer that's far behind is sent everything, but not again until that could have arrived" {
+  var replica = Replica.new(Settings {}, sport, 0)
+  _ = replica.step(0s, [])
+  for round in 0..200 { _ = replica.step(0s, [from(1, 0s, :commit(round, []))]) }
+  for (sent_at, count) in [(20s, 200), (22s, 57), (30s, 57), (31s, 200)] {
+    sent = replica.step(sent_at + 5s, [from(2, sent_at, :progress(2, 0))])
+    expect sent[0] is :replica(_, 2, :bundle(_, commits)) and commits.size == count
+  }
+}
+
 test "a follower campaigns only when its leader falls silent" {
   var replica = Replica.new(Settings {}, sport, 1)
   _ = replica.step(500ms, [from(0, 500ms, :heartbeat(paxos.Ballot { attempt: 1, owner: 0 }))])

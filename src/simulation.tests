@@ -75,13 +75,12 @@ test "a stream that's catching up unseen hasn't stalled" {
   events = each(
     // No server follows this section.
     "section arts\nat 1s crash arts for 20m\nat 1s comment arts ann Hello.",
-    // The new leader begins with the rounds that it missed, which the servers have had already.
+    // A new leader may begin with the rounds that it missed, which the servers have had already.
     "at 1s crash sport.3 for 20m\nat 20m2s crash sport.leader\nat 20m3s comment sport ann Hello.",
   )
   expect not play("delay 1ms\nloss 10%\n{events}").is_stalled
 }
 
-// Catching up on such an outage takes longer than a run waits for progress.
 test "once its faults end a run settles, however long they lasted" (seed: Int) {
   set_time_limit(120s)
   var rng = random.new(seed)
