@@ -98,6 +98,7 @@ pub fn Replica.tick(
 
   if now >= @memory.announce_at and @peer.announcement() is some(message) {
     @broadcast(now, message, edit outbox)
+    if @is_stuck(now) { @repeat_proposals(now, edit outbox) }
     @memory.announce_at = now + @settings.retry_after()
   }
 
@@ -107,6 +108,19 @@ pub fn Replica.tick(
       and history.paxos.votes == (old history).paxos.votes
 
     @propose(now, round, edit outbox, edit history)
+  }
+}
+
+// Whether this replica leads, and its oldest open round has been due for an election timeout.
+fn Replica.is_stuck(self, now: Time) -> Bool {
+  @is_leader() and now >= @settings.round * (@peer.first_open + 1) + @settings.election_timeout()
+}
+
+// Under heavy loss few heartbeats are answered, so a leader that's stuck doesn't wait to be asked.
+fn Replica.repeat_proposals(self, now: Time, edit outbox: Outbox) {
+  for id in 0..@settings.replicas {
+    unanswered = @peer.missed_by(id, @peer.first_open, @settings.repair_window())
+    @send_all(now, id, unanswered, edit outbox)
   }
 }
 

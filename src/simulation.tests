@@ -126,6 +126,13 @@ test "a comment is shown within three seconds once replicas are back from an abs
   expect outcome.timelines[0].any(sight => sight is :delivery(_, at) and at <= 305s)
 }
 
+test "a stream settles though most of its messages are lost" (seed: Int) {
+  set_time_limit(120s)
+  var rng = random.new(seed)
+  conditions = "seed {seed}\nreplicas {rng.between(2, 5)}\nloss {rng.between(50, 70)}%"
+  expect not play("{conditions}\nat 5s comment sport ann Hello.\nat 11s ban bob").is_stalled
+}
+
 test "a slow stream that loses messages still elects a leader" {
   set_time_limit(120s)
   outcome = play("loss 25%\nat 0s slow sport by 5s\nat 1s comment sport ann Hello.")
