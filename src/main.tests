@@ -111,6 +111,26 @@ test "a follower that comes back holds nothing up" with scenarios {
   )
 }
 
+test "a hold-up that's still going is measured up to the moment of settling" with scenarios {
+  expect_run(
+    "at 1s slow x by 300ms\nat 2s comment a ann hi",
+    """
+      1.080s  rounds 9-19   moderation  ... held up 1.370s: committed, but not here yet
+      2.450s  round 20      a           ann: hi
+      2.450s  rounds 21-22  moderation  ... held up 0.120s: committed, but not here yet
+      """,
+    "Settled at 2.570s with seed 1. Entries confirmed: 1 of 1.",
+  )
+}
+
+test "a stream that never returns holds up a feed to the end" with scenarios {
+  expect_run(
+    "at 1s crash a\nat 2s comment a ann hi",
+    "1.080s  round 9  a  ... held up to the end: no majority, with 0 of 3 replicas in reach",
+    "Stalled at 16.030s with seed 1. Entries confirmed: 0 of 1.",
+  )
+}
+
 test "a stall is explained, and breaks no rule" with scenarios {
   with_tool(() => {
     result = run_command("run", input: "server a\nat 50ms crash moderation\nat 1s ban ann")
