@@ -55,6 +55,36 @@ test "each feed is printed whole, in order, and with the right comments hidden" 
   }
 }
 
+// A printed time, such as "1.370s", in ms.
+fn ms_of(word: Str) -> Int {
+  word.trim_chars(ascii_set("s:")).replace(".", "").to_int() else panic("no time")
+}
+
+test "a settled run prints each hold-up with the time that it lasted in the run" (seed: Int) {
+  set_time_limit(120s)
+  scenario = parse(generate(seed))
+  outcome = simulation.run(scenario)
+  var expected = List<(Int, Int)>()
+  for timeline in outcome.timelines {
+    for sight in timeline {
+      :hold_up(hold_up) = sight else continue
+      ms = (min(hold_up.until, outcome.ended_at) - hold_up.from).ms()
+      if ms > 0 { expected.push((hold_up.from.ms(), ms)) }
+    }
+  }
+
+  text = report(scenario, outcome, [])
+  expect not outcome.is_stalled and not text.contains("to the end")
+  var printed = List<(Int, Int)>()
+  for line in text.lines() {
+    (start, rest) = line.cut_text("... held up ")
+    length = rest else continue
+    printed.push((ms_of(start.words().list()[0]), ms_of(length.words().list()[0])))
+  }
+
+  expect printed == expected
+}
+
 test "a broken rule is printed as broken, and no other" {
   scenario = parse("")
   rule = each(Rule.all)
