@@ -41,6 +41,8 @@ None.
   too, going by when the messages were sent. So a leader that's slow but steady keeps its place.
 - A feed counts as held up once its next round is overdue by seven of the longest delays and a tenth
   of a round (150ms by default). Hold-ups are measured from then, to a tenth of a round.
+- A hold-up that's still going when a run settles is measured up to that moment, and left out if
+  that prints as 0.000s. Only a stalled run says "to the end".
 - A run stalls if, after its last event, it makes no progress for 100 retry periods (18s by
   default), plus 30 times any slowness that never ends. Progress is an entry being confirmed, or a
   server or a replica catching up to the last event or confirmation. A run that would have finished

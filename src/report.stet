@@ -42,7 +42,9 @@ fn timeline(scenario: Scenario, outcome: Outcome, server: ServerId) -> Text {
   var rows = List<List<Text>>()
   for sight in outcome.timelines[server] {
     match sight {
-      :hold_up(hold_up) => rows.push(hold_up_row(scenario, hold_up, outcome.ended_at))
+      :hold_up(hold_up) => if describe_length(hold_up, outcome) is some(length) {
+        rows.push(hold_up_row(scenario, hold_up, length))
+      }
       :delivery(index, at) => {
         delivery = feed[index]
         stream = scenario.streams[delivery.position.stream]
@@ -57,15 +59,22 @@ fn timeline(scenario: Scenario, outcome: Outcome, server: ServerId) -> Text {
   if rows.is_empty() { "(no entries)\n" } else { unicode.format_table(rows, [:right]) }
 }
 
-fn hold_up_row(scenario: Scenario, hold_up: HoldUp, ended_at: Time) -> List<Text> {
-  HoldUp { from, until, stream, first_round, last_round, cause } = hold_up
+// This is none for a hold-up that had hardly begun when the run settled.
+fn describe_length(hold_up: HoldUp, outcome: Outcome) -> Text? {
+  if hold_up.until <= outcome.ended_at { return seconds(hold_up.until - hold_up.from) }
+  if outcome.is_stalled { return "to the end" }
+  so_far = outcome.ended_at - hold_up.from
+  if so_far < 1ms { none } else { seconds(so_far) }
+}
+
+fn hold_up_row(scenario: Scenario, hold_up: HoldUp, length: Str) -> List<Text> {
+  HoldUp { from, stream, first_round, last_round, cause, .. } = hold_up
   rounds = if first_round == last_round {
     "round {first_round}"
   } else {
     "rounds {first_round}-{last_round}"
   }
 
-  length: Text = if until > ended_at { "to the end" } else { seconds(until - from) }
   words = "... held up {length}: {describe_cause(scenario, cause)}"
   [seconds(from), rounds, scenario.streams[stream], words]
 }

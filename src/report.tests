@@ -85,6 +85,22 @@ test "a settled run prints each hold-up with the time that it lasted in the run"
   expect printed == expected
 }
 
+test "a hold-up is left out if the run settles before it has lasted a millisecond" {
+  (so_far, length): (Duration, Text?) = each((0s, none), (999us, none), (1ms, "0.001s"))
+  outcome = simulation.run(parse(""))
+  from = outcome.ended_at - so_far
+  hold_up = HoldUp {
+    from,
+    until: from + 10ms,
+    stream: 0,
+    first_round: 0,
+    last_round: 0,
+    cause: :no_leader,
+  }
+
+  expect describe_length(hold_up, outcome) == length
+}
+
 test "a broken rule is printed as broken, and no other" {
   scenario = parse("")
   rule = each(Rule.all)
