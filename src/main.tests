@@ -182,6 +182,24 @@ test "bad input exits with 2" with scenarios {
   })
 }
 
+test "a stream may have 1000 replicas, and no more" with scenarios {
+  with_tool(() => {
+    stderr = "streams: line 3: a stream has at most 1000 replicas\n"
+    for count in ["1001", "100000000000", "9".repeat(30)] {
+      expect run_command("run", input: "section a\nserver x follows a\nreplicas {count}\n")
+        == CommandResult { exit_code: 2, stderr }
+    }
+  })
+}
+
+test "the largest stream shows a comment on time" with scenarios {
+  expect_run(
+    "replicas 1000\nat 1s comment a ann hi",
+    "1.130s  round 10  a  ann: hi",
+    "Settled at 1.230s with seed 1. Entries confirmed: 1 of 1.",
+  )
+}
+
 test "a scenario can't send escapes to the terminal" with scenarios {
   with_tool(() => {
     result = run_command("run", input: "server a\u{1b}\nat 0s ban b\u{1b}")
