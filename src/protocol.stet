@@ -41,9 +41,16 @@ pub fn Packet.destination(self) -> Address {
   }
 }
 
+pub const max_replicas = 1000
+
+pub type ReplicaCount = Int where 1 <= it <= max_replicas
+
 // Only the pace depends on `longest_delay`. The rules hold even if messages take longer.
-pub data Settings { replicas: Size = 3, round: Duration = 100ms, longest_delay: Duration = 20ms }
-  where replicas >= 1 and round >= 1ms
+pub data Settings {
+  replicas: ReplicaCount = 3,
+  round: Duration = 100ms,
+  longest_delay: Duration = 20ms,
+} where round >= 1ms
 
 // The round that's open at this time. Every earlier one is due.
 pub fn Settings.round_at(self, time: Time) -> Round {

@@ -1,7 +1,7 @@
 // What a run is made of: the streams, the servers, the network and what happens when.
 import ./entries { Content, Entry, StreamId }
 import ./network { Conditions, Fault }
-import ./protocol { Address, Settings, Time }
+import ./protocol { Address, ReplicaCount, Settings, Time }
 
 pub data Server { name: Text, sections: List<StreamId> }  // The sections that it starts with.
 
@@ -16,7 +16,7 @@ pub data Event { at: Time, action: Action }
 pub data Scenario {
   streams: List<Text> = ["moderation"],
   servers: List<Server> = [],
-  replicas: Size = 3,
+  replicas: ReplicaCount = 3,
   round: Duration = 100ms,
   conditions: Conditions = Conditions {},
   seed: Int = 1,
