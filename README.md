@@ -44,7 +44,7 @@ Declarations come first, and then events. A line that begins with `#` is a remar
 |-|-|
 | `section NAME` | A stream of comments. `moderation` is always there. |
 | `server NAME [follows SECTION...]` | A display server. It always follows moderation. |
-| `replicas 3` | Replicas in each stream. This and those below show the defaults. |
+| `replicas 3` | Replicas in each stream, from 1 to 1000. This and those below show the defaults. |
 | `round 100ms` | The length of a round, from 1ms. |
 | `delay 5ms to 20ms` | The time that a message takes. `delay 10ms` fixes it. |
 | `loss 0%`, `duplicates 0%` | How many messages are lost, and how many arrive twice. |

@@ -2,6 +2,7 @@
 import time
 import ./entries { Change, Comment, ServerId, StreamId, moderation }
 import ./network { Conditions, Fault, Percent }
+import ./protocol { ReplicaCount, max_replicas }
 import ./scenario { Action, Event, Scenario, Server, Target }
 
 pub data Invalid { line: Size, problem: Text }
@@ -42,11 +43,7 @@ fn read_declaration(edit line: Line, edit scenario: Scenario) {
 
       scenario.servers.push(server)
     }
-    "replicas" => {
-      count = line.number()
-      if count < 1 { fail line.invalid("a stream needs a replica") }
-      scenario.replicas = Size.of(count) else fail line.invalid("that's too many replicas")
-    }
+    "replicas" => scenario.replicas = line.replica_count()
     "round" => {
       scenario.round = line.duration()
       if scenario.round < 1ms { fail line.invalid("a round lasts at least 1ms") }
@@ -130,6 +127,17 @@ fn Line.value<T: Owned>(edit self, expected: Str, convert: fn(Str) -> T?) -> T {
 }
 
 fn Line.number(edit self) -> Int { @value("a whole number", word => word.to_int()) }
+
+fn Line.replica_count(edit self) -> ReplicaCount {
+  too_many = @invalid("a stream has at most {max_replicas} replicas")
+  word = first_word(@rest)
+  is_too_long = word.to_int() is none and word.size > 0 and word.bytes.all(byte => byte.is_digit())
+  if is_too_long { fail too_many }
+
+  count = @number()
+  if count < 1 { fail @invalid("a stream needs a replica") }
+  ReplicaCount.of(count) else fail too_many
+}
 
 fn Line.percent(edit self) -> Percent {
   @value("0% to 100%", word => Percent.of(try word.strip_suffix("%")?.to_int()))

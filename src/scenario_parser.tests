@@ -55,6 +55,9 @@ test "a mistake is reported with its line" {
     ("server x.1", `expected a name with no dot, but found "x.1"`),
     ("server b follows arts", `expected a section, but found "arts"`),
     ("replicas 0", "a stream needs a replica"),
+    ("replicas 1001", "a stream has at most 1000 replicas"),
+    ("replicas many", `expected a whole number, but found "many"`),
+    ("replicas", "expected a whole number"),
     ("round 0s", "a round lasts at least 1ms"),
     ("delay 2s to 1s", "the shorter delay comes first"),
     ("loss 101%", `expected 0% to 100%, but found "101%"`),
