@@ -198,20 +198,40 @@ pub fn Replica.receive(
       if @take_part(now, stamp, inner, edit outbox, edit history) is some(reply) {
         @send(now, stamp.sender, reply, edit outbox)
       }
+
+      if @log.rounds.size < @peer.first_open { @publish(edit outbox, edit history) }
     }
     :bundle(stamp, messages) => {
-      var replies = List<paxos.Message>()
-      for inner in messages {
-        if @take_part(now, stamp, inner, edit outbox, edit history) is some(reply) {
-          replies.push(reply)
-        }
-      }
+      @take_bundle(now, stamp, messages, edit outbox, edit history)
+      if @log.rounds.size < @peer.first_open { @publish(edit outbox, edit history) }
+    }
+  }
+}
 
-      @send_all(now, stamp.sender, replies, edit outbox)
+fn Replica.take_bundle(
+  edit self,
+  now: Time,
+  stamp: Stamp,
+  messages: [paxos.Message],
+  edit outbox: Outbox,
+  edit history: ProofOnly<StreamHistory>,
+) {
+  proved require @fits(history), outbox.is_empty(), history.paxos.justifies_all(messages)
+  claim @steps_from(old self, old history, history) and history.justifies_all(outbox)
+  claim history.offers == (old history).offers
+
+  var replies = List<paxos.Message>()
+  for message in messages {
+    invariant @steps_from(old self, old history, history) and history.justifies_all(outbox)
+    invariant history.offers == (old history).offers
+    invariant history.paxos.justifies_all(messages) and history.paxos.justifies_all(replies)
+
+    if @take_part(now, stamp, message, edit outbox, edit history) is some(reply) {
+      replies.push(reply)
     }
   }
 
-  if @log.rounds.size < @peer.first_open { @publish(edit outbox, edit history) }
+  @send_all(now, stamp.sender, replies, edit outbox)
 }
 
 // Returns the reply to the sender, if there is one.
@@ -232,9 +252,11 @@ fn Replica.take_part(
 
   promised = @peer.promised
   reaction = @peer.receive(message)
-  spec later = history.paxos.after(@peer, message)
-  proof a_paxos_step_is_sound(history, later, @peer.id)
-  history = proof_only(history.with_paxos(later))
+  spec later = history.with_paxos(history.paxos.after(@peer, message))
+  proof a_paxos_step_is_sound(history, later.paxos, @peer.id)
+  prove every packet in outbox { later.justifies(packet) }
+
+  history = proof_only(later)
   match reaction {
     :nothing => {}
     :reply(reply) => {
@@ -290,6 +312,14 @@ fn Replica.repair(
   take oldest: List<paxos.Message>,
   edit outbox: Outbox,
 ) {
+  claim every history: StreamHistory {
+    if (old self).fits(history)
+        and history.justifies_all(old outbox)
+        and history.paxos.justifies_all(old oldest) {
+      history.justifies_all(outbox)
+    }
+  }
+
   peer = report.sender
   lag = @settings.round_at(now) - min(first_open, @peer.first_open)
   transit = now - report.sent_at
@@ -367,6 +397,14 @@ fn Replica.send_all(
   take messages: List<paxos.Message>,
   edit outbox: Outbox,
 ) {
+  claim every history: StreamHistory {
+    if history.stream == @stream
+        and history.justifies_all(old outbox)
+        and history.paxos.justifies_all(old messages) {
+      history.justifies_all(outbox)
+    }
+  }
+
   if messages.size > @settings.most_sent_singly() {
     outbox.push(:replica(@stream, to, :bundle(@stamp(now), messages)))
   } else {

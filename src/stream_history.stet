@@ -68,7 +68,7 @@ pub spec fn StreamHistory.is_sound(self) -> Bool {
 pub spec fn StreamHistory.is_peers_word(self, message: ToReplica) -> Bool {
   match message {
     :peer(_, inner) => @paxos.justifies(inner)
-    :bundle(_, messages) => every inner in messages { @paxos.justifies(inner) }
+    :bundle(_, messages) => @paxos.justifies_all(messages)
     :submit(_) | :fetch(_) => false
   }
 }

@@ -87,7 +87,10 @@ pub spec fn History.leads_to(self, later: History, actor: PeerId) -> Bool {
     })
     and (every vote in @votes { later.votes.has(vote) })
     and every vote in later.votes {
-      @votes.has(vote) or (vote.voter == actor and later.promised.get(actor) == vote.ballot)
+      @votes.has(vote)
+        or (vote.voter == actor
+          and @promised.get(actor) is some(promised)
+          and not vote.ballot.is_below(promised))
     }
 }
 

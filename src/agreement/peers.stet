@@ -50,6 +50,10 @@ pub spec fn History.justifies(self, message: Message) -> Bool {
   }
 }
 
+pub spec fn History.justifies_all(self, messages: [Message]) -> Bool {
+  every message in messages { @justifies(message) }
+}
+
 spec fn History.allows_campaign(self, ballot: Ballot, campaign: Campaign) -> Bool {
   campaign.backers.size == @promised.size
     and @all_proposed(campaign.inherited)
