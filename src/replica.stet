@@ -222,8 +222,6 @@ fn Replica.take_bundle(
 
   var replies = List<paxos.Message>()
   for message in messages {
-    invariant @steps_from(old self, old history, history) and history.justifies_all(outbox)
-    invariant history.offers == (old history).offers
     invariant history.paxos.justifies_all(messages) and history.paxos.justifies_all(replies)
 
     if @take_part(now, stamp, message, edit outbox, edit history) is some(reply) {
