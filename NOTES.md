@@ -37,8 +37,8 @@ None.
 - Faults may overlap. A node is back when its last crash or cut has ended, and slowness adds up.
 - A replica campaigns when its leader has been silent for three retry periods (540ms by default).
   After an election that came to nothing it waits five times as long, until its log grows again.
-  Another replica backs it only if the leader had been silent for three retry periods to that one
-  too, going by when the messages were sent. So a leader that's slow but steady keeps its place.
+  Another replica backs it only if the leader had been silent to it too, for two retry periods,
+  going by when the messages were sent. So a leader that's slow but steady keeps its place.
 - A feed counts as held up once its next round is overdue by seven of the longest delays and a tenth
   of a round (150ms by default). Hold-ups are measured from then, to a tenth of a round.
 - A hold-up that's still going when a run settles is measured up to that moment, and left out if
@@ -46,5 +46,4 @@ None.
 - A run stalls if, after its last event, it makes no progress for 100 retry periods (18s by
   default), plus 30 times any slowness that never ends. Progress is an entry being confirmed, or a
   server or a replica catching up to the last event or confirmation. A run that would have finished
-  in the end can still stall under very heavy loss, or under 10% loss if a stream also stays slow
-  by a minute.
+  in the end can still stall under very heavy loss, or under heavy loss if a stream also stays slow.

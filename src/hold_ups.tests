@@ -140,12 +140,28 @@ test "a dead leader's late messages don't spoil the election" {
   expect late.all(each => each.until <= 7721ms)
 }
 
+test "a leader that's silent for just over the timeout is replaced" {
+  (seed, at) = each((24, 1888), (215, 2955), (347, 1839))
+  outcome = simulation.run(parse("""
+    seed {seed}
+    section sport
+    server fan follows sport
+    at {at}ms slow sport.leader by 600ms
+    at 10s ban ann
+    """))
+  expect outcome.timelines[fan].all(sight => {
+    sight is not :hold_up(hold_up) or hold_up.until <= at * 1ms + 1s
+  })
+}
+
 test "a silent leader is replaced within a second, whatever went before" (seed: Int) {
   set_time_limit(120s)
   var rng = random.new(seed)
   replicas = rng.between(3, 7)
   at = rng.between(1000, 12_000)
-  fault = ["crash sport.1", "cut sport.1", "slow sport.1 by 1m"][rng.below(3)]
+  extra = [600, 5000, 60_000][rng.below(3)]
+  kinds: List<Text> = ["crash sport.1", "cut sport.1", "slow sport.1 by {extra}ms"]
+  fault = kinds[rng.below(3)]
   numbers = minority(edit rng, replicas, 1)[1..]
 
   // These are over in time to spare the next leader, but their late messages are still arriving.

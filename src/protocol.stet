@@ -69,6 +69,10 @@ pub fn Settings.retry_after(self) -> Duration { @round + @longest_delay * 4 }
 
 pub fn Settings.election_timeout(self) -> Duration { @retry_after() * 3 }
 
+// How long after its leader speaks a replica turns rivals down. The leader may have said more to
+// one replica than to another, so this ends before the first of them can time out.
+pub fn Settings.loyalty(self) -> Duration { @retry_after() * 2 }
+
 // How many rounds a replica is sent again while a full repair may still be on its way to it.
 pub fn Settings.repair_window(self) -> Size { @retry_after() * 32 / @round }
 

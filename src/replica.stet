@@ -12,7 +12,7 @@ data Pending { entry: Entry, arrived_in: Round }
 data Memory {
   campaign_at: Time,
   announce_at: Time = 0s,
-  led_until: Time = 0s,                    // An election timeout after the leader last spoke.
+  led_until: Time = 0s,                    // A rival's bid from before this is turned down.
   fruitful_attempt: Size = 0,              // The promised one, as of the last start or new round.
   pending: Deque<Pending> = Deque(),       // In order of arrival, with any repeats.
   fetches: Map<ServerId, Fetch> = Map(),   // Each is answered when its round is published.
@@ -291,7 +291,7 @@ fn Replica.note_backing(
   before: paxos.Ballot,
 ) {
   if message is not :prepare(_, _) {
-    @memory.led_until = max(@memory.led_until, stamp.sent_at + @settings.election_timeout())
+    @memory.led_until = max(@memory.led_until, stamp.sent_at + @settings.loyalty())
   } else if stamp.sent_at < @memory.led_until {
     // The leader is only raising its ballot, so no election has failed.
     @memory.fruitful_attempt += @peer.promised.attempt - before.attempt

@@ -107,7 +107,7 @@ test "a follower campaigns only when its leader falls silent" {
 }
 
 test "a follower backs a rival only if the leader was silent when the rival asked" {
-  (sent_at, is_backed) = each((1039ms, false), (1040ms, true))
+  (sent_at, is_backed) = each((859ms, false), (860ms, true))
   var replica = Replica.new(Settings {}, sport, 1)
   _ = replica.step(500ms, [from(0, 500ms, :heartbeat(paxos.Ballot { attempt: 1, owner: 0 }))])
   rival = paxos.Ballot { attempt: 2, owner: 2 }
