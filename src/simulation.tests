@@ -70,6 +70,13 @@ test "slowness that never ends puts off a stall by 30 times as much" {
   expect play("at 0s crash moderation\nat 0s slow fan by 1s").ended_at == 48s
 }
 
+test "a replica's catching up puts off a stall" {
+  outcome = play("delay 10ms\nat 0s crash moderation\nat 0s slow sport.3 by 1s\nat 2s ban ann")
+
+  // It has round 19 at 3.03s, and the run then waits 100 retry periods and 30 times the slowness.
+  expect outcome.is_stalled and outcome.ended_at == 3030ms + 14s + 30s
+}
+
 test "a stream that's catching up unseen hasn't stalled" {
   set_time_limit(120s)
   events = each(
