@@ -14,14 +14,14 @@ This is part of the first run. The ban was committed on time, but `front` can't 
 has a new leader, which commits skips for the rounds before it.
 
     == front, starting with moderation, sport, politics
-    0.240s  round 1       sport       ann: What a goal!
-    0.330s  round 2       politics    bob: The budget doesn't add up.
-    0.536s  round 4       sport       troll: The referee was bribed.
-    1.150s  round 9       sport       ... held up 0.340s: the stream has no leader
-    1.490s  round 9       sport       ... held up 0.030s: the leader is waiting for votes
-    1.520s  round 9       sport       ... held up 0.020s: committed, but not here yet
-    1.536s  round 11      moderation  troll is banned
-    1.536s  round 12      sport       [hidden] troll: And so were you.
+    0.240s  round 1   sport       ann: What a goal!
+    0.330s  round 2   politics    bob: The budget doesn't add up.
+    0.536s  round 4   sport       troll: The referee was bribed.
+    1.150s  round 9   sport       ... held up 0.340s: the stream has no leader
+    1.490s  round 9   sport       ... held up 0.030s: the leader is waiting for votes
+    1.520s  round 10  sport       ... held up 0.020s: committed, but not here yet
+    1.538s  round 11  moderation  troll is banned
+    1.538s  round 12  sport       [hidden] troll: And so were you.
 
 A run ends as *settled* once every entry is confirmed and every server has caught up, or else as
 *stalled*. That's a time limit on going without progress, so a run with a stream that's slow and
@@ -31,7 +31,9 @@ audit at the end finds a broken rule, 2 for bad input and 3 if output was lost.
 ## How it works
 - **The desk** sends each entry to its stream until the stream confirms it (src/desk.stet).
 - **Replicas** agree on one batch for each numbered round, by Multi-Paxos (src/paxos.stet). The
-  leader closes rounds on time, and commits a skip for a quiet one (src/replica.stet).
+  leader closes rounds on time, and commits a skip for a quiet one (src/replica.stet). It
+  keeps its place for as long as a majority hears from it, and sends a replica that's far behind all
+  that it lacks in one packet.
 - **Servers** merge round by round: moderation first, then their sections in the order that the
   scenario declares them (src/merge.stet).
 - **A subscription change** is an entry of the moderation stream, and takes effect at its own
@@ -104,10 +106,16 @@ Where the proofs stop:
 
 ## What's only tested
 - Progress: once the faults end, a leader is elected, every entry is committed and every server
-  catches up. That includes long outages under loss, and streams that stay slow by a few seconds.
-- That a long outage doesn't make a run take much longer than one with no faults (test/pace.sh).
+  catches up. That includes long outages under loss, streams that stay slow by a few seconds, and
+  up to 70% loss.
+- That a faulty minority without the leader holds up no feed when no messages are lost, and that a
+  silent leader is replaced within a second at the default settings.
+- That a comment is shown within three seconds after replicas return from a long absence, at up to
+  5% loss, even if the leader crashes just then.
+- That a long outage or a slow replica doesn't make a run take much longer than one with no faults
+  (test/pace.sh).
 - The printed report. On generated scenarios, each entry's line is compared with what the logs call
-  for, including `[hidden]`.
+  for, including `[hidden]`, and each hold-up's line with the time that it lasted.
 - That the audit notices each broken rule.
 - What a crash loses, and that the network delays, loses and repeats as the scenario asks.
 - Reading scenarios, the reasons given for hold-ups, when a run counts as stalled, and the exit
