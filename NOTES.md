@@ -1,7 +1,12 @@
 # Notes
 
 ## Open questions
-None.
+- Does "a removal waits for no other entry" cover sending it again? It's taken to mean that the desk
+  never queues a removal behind a ban, a lifting or the comment that it names. But one that's lost is
+  sent again like any entry, oldest first and a few at a time, so that a dead stream isn't flooded.
+  After an outage of moderation it can therefore come a few retry periods after older entries.
+- Is a comment "written yet" for a removal of the same instant? It's taken to be only if its line
+  comes first in the file, as with other ties.
 
 ## Rules that must always hold
 1. Any two servers order the entries they share identically, so they agree on whether a ban came
@@ -14,23 +19,34 @@ None.
 6. An entry never goes in a round that closed before it was sent.
 7. The changes to one server's subscription to one section take effect in the order that they were
    asked for.
-8. A comment is hidden just if its author's ban came before it, on every server that shows it.
+8. Every server that shows a comment gives it the same mark. It's `[removed]` just if its removal
+   came before it. Otherwise it's `[hidden]` just if its author's last ban or lifting before it is a
+   ban.
 9. While a stream's leader and a majority, counting the leader, are healthy and no messages are lost,
    the other replicas hold up no feed, whether they're slow, cut off, crashed or coming back.
 10. A leader that's down, cut off or silent is replaced within a second at the default settings, if
     a majority is healthy.
 11. When a majority is healthy and one of them is up to date, a hold-up doesn't grow with the length
     of another replica's absence.
+12. One author's bans and liftings take effect in the order that they were asked for.
+13. Once a server has merged a removal, the comments that it names are never up there again,
+    whichever came first and whatever crashes. No other comment is ever taken down.
 
 ## Other rules
 - A server may not leave moderation.
-- A ban doesn't reach back, and wins within its round. It counts from the round that it's committed
-  in, not from when it was sent.
+- A ban or a lifting doesn't reach back, and wins within its round. It counts from the round that
+  it's committed in, not from when it was sent. A removal wins within its round too.
+- A ban or a lifting isn't sent until its author's previous one is confirmed, so two that are asked
+  for together go in different rounds.
 - Leaving a dead section doesn't free a server from the rounds up to its agreed end.
 - An entry that's delayed goes in a later round, so entries can be merged in another order than they
   were written, even two by one author.
 - Subscribing twice, or leaving a section that isn't followed, changes nothing.
-- A ban is for the whole site and for good. Authors' names are compared exactly.
+- A ban is for the whole site, until it's lifted. One lifting ends any number of bans. Authors' names
+  are compared exactly.
+- Hidden and removed comments keep their numbers, and `all` names them too.
+- The clock counts microseconds, and printed times are rounded down to the millisecond. So with
+  varying delays, `page --at` with a row's printed time may fall just before that row.
 - A crash loses memory and never the disk. A replica keeps its promise, votes and log. A server
   keeps its feed, position and subscriptions, which are saved together. The desk never fails.
 - All nodes read the same clock.
