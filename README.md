@@ -56,6 +56,7 @@ Declarations come first, and then events. A line that begins with `#` is a remar
 |-|-|
 | `at TIME comment SECTION AUTHOR TEXT` | Post a comment. |
 | `at TIME ban AUTHOR` | Hide the author's later comments. |
+| `at TIME unban AUTHOR` | Lift the ban. What was hidden stays hidden. |
 | `at TIME subscribe SERVER SECTION` | Start following a section. |
 | `at TIME leave SERVER SECTION` | Stop following it. |
 | `at TIME crash TARGET [for TIME]` | It stops, and loses its memory. Without `for`, a fault never ends. |

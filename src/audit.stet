@@ -13,7 +13,7 @@ pub table Rule     | wording: Str {
   exactly_once     | "each subscriber got its entries exactly once"
   replicas_agree   | "the replicas of each stream agree"
   none_lost        | "no confirmed entry was lost, and none was made up"
-  bans_hide        | "a comment is hidden just if its author's ban came first"
+  bans_hide        | "a comment is hidden just if its author was banned when it came"
   not_backdated    | "no entry is in a round that closed before it was sent"
   changes_in_order | "the changes to each subscription kept their order"
 }
@@ -110,12 +110,17 @@ fn Evidence.logs_match(self, scenario: Scenario) -> Bool {
   logged.has_all(@confirmed)
 }
 
+// A ban or a lifting.
+data Ruling { round: Round, is_ban: Bool }
+
 // This goes by the rounds in the logs, and not by the order of any feed.
 fn Evidence.hides_rightly(self) -> Bool {
-  var first_bans = Map<Text, Round>(), too_late = Set<EntryId>()
+  var rulings = Map<Text, List<Ruling>>(), too_late = Set<EntryId>()
   for round, batch in longest(@logs[moderation]) {
     for entry in batch {
-      if entry.content is :ban(author) and not first_bans.has(author) { first_bans[author] = round }
+      if entry.content is :ban(author) | :unban(author) {
+        rulings.get_or_insert(author, []).push(Ruling { round, is_ban: entry.content is :ban(_) })
+      }
     }
   }
 
@@ -123,9 +128,9 @@ fn Evidence.hides_rightly(self) -> Bool {
     for round, batch in longest(copies) {
       for entry in batch {
         :comment(comment) = entry.content else continue
-        if first_bans.get(comment.author) is some(banned_in) and banned_in <= round {
-          too_late.add(entry.id)
-        }
+        theirs = rulings.get(comment.author) else continue
+        so_far = theirs[..theirs.partition_point(ruling => ruling.round <= round)]
+        if so_far.last() is some(last) and last.is_ban { too_late.add(entry.id) }
       }
     }
   }

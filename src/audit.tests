@@ -79,6 +79,14 @@ test "a comment that's shown after its ban, or hidden before it" {
   expect verdict_after(run => { run.feeds[0].hidden.add(0) }) == [:bans_hide]
 }
 
+const lifting = "at 500ms unban ann\nat 520ms comment sport ann Third."
+
+test "a comment that's hidden after a lifting, or shown because of a later one" {
+  expect verdict_after(_ => {}, lifting) == []
+  expect verdict_after(run => { run.feeds[0].hidden.add(5) }, lifting) == [:bans_hide]
+  expect verdict_after(run => run.feeds[0].hidden.clear(), lifting) == [:bans_hide]
+}
+
 const leaving = "at 500ms leave newcomer sport"
 
 // These clear the feeds, which would otherwise disagree with the altered logs as well.

@@ -1,19 +1,33 @@
-// What a ban does to a feed: it hides the author's comments that come after it.
-import ./entries { EntryId, Round, moderation }
+// What a ban does to a feed: it hides the author's comments that come after it, until it's lifted.
+import ./entries { Entry, EntryId, Round, moderation }
 import ./merge { Delivery, History, Merge, Position, has_no_repeats }
 
-// Whether the author is banned in the deliveries before this one, or in its first `index` entries.
+// Whether the author is banned after these entries. The last ban or lifting decides.
+spec fn is_banned_after(entries: [Entry], author: Str, before: Bool) -> Bool {
+  last = entries.last() else return before
+  if last.content is :ban(name) and name == author { return true }
+  if last.content is :unban(name) and name == author { return false }
+  is_banned_after(entries[..entries.size - 1], author, before)
+}
+
+// The same, after this many of a feed's deliveries.
+spec fn is_banned_after_deliveries(feed: [Delivery], count: Int, author: Str) -> Bool {
+  last = feed.get(count - 1) else return false
+  is_banned_after(last.batch, author, is_banned_after_deliveries(feed, count - 1, author))
+}
+
+// The same, after the deliveries before this one and its first `index` entries.
 spec fn is_banned_by(feed: [Delivery], delivery: Int, index: Int, author: Str) -> Bool {
-  any d, each in feed {
-    any i, entry in each.batch {
-      (d < delivery or (d == delivery and i < index))
-        and entry.content is :ban(name)
-        and name == author
-    }
+  before = is_banned_after_deliveries(feed, delivery, author)
+  current = feed.get(delivery) else return before
+  if 0 <= index <= current.batch.size {
+    is_banned_after(current.batch[..index], author, before)
+  } else {
+    before
   }
 }
 
-// Whether that part of the feed has a comment with this id, after a ban of its author.
+// Whether that part of the feed has a comment with this id, whose author was banned when it came.
 spec fn is_hidden_by(feed: [Delivery], delivery: Int, index: Int, id: EntryId) -> Bool {
   any d, each in feed {
     any i, entry in each.batch {
@@ -36,6 +50,7 @@ pub fn hidden_comments(feed: [Delivery]) -> Set<EntryId> {
 
       match entry.content {
         :ban(author) => banned.add(author)
+        :unban(author) => banned.swap_remove(author)
         :comment(comment) => if banned.has(comment.author) { hidden.add(entry.id) }
         :change(_) => {}
       }
@@ -45,19 +60,19 @@ pub fn hidden_comments(feed: [Delivery]) -> Set<EntryId> {
   hidden
 }
 
-// Whether moderation committed a ban of the author in this round or an earlier one.
-pub spec fn is_banned_in(history: History, round: Round, author: Str) -> Bool {
-  any earlier in 0..=round {
-    history.get(Position { round: earlier, stream: moderation }) is some(batch)
-      and any entry in batch { entry.content is :ban(name) and name == author }
-  }
+// Whether the author is banned after moderation's rounds up to and including this one.
+pub spec fn is_banned_in(history: History, round: Int, author: Str) -> Bool {
+  number = Round.of(round) else return false
+  before = is_banned_in(history, round - 1, author)
+  batch = history.get(Position { round: number, stream: moderation }) else return before
+  is_banned_after(batch, author, before)
 }
 
 pub spec fn has_bans_only_in_moderation(history: History) -> Bool {
   every position: Position {
     if history.get(position) is some(batch) {
       every entry in batch {
-        entry.content is not :ban(_) or position.stream == moderation
+        entry.content is not :ban(_) | :unban(_) or position.stream == moderation
       }
     }
   }

@@ -13,7 +13,7 @@ pub data Comment { section: StreamId, author: Text, text: Text }
 // A server subscribes to a section, or leaves it.
 pub data Change { server: ServerId, section: StreamId, subscribes: Bool }
 
-pub type Content = comment(Comment) | ban(author: Text) | change(Change)
+pub type Content = comment(Comment) | ban(author: Text) | unban(author: Text) | change(Change)
 pub data Entry { id: EntryId, content: Content }
 
 // What a stream commits for one round. A batch with no entries is a skip.
@@ -22,7 +22,7 @@ pub type Batch = List<Entry>
 pub fn Content.stream(self) -> StreamId {
   match self {
     :comment(comment) => comment.section
-    :ban(_) | :change(_) => moderation
+    :ban(_) | :unban(_) | :change(_) => moderation
   }
 }
 

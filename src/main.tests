@@ -19,7 +19,7 @@ const all_ok = """
   ok: each subscriber got its entries exactly once
   ok: the replicas of each stream agree
   ok: no confirmed entry was lost, and none was made up
-  ok: a comment is hidden just if its author's ban came first
+  ok: a comment is hidden just if its author was banned when it came
   ok: no entry is in a round that closed before it was sent
   ok: the changes to each subscription kept their order
 
@@ -128,6 +128,30 @@ test "a stream that never returns holds up a feed to the end" with scenarios {
     "at 1s crash a\nat 2s comment a ann hi",
     "1.080s  round 9  a  ... held up to the end: no majority, with 0 of 3 replicas in reach",
     "Stalled at 16.030s with seed 1. Entries confirmed: 0 of 1.",
+  )
+}
+
+test "a lifting shows the comments from its round on, until the next ban" with scenarios {
+  expect_run(
+    """
+      at 1s unban bob
+      at 2s ban bob
+      at 3s comment a bob one
+      at 4.02s comment a bob two
+      at 4.05s unban bob
+      at 5s ban bob
+      at 6s comment a bob three
+      """,
+    """
+      1.130s  round 10  moderation  bob's ban is lifted
+      2.130s  round 20  moderation  bob is banned
+      3.130s  round 30  a           [hidden] bob: one
+      4.130s  round 40  moderation  bob's ban is lifted
+      4.130s  round 40  a           bob: two
+      5.130s  round 50  moderation  bob is banned
+      6.130s  round 60  a           [hidden] bob: three
+      """,
+    "Settled at 6.230s with seed 1. Entries confirmed: 7 of 7.",
   )
 }
 

@@ -96,6 +96,7 @@ fn describe_entry(scenario: Scenario, entry: Entry, hidden: Set<EntryId>) -> Tex
     :comment(comment) if hidden.has(entry.id) => "[hidden] {comment.author}: {comment.text}"
     :comment(comment) => "{comment.author}: {comment.text}"
     :ban(author) => "{author} is banned"
+    :unban(author) => "{author}'s ban is lifted"
     :change(change) => {
       verb = if change.subscribes { "subscribes to" } else { "leaves" }
       "{scenario.servers[change.server].name} {verb} {scenario.streams[change.section]}"

@@ -20,6 +20,10 @@ fn expected_lines(scenario: Scenario, outcome: Outcome, server: ServerId) -> Lis
             banned.push(author)
             line.add("{author} is banned")
           }
+          :unban(author) => {
+            banned.retain(other => other != author)
+            line.add("{author}'s ban is lifted")
+          }
           :comment(comment) => {
             if banned.has(comment.author) { line.add("[hidden] ") }
             line.add("{comment.author}: {comment.text}")

@@ -10,6 +10,8 @@ pub fn comment(id: EntryId, section: StreamId = sport) -> Entry {
 
 pub fn ban(id: EntryId) -> Entry { Entry { id, content: :ban("ann") } }
 
+pub fn unban(id: EntryId) -> Entry { Entry { id, content: :unban("ann") } }
+
 pub fn subscribe(id: EntryId, section: StreamId, server: ServerId = 0) -> Entry {
   Entry { id, content: :change(Change { server, section, subscribes: true }) }
 }

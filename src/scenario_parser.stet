@@ -62,7 +62,7 @@ fn read_declaration(edit line: Line, edit scenario: Scenario) {
 }
 
 fn read_action(edit line: Line, scenario: Scenario) -> Action {
-  expected = "comment, ban, subscribe, leave, crash, cut or slow"
+  expected = "comment, ban, unban, subscribe, leave, crash, cut or slow"
   verb = line.word(expected)
   match verb {
     "comment" => {
@@ -72,6 +72,7 @@ fn read_action(edit line: Line, scenario: Scenario) -> Action {
       :submit(:comment(Comment { section, author, text: replace(edit line.rest, "") }))
     }
     "ban" => :submit(:ban(line.word("an author")))
+    "unban" => :submit(:unban(line.word("an author")))
     "subscribe" | "leave" => {
       name = line.word("a server")
       server = find_server(scenario, name) else fail line.unexpected("a server", name)

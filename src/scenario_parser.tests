@@ -31,6 +31,7 @@ test "every action is read" {
   expect action("comment sport zoë We're  #1 ")
     == :submit(:comment(Comment { section: 1, author: "zoë", text: "We're  #1" }))
   expect action("ban ann") == :submit(:ban("ann"))
+  expect action("unban ann") == :submit(:unban("ann"))
   expect action("subscribe a sport")
     == :submit(:change(Change { server: 0, section: 1, subscribes: true }))
   expect action("leave a sport")
@@ -63,6 +64,7 @@ test "a mistake is reported with its line" {
     ("loss 101%", `expected 0% to 100%, but found "101%"`),
     ("at -1s ban ann", `expected a time such as 250ms or 1.5s, but found "-1s"`),
     ("at 1s ban ann now", `expected the end of the line, but found "now"`),
+    ("at 1s unban", "expected an author"),
     ("at 1s comment sport ann", "expected the comment's text"),
     ("at 1s leave a moderation", "moderation isn't a section: every server follows it"),
     ("at 1s subscribe b sport", `expected a server, but found "b"`),
