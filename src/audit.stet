@@ -1,7 +1,7 @@
 // Checks a finished run against the rules. It works from the logs and the feeds alone, and shares
 // no logic with the merge.
 import ./bans { hidden_comments }
-import ./entries { Batch, Entry, EntryId, Round, ServerId, StreamId, moderation }
+import ./entries { Batch, Content, Entry, EntryId, Round, ServerId, StreamId, moderation }
 import ./lookout { Lookout }
 import ./merge { Position }
 import ./scenario { Scenario }
@@ -16,6 +16,7 @@ pub table Rule     | wording: Str {
   bans_hide        | "a comment is hidden just if its author was banned when it came"
   not_backdated    | "no entry is in a round that closed before it was sent"
   changes_in_order | "the changes to each subscription kept their order"
+  bans_in_order    | "each author's bans and liftings kept their order"
 }
 
 pub data Feed {
@@ -64,7 +65,8 @@ pub fn Evidence.broken_rules(self, scenario: Scenario) -> List<Rule> {
   if not @logs_match(scenario) { broken.add(:none_lost) }
   if not @hides_rightly() { broken.add(:bans_hide) }
   if @has_backdated_entry(scenario) { broken.add(:not_backdated) }
-  if not @keeps_changes_in_order(scenario) { broken.add(:changes_in_order) }
+  if not @keeps_order(scenario, subscription_changed) { broken.add(:changes_in_order) }
+  if not @keeps_order(scenario, author_ruled_on) { broken.add(:bans_in_order) }
   Rule.all.filter(rule => broken.has(rule))
 }
 
@@ -151,20 +153,34 @@ fn Evidence.has_backdated_entry(self, scenario: Scenario) -> Bool {
   false
 }
 
-// The log may lack the last changes to a subscription, but none before one that it has.
-fn Evidence.keeps_changes_in_order(self, scenario: Scenario) -> Bool {
+// The log may lack the last entries about a subject, but none before one that it has.
+fn Evidence.keeps_order<K: Key + Owned + Copy>(
+  self,
+  scenario: Scenario,
+  subject: fn(Content) -> K?,
+) -> Bool {
   sent = List.filled_by(scenario.events.size, id => id).filter_map(id => scenario.entry(id))
-  asked = changes_by_subscription(sent)
-  logged = changes_by_subscription(longest(@logs[moderation]).flat_map(batch => copy batch))
+  asked = ids_by_subject(sent, subject)
+  logged = ids_by_subject(longest(@logs[moderation]).flat_map(batch => copy batch), subject)
   logged.all((key, ids) => asked.get(key) is some(all) and all.first_items(ids.size) == ids)
 }
 
-fn changes_by_subscription(entries: [Entry]) -> Map<(ServerId, StreamId), List<EntryId>> {
-  var changes = Map<(ServerId, StreamId), List<EntryId>>()
+fn ids_by_subject<K: Key + Owned + Copy>(
+  entries: [Entry],
+  subject: fn(Content) -> K?,
+) -> Map<K, List<EntryId>> {
+  var ids = Map<K, List<EntryId>>()
   for entry in entries {
-    :change(change) = entry.content else continue
-    changes.get_or_insert((change.server, change.section), []).push(entry.id)
+    if subject(entry.content) is some(key) { ids.get_or_insert(key, []).push(entry.id) }
   }
 
-  changes
+  ids
+}
+
+fn subscription_changed(content: Content) -> (ServerId, StreamId)? {
+  if content is :change(change) { (change.server, change.section) } else { none }
+}
+
+fn author_ruled_on(content: Content) -> Text? {
+  if content is :ban(author) | :unban(author) { author } else { none }
 }

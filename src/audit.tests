@@ -112,3 +112,18 @@ test "a leave that overtakes its subscribe, or gets in without it" {
     for edit log in run.logs[moderation] { log[2].clear() }
   }, leaving) == [:none_lost, :changes_in_order]
 }
+
+test "a lifting that overtakes its ban, or gets in without it" {
+  expect verdict_after(run => {
+    run.feeds.clear()
+    for edit log in run.logs[moderation] {
+      ban = replace(edit log[3], [])
+      log[5].append(ban)
+    }
+  }, lifting) == [:bans_in_order]
+
+  expect verdict_after(run => {
+    run.feeds.clear()
+    for edit log in run.logs[moderation] { log[3].clear() }
+  }, lifting) == [:none_lost, :bans_in_order]
+}

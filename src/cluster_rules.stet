@@ -22,7 +22,7 @@ spec fn is_desks_word(desk: Desk, packet: Packet) -> Bool {
   stream == entry.content.stream() and desk.may_send(entry)
 }
 
-// The entry reached its own stream after it was submitted, and after every change that has to
+// The entry reached its own stream after it was submitted, and after every entry that has to
 // precede it was published.
 spec fn is_fair(
   offer: Offer,
@@ -121,7 +121,7 @@ spec fn are_offers_fair(streams: [Stream], desk: Desk, settings: Settings) -> Bo
   }
 }
 
-// The desk waited until the earlier changes were confirmed, so they're in the log already.
+// The desk waited until the earlier entries were confirmed, so they're in the log already.
 proof fn a_new_offer_is_fair(
   streams: [Stream],
   desk: Desk,

@@ -1,6 +1,6 @@
 // The newspaper's front end. It sends each entry to its stream until the stream confirms it.
 import sorted { SortedMap }
-import ./entries { Entry, EntryId, ServerId, StreamId }
+import ./entries { Entry, EntryId, StreamId, Switch }
 import ./protocol { Outbox, Settings, Time }
 
 part desk_rules
@@ -18,9 +18,9 @@ pub type Desk {
   settings: Settings,
   channels: List<Channel>,
 
-  // The changes to one subscription go out one at a time, or a leave could overtake the subscribe
-  // that it was meant to end. The first in each queue has been sent.
-  changes: Map<(ServerId, StreamId), Deque<Entry>> = Map(),
+  // The entries for one switch go out one at a time, or a leave or a lifting could overtake the
+  // subscribe or the ban that it was meant to end. The first in each queue has been sent.
+  queues: Map<Switch, Deque<Entry>> = Map(),
   pub readonly confirmed: Set<EntryId> = Set(),
   pub readonly submissions: ProofOnly<SpecMap<EntryId, Submission>> = proof_only(SpecMap()),
 }
@@ -29,7 +29,7 @@ pub type Desk {
   claim every channel in @channels { channel.unconfirmed.is_valid() }
   claim @awaits_only_what_it_may_send()
   claim @queues_are_in_order()
-  claim @queues_every_open_change()
+  claim @queues_every_open_switch()
 
 pub fn Desk.new(settings: Settings, stream_count: Size) -> Desk {
   claim result.confirmed.is_empty() and every id: EntryId { not result.submissions.has(id) }
@@ -47,8 +47,8 @@ pub fn Desk.submit(edit self, now: Time, entry: Entry, edit outbox: Outbox) {
   claim if (old outbox).is_empty() { @justifies_all(outbox) }
 
   @submissions = proof_only(@submissions.with_entry(entry.id, Submission { entry, at: now }))
-  if entry.content is :change(change) {
-    edit queue = @changes.get_or_insert((change.server, change.section), Deque())
+  if entry.content.switch() is some(switch) {
+    edit queue = @queues.get_or_insert(switch, Deque())
     queue.push_back(entry)
     if queue.size > 1 { return }
   }
@@ -71,10 +71,12 @@ pub fn Desk.confirm(edit self, now: Time, stream: StreamId, id: EntryId, edit ou
   sent = @channels[stream].unconfirmed.remove(id) else return
   @confirmed.add(id)
   @channels[stream].confirmations += 1
-  if sent.entry.content is :change(change) {
-    key = (change.server, change.section)
-    @changes[key].pop_front()
-    if @changes[key].first() is some(next) { @send(now, next, edit outbox) }
+  if sent.entry.content.switch() is some(switch) {
+    @queues[switch].pop_front()
+    match @queues[switch].first() {
+      some(next) => @send(now, next, edit outbox)
+      none => @queues.swap_remove(switch)
+    }
   }
 }
 

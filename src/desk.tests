@@ -1,5 +1,5 @@
 import ./entries { moderation }
-import ./samples { arts, comment, leave, sport, subscribe }
+import ./samples { arts, ban, comment, leave, sport, subscribe, unban }
 
 // Empties the outbox, and returns the ids of the entries that were in it.
 fn drain(edit outbox: Outbox) -> List<EntryId> {
@@ -30,4 +30,21 @@ test "a change waits for the one before it, if it's to the same subscription" {
   expect drain(edit outbox) == [0, 2]
   desk.confirm(0s, moderation, 0, edit outbox)
   expect desk.confirmed == Set.of([0]) and drain(edit outbox) == [1]
+}
+
+test "a ban or a lifting waits for the one before it, if it's of the same author" {
+  var desk = Desk.new(Settings { replicas: 1 }, 3), outbox: Outbox = []
+  for entry in [ban(0), unban(1), ban(2), Entry { id: 3, content: :ban("bob") }] {
+    desk.submit(0s, entry, edit outbox)
+  }
+
+  expect drain(edit outbox) == [0, 3]
+  for id in 0..2 {
+    for _ in 0..2 { desk.confirm(0s, moderation, id, edit outbox) }
+    expect drain(edit outbox) == [id + 1]
+  }
+
+  desk.confirm(0s, moderation, 2, edit outbox)
+  desk.submit(0s, unban(4), edit outbox)
+  expect drain(edit outbox) == [4]
 }

@@ -3,7 +3,7 @@ part of desk
 
 pub data Submission { entry: Entry, at: Time }
 
-// The entry was submitted, and every change that has to precede it has been confirmed.
+// The entry was submitted, and every entry that has to precede it has been confirmed.
 pub spec fn Desk.may_send(self, entry: Entry) -> Bool {
   @submissions.get(entry.id) is some(submission)
     and submission.entry == entry
@@ -20,10 +20,10 @@ pub spec fn Desk.justifies_all(self, outbox: Outbox) -> Bool {
   }
 }
 
-// A change is in flight only while it's first in its queue.
+// An entry for a switch is in flight only while it's first in its queue.
 spec fn Desk.is_at_front(self, entry: Entry) -> Bool {
-  :change(change) = entry.content else return true
-  @changes.get((change.server, change.section)) is some(queue) and queue.items().first() == entry
+  switch = entry.content.switch() else return true
+  @queues.get(switch) is some(queue) and queue.items().first() == entry
 }
 
 spec fn Desk.awaits_only_what_it_may_send(self) -> Bool {
@@ -40,22 +40,20 @@ spec fn Desk.awaits_only_what_it_may_send(self) -> Bool {
 }
 
 spec fn Desk.queues_are_in_order(self) -> Bool {
-  every key, queue in @changes {
+  every switch, queue in @queues {
     every i, entry in queue.items() {
       @submissions.get(entry.id) is some(submission)
         and submission.entry == entry
-        and entry.content is :change(change)
-        and key == (change.server, change.section)
+        and entry.content.switch() == switch
         and every j in 0..i { queue.items()[j].id < entry.id }
     }
   }
 }
 
-spec fn Desk.queues_every_open_change(self) -> Bool {
+spec fn Desk.queues_every_open_switch(self) -> Bool {
   every id, submission in @submissions {
-    if submission.entry.content is :change(change) and not @confirmed.has(id) {
-      @changes.get((change.server, change.section)) is some(queue)
-        and queue.items().has(submission.entry)
+    if submission.entry.content.switch() is some(switch) and not @confirmed.has(id) {
+      @queues.get(switch) is some(queue) and queue.items().has(submission.entry)
     }
   }
 }

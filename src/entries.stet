@@ -26,11 +26,24 @@ pub fn Content.stream(self) -> StreamId {
   }
 }
 
-// Whether this is a change that was asked for before the other, to the same subscription.
+// Something that moderation switches on and off, so that the order of its entries matters.
+pub type Switch = subscription(ServerId, StreamId) | ban(author: Text)
+
+pub fn Content.switch(self) -> Switch? {
+  match self {
+    :comment(_) => none
+    :ban(author) | :unban(author) => :ban(author)
+    :change(change) => :subscription(change.server, change.section)
+  }
+}
+
+// Whether this was asked for before the other, and both are changes to one subscription, or bans or
+// liftings of one author.
 pub spec fn Entry.must_precede(self, other: Entry) -> Bool {
-  @id < other.id
-    and @content is :change(mine)
-    and other.content is :change(theirs)
-    and mine.server == theirs.server
-    and mine.section == theirs.section
+  @id < other.id and match (@content, other.content) {
+    (:change(mine), :change(theirs)) =>
+      mine.server == theirs.server and mine.section == theirs.section
+    (:ban(mine) | :unban(mine), :ban(theirs) | :unban(theirs)) => mine == theirs
+    else => false
+  }
 }

@@ -146,8 +146,9 @@ pub proof fn no_confirmed_entry_is_lost(cluster: Cluster, id: EntryId) {
   if cluster.desk.submissions.get(id) is some(sent) { an_id_names_one_entry(cluster, sent.entry) }
 }
 
-// When a change is logged, each earlier one to that subscription is in an earlier round.
-pub proof fn changes_keep_their_order(
+// When a change is logged, each earlier one to that subscription is in an earlier round. So it is
+// with one author's bans and liftings.
+pub proof fn changes_and_bans_keep_their_order(
   cluster: Cluster,
   earlier: Entry,
   later: Entry,

@@ -22,6 +22,7 @@ const all_ok = """
   ok: a comment is hidden just if its author was banned when it came
   ok: no entry is in a round that closed before it was sent
   ok: the changes to each subscription kept their order
+  ok: each author's bans and liftings kept their order
 
   """
 

@@ -42,6 +42,14 @@ test "the last of many changes at one instant stands" {
   expect not outcome.is_stalled and not outcome.cluster.servers[0].merge.follows(1)
 }
 
+test "the last of many bans and liftings at one instant stands" {
+  (last, is_hidden) = each(("ban", true), ("unban", false))
+  rulings = "at 0s ban ann\nat 0s unban ann\n".repeat(20) + "at 0s {last} ann\n"
+  outcome = play("loss 20%\nduplicates 20%\n{rulings}at 1m comment sport ann Hello.")
+  expect outcome.feeds()[0] == List.filled_by(42, id => id)
+  expect Evidence.of(outcome).feeds[0].hidden.has(41) == is_hidden
+}
+
 test "odd scenarios come to an end" {
   expect not run(parse("")).is_stalled
   expect not play("delay 0s\nround 1ms\nreplicas 1\nat 0s crash sport for 0s").is_stalled
