@@ -52,7 +52,7 @@ pub fn hidden_comments(feed: [Delivery]) -> Set<EntryId> {
         :ban(author) => banned.add(author)
         :unban(author) => banned.swap_remove(author)
         :comment(comment) => if banned.has(comment.author) { hidden.add(entry.id) }
-        :change(_) => {}
+        :removal(_) | :change(_) => {}
       }
     }
   }

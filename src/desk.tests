@@ -1,5 +1,5 @@
 import ./entries { moderation }
-import ./samples { arts, ban, comment, leave, sport, subscribe, unban }
+import ./samples { arts, ban, comment, leave, removal, sport, subscribe, unban }
 
 // Empties the outbox, and returns the ids of the entries that were in it.
 fn drain(edit outbox: Outbox) -> List<EntryId> {
@@ -47,4 +47,13 @@ test "a ban or a lifting waits for the one before it, if it's of the same author
   desk.confirm(0s, moderation, 2, edit outbox)
   desk.submit(0s, unban(4), edit outbox)
   expect drain(edit outbox) == [4]
+}
+
+test "a removal waits for no other entry, and holds none back" {
+  var desk = Desk.new(Settings { replicas: 1 }, 3), outbox: Outbox = []
+  for entry in [comment(0), removal(1, 1, 1), ban(2), unban(3), removal(4, 1, 1)] {
+    desk.submit(0s, entry, edit outbox)
+  }
+
+  expect drain(edit outbox) == [0, 1, 2, 4]
 }

@@ -8,12 +8,22 @@ pub type EntryId = Size  // An entry keeps its id when it's sent again.
 // The stream that every server follows. All the others are sections.
 pub const moderation = 0
 
-pub data Comment { section: StreamId, author: Text, text: Text }
+// Each author's comments are numbered from 1, across all sections, in the order of writing.
+pub data Comment { section: StreamId, author: Text, number: Size, text: Text }
+
+// Names the author's comments from `first` to `last`, both included.
+pub data Removal { author: Text, first: Size, last: Size }
 
 // A server subscribes to a section, or leaves it.
 pub data Change { server: ServerId, section: StreamId, subscribes: Bool }
 
-pub type Content = comment(Comment) | ban(author: Text) | unban(author: Text) | change(Change)
+pub type Content =
+  | comment(Comment)
+  | ban(author: Text)
+  | unban(author: Text)
+  | removal(Removal)
+  | change(Change)
+
 pub data Entry { id: EntryId, content: Content }
 
 // What a stream commits for one round. A batch with no entries is a skip.
@@ -22,7 +32,7 @@ pub type Batch = List<Entry>
 pub fn Content.stream(self) -> StreamId {
   match self {
     :comment(comment) => comment.section
-    :ban(_) | :unban(_) | :change(_) => moderation
+    :ban(_) | :unban(_) | :removal(_) | :change(_) => moderation
   }
 }
 
@@ -31,7 +41,7 @@ pub type Switch = subscription(ServerId, StreamId) | ban(author: Text)
 
 pub fn Content.switch(self) -> Switch? {
   match self {
-    :comment(_) => none
+    :comment(_) | :removal(_) => none
     :ban(author) | :unban(author) => :ban(author)
     :change(change) => :subscription(change.server, change.section)
   }

@@ -207,6 +207,20 @@ test "bad input exits with 2" with scenarios {
   })
 }
 
+test "removing a comment that isn't written yet is bad input" with scenarios {
+  input = """
+    section a
+    server x follows a
+    at 1s comment a bob one
+    at 3s comment a bob two
+    at 2s remove bob 2
+    """
+  with_tool(() => {
+    expect run_command("run", input)
+      == CommandResult { exit_code: 2, stderr: "streams: line 5: bob #2 isn't written yet\n" }
+  })
+}
+
 test "a stream may have 1000 replicas, and no more" with scenarios {
   with_tool(() => {
     stderr = "streams: line 3: a stream has at most 1000 replicas\n"

@@ -3,7 +3,7 @@ import printf
 import unicode
 import ./audit { Rule }
 import ./bans { hidden_comments }
-import ./entries { Entry, EntryId, ServerId }
+import ./entries { Entry, EntryId, Removal, ServerId }
 import ./hold_ups { Cause, HoldUp }
 import ./protocol { Time }
 import ./scenario { Scenario }
@@ -97,10 +97,20 @@ fn describe_entry(scenario: Scenario, entry: Entry, hidden: Set<EntryId>) -> Tex
     :comment(comment) => "{comment.author}: {comment.text}"
     :ban(author) => "{author} is banned"
     :unban(author) => "{author}'s ban is lifted"
+    :removal(removal) => describe_removal(removal)
     :change(change) => {
       verb = if change.subscribes { "subscribes to" } else { "leaves" }
       "{scenario.servers[change.server].name} {verb} {scenario.streams[change.section]}"
     }
+  }
+}
+
+fn describe_removal(removal: Removal) -> Text {
+  Removal { author, first, last } = removal
+  if first == last {
+    "{author} #{first} is removed"
+  } else {
+    "{author} #{first}-{last} are removed"
   }
 }
 

@@ -24,6 +24,11 @@ fn expected_lines(scenario: Scenario, outcome: Outcome, server: ServerId) -> Lis
             banned.retain(other => other != author)
             line.add("{author}'s ban is lifted")
           }
+          :removal(removal) => {
+            line.add("{removal.author} #{removal.first}")
+            line.add(if removal.last > removal.first { "-{removal.last} are" } else { " is" })
+            line.add(" removed")
+          }
           :comment(comment) => {
             if banned.has(comment.author) { line.add("[hidden] ") }
             line.add("{comment.author}: {comment.text}")

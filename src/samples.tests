@@ -1,16 +1,20 @@
 // Entries for the tests of several modules.
-import ./entries { Change, Comment, Entry, EntryId, ServerId, StreamId }
+import ./entries { Change, Comment, Entry, EntryId, Removal, ServerId, StreamId }
 
 pub const sport = 1
 pub const arts = 2
 
-pub fn comment(id: EntryId, section: StreamId = sport) -> Entry {
-  Entry { id, content: :comment(Comment { section, author: "ann", text: "hello" }) }
+pub fn comment(id: EntryId, section: StreamId = sport, number: Size = 1) -> Entry {
+  Entry { id, content: :comment(Comment { section, author: "ann", number, text: "hello" }) }
 }
 
 pub fn ban(id: EntryId) -> Entry { Entry { id, content: :ban("ann") } }
 
 pub fn unban(id: EntryId) -> Entry { Entry { id, content: :unban("ann") } }
+
+pub fn removal(id: EntryId, first: Size, last: Size) -> Entry {
+  Entry { id, content: :removal(Removal { author: "ann", first, last }) }
+}
 
 pub fn subscribe(id: EntryId, section: StreamId, server: ServerId = 0) -> Entry {
   Entry { id, content: :change(Change { server, section, subscribes: true }) }

@@ -1,20 +1,30 @@
 // Reads a scenario file, which README.md describes.
 import time
-import ./entries { Change, Comment, ServerId, StreamId, moderation }
+import ./entries { Change, Comment, Removal, ServerId, StreamId, moderation }
 import ./network { Conditions, Fault, Percent }
-import ./protocol { ReplicaCount, max_replicas }
+import ./protocol { ReplicaCount, Time, max_replicas }
 import ./scenario { Action, Event, Scenario, Server, Target }
 
 pub data Invalid { line: Size, problem: Text }
 
+// An event as it's written. Comments can't be numbered until the events are in order of time.
+data Draft { line: Size, at: Time, request: Request }
+
+type Request =
+  | comment(section: StreamId, author: Text, text: Text)
+  | remove_one(author: Text, number: Size)
+  | remove_all(author: Text)
+  | ready(Action)
+
 pub fn parse(text: Str) -> Scenario {
-  var scenario = Scenario {}
+  var scenario = Scenario {}, drafts = List<Draft>()
   for index, raw in text.trim_prefix("\u{feff}").lines() {
     var line = Line { number: index + 1, rest: raw.trim() }
     if line.is_done() or line.rest.starts_with("#") { continue }
     if line.skip("at") {
-      scenario.events.push(Event { at: line.duration(), action: read_action(edit line, scenario) })
-    } else if scenario.events.is_empty() {
+      at = line.duration()
+      drafts.push(Draft { line: line.number, at, request: read_request(edit line, scenario) })
+    } else if drafts.is_empty() {
       read_declaration(edit line, edit scenario)
     } else {
       fail line.invalid("after the first event, every line begins with \"at\"")
@@ -23,8 +33,38 @@ pub fn parse(text: Str) -> Scenario {
     if not line.is_done() { fail line.unexpected("the end of the line", line.rest) }
   }
 
-  scenario.events.sort_by(event => event.at)
+  drafts.sort_by(draft => draft.at)
+  var written = Map<Text, Size>()
+  for draft in take drafts { scenario.events.push(draft.into_event(edit written)) }
+
   scenario
+}
+
+// `written` counts each author's comments in the events before this one.
+fn Draft.into_event(take self, edit written: Map<Text, Size>) -> Event {
+  Draft { line, at, request } = take self
+  action: Action = match take request {
+    :comment(section, author, text) => {
+      edit count = written.get_or_insert(author, 0)
+      count += 1
+      :submit(:comment(Comment { section, author, number: count, text }))
+    }
+    :remove_one(author, number) => {
+      if number > (written.get(author) else 0) {
+        fail Invalid { line, problem: "{author} #{number} isn't written yet" }
+      }
+
+      :submit(:removal(Removal { author, first: number, last: number }))
+    }
+    :remove_all(author) => {
+      last = written.get(author)
+        else fail Invalid { line, problem: "{author} has written no comments yet" }
+      :submit(:removal(Removal { author, first: 1, last }))
+    }
+    :ready(ready) => ready
+  }
+
+  Event { at, action }
 }
 
 fn read_declaration(edit line: Line, edit scenario: Scenario) {
@@ -61,16 +101,31 @@ fn read_declaration(edit line: Line, edit scenario: Scenario) {
   }
 }
 
-fn read_action(edit line: Line, scenario: Scenario) -> Action {
-  expected = "comment, ban, unban, subscribe, leave, crash, cut or slow"
-  verb = line.word(expected)
+const verbs = "comment, remove, ban, unban, subscribe, leave, crash, cut or slow"
+
+fn read_request(edit line: Line, scenario: Scenario) -> Request {
+  verb = line.word(verbs)
   match verb {
     "comment" => {
       section = line.section(scenario)
       author = line.word("an author")
       if line.is_done() { fail line.invalid("expected the comment's text") }
-      :submit(:comment(Comment { section, author, text: replace(edit line.rest, "") }))
+      :comment(section, author, replace(edit line.rest, ""))
     }
+    "remove" => {
+      author = line.word("an author")
+      if line.skip("all") {
+        :remove_all(author)
+      } else {
+        :remove_one(author, line.comment_number())
+      }
+    }
+    else => :ready(read_action(verb, edit line, scenario))
+  }
+}
+
+fn read_action(verb: Str, edit line: Line, scenario: Scenario) -> Action {
+  match verb {
     "ban" => :submit(:ban(line.word("an author")))
     "unban" => :submit(:unban(line.word("an author")))
     "subscribe" | "leave" => {
@@ -86,7 +141,7 @@ fn read_action(edit line: Line, scenario: Scenario) -> Action {
       if not line.skip("by") { fail line.invalid("expected \"by\" and the extra delay") }
       :fault(Fault.slow(line.duration()), target, line.lasts())
     }
-    else => fail line.unexpected(expected, verb)
+    else => fail line.unexpected(verbs, verb)
   }
 }
 
@@ -128,6 +183,13 @@ fn Line.value<T: Owned>(edit self, expected: Str, convert: fn(Str) -> T?) -> T {
 }
 
 fn Line.number(edit self) -> Int { @value("a whole number", word => word.to_int()) }
+
+fn Line.comment_number(edit self) -> Size {
+  @value("a comment's number, from 1, or \"all\"", word => {
+    number = try word.to_int()
+    if number < 1 { none } else { Size.of(number) }
+  })
+}
 
 fn Line.replica_count(edit self) -> ReplicaCount {
   too_many = @invalid("a stream has at most {max_replicas} replicas")

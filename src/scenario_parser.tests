@@ -29,7 +29,7 @@ fn action(text: Str) -> Action { parse("{preamble}at 1s {text}").events[0].actio
 
 test "every action is read" {
   expect action("comment sport zoë We're  #1 ")
-    == :submit(:comment(Comment { section: 1, author: "zoë", text: "We're  #1" }))
+    == :submit(:comment(Comment { section: 1, author: "zoë", number: 1, text: "We're  #1" }))
   expect action("ban ann") == :submit(:ban("ann"))
   expect action("unban ann") == :submit(:unban("ann"))
   expect action("subscribe a sport")
@@ -48,6 +48,53 @@ test "events are put in order of time, and ties stay as written" {
     == [:submit(:ban("b")), :submit(:ban("a")), :submit(:ban("c"))]
 }
 
+test "each author's comments are numbered by time, across sections, with ties as written" {
+  events = parse("""
+    section a
+    section b
+    at 3s comment a bob fourth
+    at 1s comment b bob second
+    at 1s comment a Bob first
+    at 1s comment a bob third
+    at 0s comment a bob first
+    """).events
+  numbers = events.map(event => {
+    :submit(:comment(comment)) = event.action else panic("they're all comments")
+    "{comment.author} {comment.number} {comment.text}"
+  })
+
+  expect numbers == ["bob 1 first", "bob 2 second", "Bob 1 first", "bob 3 third", "bob 4 fourth"]
+}
+
+// The removal is on line 5. Two comments come before it, and a third at the same instant.
+fn around(removal: Str) -> Text {
+  """
+    {preamble}at 3s comment sport bob Four.
+    at 2s comment sport bob Two.
+    at 2s remove {removal}
+    at 2s comment sport bob Three.
+    at 1s comment sport bob One.
+    at 3s comment sport ann Later.
+    """
+}
+
+test "a removal names one comment, or all that were written before it" {
+  (text, first, last): (Str, Size, Size) = each(("bob 1", 1, 1), ("bob 2", 2, 2), ("bob all", 1, 2))
+  expect parse(around(text)).events[2].action
+    == :submit(:removal(Removal { author: "bob", first, last }))
+}
+
+test "a removal of what isn't written yet is reported with its own line" {
+  (text, problem) = each(
+    ("bob 3", "bob #3 isn't written yet"),
+    ("bob 4", "bob #4 isn't written yet"),
+    ("Bob 1", "Bob #1 isn't written yet"),
+    ("ann all", "ann has written no comments yet"),
+  )
+  expect parse(around(text)) fails Invalid { line: 5, .. }
+  _ = parse(around(text)) catch e { expect e.problem == problem }
+}
+
 test "a mistake is reported with its line" {
   (text, problem) = each(
     ("section", "expected a name"),
@@ -64,6 +111,11 @@ test "a mistake is reported with its line" {
     ("loss 101%", `expected 0% to 100%, but found "101%"`),
     ("at -1s ban ann", `expected a time such as 250ms or 1.5s, but found "-1s"`),
     ("at 1s ban ann now", `expected the end of the line, but found "now"`),
+    ("at 1s remove ann", `expected a comment's number, from 1, or "all"`),
+    ("at 1s remove ann 0", `expected a comment's number, from 1, or "all", but found "0"`),
+    ("at 1s remove ann -1", `expected a comment's number, from 1, or "all", but found "-1"`),
+    ("at 1s remove ann 1-3", `expected a comment's number, from 1, or "all", but found "1-3"`),
+    ("at 1s remove ann all 1", `expected the end of the line, but found "1"`),
     ("at 1s unban", "expected an author"),
     ("at 1s comment sport ann", "expected the comment's text"),
     ("at 1s leave a moderation", "moderation isn't a section: every server follows it"),
