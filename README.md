@@ -55,6 +55,8 @@ Declarations come first, and then events. A line that begins with `#` is a remar
 | Event | Meaning |
 |-|-|
 | `at TIME comment SECTION AUTHOR TEXT` | Post a comment. |
+| `at TIME remove AUTHOR N` | Remove the author's Nth comment, counting from 1 across all sections. |
+| `at TIME remove AUTHOR all` | Remove all that the author has written so far. |
 | `at TIME ban AUTHOR` | Hide the author's later comments. |
 | `at TIME unban AUTHOR` | Lift the ban. What was hidden stays hidden. |
 | `at TIME subscribe SERVER SECTION` | Start following a section. |

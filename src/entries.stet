@@ -9,10 +9,12 @@ pub type EntryId = Size  // An entry keeps its id when it's sent again.
 pub const moderation = 0
 
 // Each author's comments are numbered from 1, across all sections, in the order of writing.
-pub data Comment { section: StreamId, author: Text, number: Size, text: Text }
+pub type CommentNumber = Size where it >= 1
+
+pub data Comment { section: StreamId, author: Text, number: CommentNumber, text: Text }
 
 // Names the author's comments from `first` to `last`, both included.
-pub data Removal { author: Text, first: Size, last: Size }
+pub data Removal { author: Text, first: CommentNumber, last: CommentNumber }
 
 // A server subscribes to a section, or leaves it.
 pub data Change { server: ServerId, section: StreamId, subscribes: Bool }

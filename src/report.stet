@@ -2,9 +2,10 @@
 import printf
 import unicode
 import ./audit { Rule }
-import ./bans { hidden_comments }
-import ./entries { Entry, EntryId, Removal, ServerId }
+import ./entries { Entry, Removal, ServerId }
+import ./fates { Fate, fates }
 import ./hold_ups { Cause, HoldUp }
+import ./merge { Place }
 import ./protocol { Time }
 import ./scenario { Scenario }
 import ./simulation { Outcome }
@@ -38,7 +39,8 @@ fn heading(scenario: Scenario, id: ServerId) -> Text {
 
 fn timeline(scenario: Scenario, outcome: Outcome, server: ServerId) -> Text {
   feed = outcome.cluster.servers[server].merge.feed
-  hidden = hidden_comments(feed)
+  comments = fates(feed)
+  takedowns = count_takedowns(comments, outcome.merge_times(server))
   var rows = List<List<Text>>()
   for sight in outcome.timelines[server] {
     match sight {
@@ -48,8 +50,13 @@ fn timeline(scenario: Scenario, outcome: Outcome, server: ServerId) -> Text {
       :delivery(index, at) => {
         delivery = feed[index]
         stream = scenario.streams[delivery.position.stream]
-        for entry in delivery.batch {
-          words = describe_entry(scenario, entry, hidden)
+        for i, entry in delivery.batch {
+          place = Place { delivery: index, index: i }
+          var words = describe_entry(scenario, entry, comments.get(place))
+          if takedowns.get(place) is some(takedown) {
+            words.add(" ({takedown.count} taken down here, up for {seconds(takedown.longest)})")
+          }
+
           rows.push([seconds(at), "round {delivery.position.round}", stream, words])
         }
       }
@@ -57,6 +64,21 @@ fn timeline(scenario: Scenario, outcome: Outcome, server: ServerId) -> Text {
   }
 
   if rows.is_empty() { "(no entries)\n" } else { unicode.format_table(rows, [:right]) }
+}
+
+// How many comments a removal took down on one server, and the longest that one had been up.
+data Takedown { count: Size = 0, longest: Duration = 0s }
+
+fn count_takedowns(comments: Map<Place, Fate>, merge_times: [Time]) -> Map<Place, Takedown> {
+  var takedowns = Map<Place, Takedown>()
+  for place, fate in comments {
+    :taken_down(removal) = fate else continue
+    up_for = merge_times[removal.delivery] - merge_times[place.delivery]
+    edit takedown = takedowns.get_or_insert(removal, Takedown {})
+    takedown = Takedown { count: takedown.count + 1, longest: max(takedown.longest, up_for) }
+  }
+
+  takedowns
 }
 
 // This is none for a hold-up that had hardly begun when the run settled.
@@ -91,9 +113,10 @@ fn describe_cause(scenario: Scenario, cause: Cause) -> Text {
   }
 }
 
-fn describe_entry(scenario: Scenario, entry: Entry, hidden: Set<EntryId>) -> Text {
+fn describe_entry(scenario: Scenario, entry: Entry, fate: Fate?) -> Text {
   match entry.content {
-    :comment(comment) if hidden.has(entry.id) => "[hidden] {comment.author}: {comment.text}"
+    :comment(comment) if fate == :removed => "[removed] {comment.author}: {comment.text}"
+    :comment(comment) if fate == :hidden => "[hidden] {comment.author}: {comment.text}"
     :comment(comment) => "{comment.author}: {comment.text}"
     :ban(author) => "{author} is banned"
     :unban(author) => "{author}'s ban is lifted"

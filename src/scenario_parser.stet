@@ -1,6 +1,6 @@
 // Reads a scenario file, which README.md describes.
 import time
-import ./entries { Change, Comment, Removal, ServerId, StreamId, moderation }
+import ./entries { Change, Comment, CommentNumber, Removal, ServerId, StreamId, moderation }
 import ./network { Conditions, Fault, Percent }
 import ./protocol { ReplicaCount, Time, max_replicas }
 import ./scenario { Action, Event, Scenario, Server, Target }
@@ -12,7 +12,7 @@ data Draft { line: Size, at: Time, request: Request }
 
 type Request =
   | comment(section: StreamId, author: Text, text: Text)
-  | remove_one(author: Text, number: Size)
+  | remove_one(author: Text, number: CommentNumber)
   | remove_all(author: Text)
   | ready(Action)
 
@@ -184,11 +184,8 @@ fn Line.value<T: Owned>(edit self, expected: Str, convert: fn(Str) -> T?) -> T {
 
 fn Line.number(edit self) -> Int { @value("a whole number", word => word.to_int()) }
 
-fn Line.comment_number(edit self) -> Size {
-  @value("a comment's number, from 1, or \"all\"", word => {
-    number = try word.to_int()
-    if number < 1 { none } else { Size.of(number) }
-  })
+fn Line.comment_number(edit self) -> CommentNumber {
+  @value("a comment's number, from 1, or \"all\"", word => CommentNumber.of(try word.to_int()))
 }
 
 fn Line.replica_count(edit self) -> ReplicaCount {

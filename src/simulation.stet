@@ -18,6 +18,11 @@ pub data Outcome {
   is_stalled: Bool,
 }
 
+// When the server merged each of its feed's deliveries.
+pub fn Outcome.merge_times(self, server: ServerId) -> List<Time> {
+  @timelines[server].filter_map(sight => if sight is :delivery(_, at) { at } else { none })
+}
+
 // Durations stop growing at about 36,000 years, so a run that gets there can't go on.
 pub data OutOfTime {}
 
