@@ -1,9 +1,11 @@
 // Checks a finished run against the rules. It works from the logs and the feeds alone, and shares
 // no logic with the merge.
-import ./bans { hidden_comments }
-import ./entries { Batch, Content, Entry, EntryId, Round, ServerId, StreamId, moderation }
+import ./entries {
+  Batch, Comment, CommentNumber, Content, Entry, EntryId, Round, ServerId, StreamId, moderation,
+}
+import ./fates { fates }
 import ./lookout { Lookout }
-import ./merge { Position }
+import ./merge { Merge, Position }
 import ./scenario { Scenario }
 import ./simulation { Outcome }
 
@@ -17,13 +19,36 @@ pub table Rule     | wording: Str {
   not_backdated    | "no entry is in a round that closed before it was sent"
   changes_in_order | "the changes to each subscription kept their order"
   bans_in_order    | "each author's bans and liftings kept their order"
+  removals_hold    | "a comment is removed just if its removal has been merged"
 }
 
 pub data Feed {
   entries: List<Entry>,
-  hidden: Set<EntryId>,
-  end: Position,           // The first position that the server hasn't merged.
+  hidden: Set<EntryId> = Set(),
+  removed: Set<EntryId> = Set(),  // The comments that were marked so when they came.
+  taken_down: Set<EntryId> = Set(),  // Any other comment is up.
+  end: Position,  // The first position that the server hasn't merged.
   has_passed_early: Bool,  // As seen during the run, since the logs may have caught up by now.
+}
+
+fn Feed.of(merge: Merge, lookout: Lookout) -> Feed {
+  var feed = Feed {
+    entries: merge.feed.flat_map(each => copy each.batch),
+    end: merge.next,
+    has_passed_early: lookout.has_passed_early,
+  }
+
+  for place, fate in fates(merge.feed) {
+    id = merge.feed[place.delivery].batch[place.index].id
+    match fate {
+      :up => {}
+      :taken_down(_) => feed.taken_down.add(id)
+      :hidden => feed.hidden.add(id)
+      :removed => feed.removed.add(id)
+    }
+  }
+
+  feed
 }
 
 pub data Evidence {
@@ -37,12 +62,7 @@ pub fn Evidence.of(outcome: Outcome) -> Evidence {
   Evidence {
     logs: cluster.streams.map(stream => stream.replicas.map(replica => copy replica.log.rounds)),
     feeds: cluster.servers.map(server => {
-      Feed {
-        entries: server.merge.feed.flat_map(each => copy each.batch),
-        hidden: hidden_comments(server.merge.feed),
-        end: server.merge.next,
-        has_passed_early: outcome.lookouts[server.merge.server].has_passed_early,
-      }
+      Feed.of(server.merge, outcome.lookouts[server.merge.server])
     }),
     confirmed: cluster.desk.confirmed,
   }
@@ -67,6 +87,7 @@ pub fn Evidence.broken_rules(self, scenario: Scenario) -> List<Rule> {
   if @has_backdated_entry(scenario) { broken.add(:not_backdated) }
   if not @keeps_order(scenario, subscription_changed) { broken.add(:changes_in_order) }
   if not @keeps_order(scenario, author_ruled_on) { broken.add(:bans_in_order) }
+  if not @removes_rightly() { broken.add(:removals_hold) }
   Rule.all.filter(rule => broken.has(rule))
 }
 
@@ -137,7 +158,71 @@ fn Evidence.hides_rightly(self) -> Bool {
     }
   }
 
-  @feeds.all(feed => feed.entries.all(entry => feed.hidden.has(entry.id) == too_late.has(entry.id)))
+  @feeds.all(feed => feed.entries.all(entry => {
+    feed.hidden.has(entry.id) == (too_late.has(entry.id) and not feed.removed.has(entry.id))
+  }))
+}
+
+// The rounds in which a comment and its first removal were committed.
+data Lifetime { came_in: Round, removed_in: Round }
+
+// This goes by the rounds in the logs too.
+fn Evidence.removes_rightly(self) -> Bool {
+  removals = RemovalRounds.of(longest(@logs[moderation]))
+  var lifetimes = Map<EntryId, Lifetime>()
+  for copies in @logs {
+    for came_in, batch in longest(copies) {
+      for entry in batch {
+        if entry.content is :comment(comment) and removals.first_for(comment) is some(removed_in) {
+          lifetimes[entry.id] = Lifetime { came_in, removed_in }
+        }
+      }
+    }
+  }
+
+  @feeds.all(feed => feed.entries.all(entry => feed.keeps_to(entry.id, lifetimes.get(entry.id))))
+}
+
+fn Feed.keeps_to(self, id: EntryId, lifetime: Lifetime?) -> Bool {
+  Lifetime { came_in, removed_in } =
+    lifetime else return not @removed.has(id) and not @taken_down.has(id)
+  was_up = came_in < removed_in and not @hidden.has(id)
+  is_merged = (removed_in, moderation) < (@end.round, @end.stream)
+  @removed.has(id) == (removed_in <= came_in) and @taken_down.has(id) == (was_up and is_merged)
+}
+
+// A removal of an author's comments from the first to this one.
+data Sweep { last: CommentNumber, round: Round }
+
+data RemovalRounds {
+  singles: Map<(Text, CommentNumber), Round> = Map(),
+  sweeps: Map<Text, List<Sweep>> = Map(),  // Each reaches further than the one before it.
+}
+
+fn RemovalRounds.of(log: [Batch]) -> RemovalRounds {
+  var rounds = RemovalRounds {}
+  for round, batch in log {
+    for entry in batch {
+      :removal(removal) = entry.content else continue
+      if removal.first == removal.last {
+        _ = rounds.singles.get_or_insert((removal.author, removal.last), round)
+        continue
+      }
+
+      edit sweeps = rounds.sweeps.get_or_insert(removal.author, [])
+      if sweeps.last() is some(furthest) and furthest.last >= removal.last { continue }
+      sweeps.push(Sweep { last: removal.last, round })
+    }
+  }
+
+  rounds
+}
+
+fn RemovalRounds.first_for(self, comment: Comment) -> Round? {
+  single = @singles.get((comment.author, comment.number))
+  sweeps = @sweeps.get(comment.author) else return single
+  sweep = sweeps.get(sweeps.partition_point(each => each.last < comment.number)) else return single
+  min(sweep.round, single else sweep.round)
 }
 
 fn Evidence.has_backdated_entry(self, scenario: Scenario) -> Bool {

@@ -87,6 +87,37 @@ test "a comment that's hidden after a lifting, or shown because of a later one" 
   expect verdict_after(run => run.feeds[0].hidden.clear(), lifting) == [:bans_hide]
 }
 
+// Ann's first comment is taken down, her second stays hidden and her third comes after its removal.
+const removing = """
+  at 610ms comment sport bob Fine.
+  at 620ms comment sport ann Third.
+  at 630ms remove ann all
+  at 720ms remove ann 3
+  """
+
+test "a removed comment that's still up, or isn't marked" {
+  expect verdict_after(_ => {}, removing) == []
+  expect verdict_after(run => run.feeds[0].taken_down.clear(), removing) == [:removals_hold]
+  expect verdict_after(run => run.feeds[1].removed.clear(), removing)
+    == [:bans_hide, :removals_hold]
+}
+
+test "a comment that's taken down or marked, though no removal names it" {
+  expect verdict_after(run => { run.feeds[0].taken_down.add(4) }, removing) == [:removals_hold]
+  expect verdict_after(run => { run.feeds[0].removed.add(4) }, removing) == [:removals_hold]
+}
+
+test "a comment that's marked for a later removal, or taken down though it was never up" {
+  expect verdict_after(run => { run.feeds[0].removed.add(0) }, removing) == [:removals_hold]
+  expect verdict_after(run => { run.feeds[0].taken_down.add(3) }, removing) == [:removals_hold]
+}
+
+test "a comment that's taken down on a server that hasn't merged its removal" {
+  stuck = "at 600ms crash fan\nat 620ms remove ann 1"
+  expect verdict_after(_ => {}, stuck) == []
+  expect verdict_after(run => { run.feeds[0].taken_down.add(0) }, stuck) == [:removals_hold]
+}
+
 const leaving = "at 500ms leave newcomer sport"
 
 // These clear the feeds, which would otherwise disagree with the altered logs as well.

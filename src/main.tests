@@ -23,6 +23,7 @@ const all_ok = """
   ok: no entry is in a round that closed before it was sent
   ok: the changes to each subscription kept their order
   ok: each author's bans and liftings kept their order
+  ok: a comment is removed just if its removal has been merged
 
   """
 
