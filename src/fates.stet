@@ -1,6 +1,7 @@
 // What has become of each comment in a feed. A server saves its feed and nothing else about them,
 // so no crash can bring one back.
 import ./bans { hidden_comments }
+import ./entries { Comment }
 import ./merge { Delivery, Place }
 import ./removals { FirstRemovals }
 
@@ -24,6 +25,18 @@ pub fn fates(feed: [Delivery]) -> Map<Place, Fate> {
   }
 
   by_place
+}
+
+// In the order of the feed.
+pub fn comments_up(feed: [Delivery]) -> List<Comment> {
+  var comments = List<Comment>()
+  for place, each in fates(feed) {
+    if each == :up and feed[place.delivery].batch[place.index].content is :comment(comment) {
+      comments.push(comment)
+    }
+  }
+
+  comments
 }
 
 fn fate(place: Place, is_banned: Bool, first_removal: Place?) -> Fate {

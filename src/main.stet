@@ -1,10 +1,13 @@
 // streams run [FILE] [--seed N]
+// streams page [FILE] [--seed N] [--at TIME]
 // streams generate SEED
 import cli
 import io
 import system
-import ./audit { Evidence }
+import ./audit { Evidence, Rule }
 import ./generator
+import ./page { pages }
+import ./protocol { Time }
 import ./report { report }
 import ./scenario { Scenario }
 import ./scenario_parser
@@ -13,6 +16,7 @@ import ./simulation { Outcome }
 // Simulates display servers that merge replicated comment streams.
 type Command =
   | run(Run)             // play a scenario, and print each server's feed
+  | page(Page)           // play a scenario, and print the comments that are up on each server
   | generate(seed: Int)  // print a random scenario, full of faults
 
 data Run {
@@ -20,8 +24,15 @@ data Run {
   seed: Int?,       // use this seed for the network, in place of the scenario's
 }
 
+data Page {
+  file: cli.File?,  // the scenario, or else standard input
+  seed: Int?,       // use this seed for the network, in place of the scenario's
+  at: Text?,        // what's up at this time, such as 1.5s, and not at the end
+}
+
 Command is cli.Cli
 Run is cli.Cli { file as "FILE" }
+Page is cli.Cli { file as "FILE", at as "--at TIME" }
 
 const rule_broken: u8 = 1
 const bad_input: u8 = 2
@@ -47,19 +58,48 @@ fn print(text: Str) {
   }
 }
 
-fn run(options: Run) {
-  var scenario = read_scenario(options.file)
-  if options.seed is some(seed) { scenario.seed = seed }
+fn play(file: cli.File?, other_seed: Int?) -> (Scenario, Outcome) {
+  var scenario = read_scenario(file)
+  if other_seed is some(seed) { scenario.seed = seed }
   outcome = simulation.run(scenario) catch _ {
     fail Failure { exit_code: bad_input, message: "the run outlasts the simulated clock" }
   }
 
+  (scenario, outcome)
+}
+
+fn run(options: Run) {
+  (scenario, outcome) = play(options.file, options.seed)
   conclude(scenario, outcome)
 }
 
 fn conclude(scenario: Scenario, outcome: Outcome) {
   broken = Evidence.of(outcome).broken_rules(scenario)
   print(report(scenario, outcome, broken))
+  fail_if_broken(broken)
+}
+
+fn page(options: Page) {
+  time: Time? = if options.at is some(text) { read_time(text) } else { none }
+  (scenario, outcome) = play(options.file, options.seed)
+  conclude_page(scenario, outcome, time else outcome.ended_at)
+}
+
+fn read_time(text: Str) -> Time {
+  scenario_parser.parse_time(text) else fail Failure {
+    exit_code: bad_input,
+    message: "--at: expected {scenario_parser.time_wanted}, but found \"{text}\"",
+  }
+}
+
+fn conclude_page(scenario: Scenario, outcome: Outcome, time: Time) {
+  broken = Evidence.of(outcome).broken_rules(scenario)
+  for rule in broken { io.print_error("BROKEN: {rule.wording}") }
+  print(pages(scenario, outcome, time))
+  fail_if_broken(broken)
+}
+
+fn fail_if_broken(broken: [Rule]) {
   if not broken.is_empty() {
     fail Failure { exit_code: rule_broken, message: "a rule was broken" }
   }
@@ -69,6 +109,7 @@ fn main() -> u8 {
   command = cli.read<Command>("streams") catch e { return cli.report(e) }
   match command {
     :run(options) => run(options)
+    :page(options) => page(options)
     :generate(seed) => print(generator.generate(seed))
   } catch e {
     return io.report(e.exit_code, "streams: {system.unquoted_line(e.message)}")

@@ -28,7 +28,7 @@ const all_ok = """
   """
 
 fn with_tool(scene: fn()) {
-  scenarios.run(main, autostart: false, files: [("race", ban_race)], scene)
+  scenarios.run(main, autostart: false, files: [("race", ban_race), ("day.txt", libel)], scene)
 }
 
 test "run prints each feed and the audit" with scenarios {
@@ -289,6 +289,144 @@ test "a comment that's merged at the instant of its removal was up for no time" 
   })
 }
 
+test "page numbers comments by time, lists them in feed order, and keeps a section that was left"
+    with scenarios {
+  input = """
+    section a
+    section b
+    server x follows a b
+    server y follows b
+    server z
+    delay 10ms
+    at 3s comment a bob third
+    at 1s comment b bob first
+    at 1s comment a bob second
+    at 2s comment b ann hello
+    at 2.5s leave y b
+    at 4s remove bob 1
+    at 5s ban ann
+    at 6s comment a ann unseen
+    """
+  stdout = """
+    == x
+    bob #2 in a: second
+    ann #1 in b: hello
+    bob #3 in a: third
+
+    == y
+    ann #1 in b: hello
+
+    == z
+    (no comments)
+
+    """
+  with_tool(() => {
+    expect run_command("page", input) == CommandResult { stdout }
+    expect run_command("page --at 1h", input) == CommandResult { stdout }
+  })
+}
+
+test "page shows a removed comment that a held-up server still has" with scenarios {
+  input = """
+    section a
+    section b
+    server x follows a b
+    server y follows a
+    delay 10ms
+    at 1s comment a troll libel
+    at 1.5s comment a ann hi
+    at 2s crash b for 1m
+    at 3s remove troll 1
+    at 3s comment a ann again
+    at 4s remove ann 1
+    """
+  stdout = """
+    == x
+    [removal pending] troll #1 in a: libel
+    ann #1 in a: hi
+
+    == y
+    ann #1 in a: hi
+    ann #2 in a: again
+
+    """
+  with_tool(() => {
+    expect run_command("page --at 3.13s", input) == CommandResult { stdout }
+  })
+}
+
+test "a server that's down has the page that it saved" with scenarios {
+  stdout = """
+    == x
+    bob #1 in a: fair
+
+    == y
+    (no comments)
+
+    == z
+    bob #1 in a: fair
+    [removal pending] bob #2 in a: libel
+
+    """
+  with_tool(() => {
+    expect run_command("page day.txt --at 4s") == CommandResult { stdout }
+  })
+}
+
+test "page counts what happens at that very instant, and nothing later" with scenarios {
+  fair = "bob #1 in a: fair\n"
+  with_tool(() => {
+    for (time, lines) in [
+      ("0s", "(no comments)\n"),
+      ("2129999us", fair),
+      ("2.13s", "{fair}bob #2 in a: libel\n"),
+      ("2999999us", "{fair}bob #2 in a: libel\n"),
+      ("3s", "{fair}[removal pending] bob #2 in a: libel\n"),
+      ("3129999us", "{fair}[removal pending] bob #2 in a: libel\n"),
+      ("3.13s", fair),
+    ] {
+      expect run_command("page day.txt --at {time}").stdout.starts_with("== x\n{lines}\n== y\n")
+    }
+  })
+}
+
+test "a removal that never gets through is pending at the end" with scenarios {
+  fault = each("crash x", "crash moderation")
+  input = "section a\nserver x follows a\nat 0s comment a bob hi\nat 1s {fault}\nat 2s remove bob 1"
+  with_tool(() => {
+    expect run_command("page", input)
+      == CommandResult { stdout: "== x\n[removal pending] bob #1 in a: hi\n" }
+  })
+}
+
+test "page plays the run of the seed that it's given" with scenarios {
+  input = "delay 0s to 1s\nsection a\nserver x follows a\nat 5s comment a bob hi"
+  with_tool(() => {
+    for seed in 1..=3 {
+      row = run_command("run --seed {seed}", input).stdout
+          .lines()
+          .first_where(line => line.contains("bob: hi"))
+        else panic("it's shown")
+      at = scenario_parser.parse_time(row.words().list()[0])
+        else panic("a row begins with its time")
+      expect run_command("page --seed {seed} --at {at - 1ms}", input).stdout
+        .contains("(no comments)")
+      expect run_command("page --seed {seed} --at {at + 1ms}", input).stdout.contains("bob #1")
+    }
+  })
+}
+
+test "page refuses a time that a scenario couldn't have" with scenarios {
+  with_tool(() => {
+    for time in ["-1s", "-0s", "5", "soon", ""] {
+      stderr = "streams: --at: expected a time such as 250ms or 1.5s, but found \"{time}\"\n"
+      expect run_command("page race --at={time}") == CommandResult { exit_code: 2, stderr }
+    }
+
+    expect run_command("run race --at 1s").exit_code == 2
+  })
+}
+
 test "a stall is explained, and breaks no rule" with scenarios {
   with_tool(() => {
     result = run_command("run", input: "server a\nat 50ms crash moderation\nat 1s ban ann")
@@ -303,16 +441,32 @@ test "a stall is explained, and breaks no rule" with scenarios {
 }
 
 // No real run breaks a rule, so this audits one run as if it were another.
-fn main_with_wrong_scenario() -> u8 {
+fn audit_as_another(finish: fn(Scenario, Outcome) fails Failure) -> u8 {
   {
     outcome = simulation.run(scenario_parser.parse("server a\nat 0s ban ann"))
-    conclude(scenario_parser.parse("server a\nat 0s ban bob"), outcome)
+    finish(scenario_parser.parse("server a\nat 0s ban bob"), outcome)
   } catch e {
     Failure(failure) = e else panic("both scenarios are good")
     return failure.exit_code
   }
 
   0
+}
+
+fn main_with_wrong_scenario() -> u8 {
+  audit_as_another((scenario, outcome) => conclude(scenario, outcome))
+}
+
+fn page_with_wrong_scenario() -> u8 {
+  audit_as_another((scenario, outcome) => conclude_page(scenario, outcome, 0s))
+}
+
+test "page names a broken rule on standard error, and exits with 1" with scenarios {
+  scenarios.run(page_with_wrong_scenario, autostart: false, () => {
+    stderr = "BROKEN: no confirmed entry was lost, and none was made up\nBROKEN: each author's bans and liftings kept their order\n"
+    expect run_command("")
+      == CommandResult { exit_code: 1, stdout: "== a\n(no comments)\n", stderr }
+  })
 }
 
 test "a broken rule is printed, and exits with 1" with scenarios {
@@ -374,7 +528,14 @@ test "the largest stream shows a comment on time" with scenarios {
 
 test "a scenario can't send escapes to the terminal" with scenarios {
   with_tool(() => {
-    result = run_command("run", input: "server a\u{1b}\nat 0s ban b\u{1b}")
-    expect result.exit_code == 0 and not result.stdout.contains("\u{1b}")
+    for command in ["run", "page"] {
+      result = run_command(command, input: """
+        section s\u{1b}
+        server a\u{1b} follows s\u{1b}
+        at 0s ban b\u{1b}
+        at 0s comment s\u{1b} c\u{1b} \u{1b}
+        """)
+      expect result.exit_code == 0 and not result.stdout.contains("\u{1b}")
+    }
   })
 }

@@ -67,6 +67,14 @@ fn Draft.into_event(take self, edit written: Map<Text, Size>) -> Event {
   Event { at, action }
 }
 
+pub const time_wanted = "a time such as 250ms or 1.5s"
+
+// A time is one word, and isn't negative.
+pub fn parse_time(text: Str) -> Time? {
+  if text.starts_with("-") or text.bytes.any(byte => byte.is_space()) { return none }
+  time.parse_duration(text)
+}
+
 fn read_declaration(edit line: Line, edit scenario: Scenario) {
   expected = "section, server, replicas, round, delay, loss, duplicates, seed or at"
   match line.word(expected) {
@@ -203,11 +211,7 @@ fn Line.percent(edit self) -> Percent {
   @value("0% to 100%", word => Percent.of(try word.strip_suffix("%")?.to_int()))
 }
 
-fn Line.duration(edit self) -> Duration {
-  @value("a time such as 250ms or 1.5s", word => {
-    if word.starts_with("-") { none } else { time.parse_duration(word) }
-  })
-}
+fn Line.duration(edit self) -> Duration { @value(time_wanted, parse_time) }
 
 fn Line.lasts(edit self) -> Duration? {
   if @skip("for") { @duration() } else { none }

@@ -133,3 +133,8 @@ test "a mistake is reported with its line" {
 test "the replicas can't change once an event has named one" {
   expect parse("at 1s crash moderation.3\nreplicas 1") fails Invalid { line: 2, .. }
 }
+
+test "a time is one word" {
+  expect parse_time("1m30s") == 90s
+  expect parse_time(each("1m 30s", "2 days", " 1s", "1s\n")) is none
+}

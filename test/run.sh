@@ -22,6 +22,12 @@ printf 'section sport\nserver fan follows sport\nat 1s comment sport ann Goal!\n
 expect_exit 0 "$PROGRAM" run in
 expect_text out 'round 10  sport  ann: Goal!'
 
+expect_exit 0 "$PROGRAM" page in
+expect_text out 'ann #1 in sport: Goal!'
+
+expect_exit 2 "$PROGRAM" page in --at '1m 30s'
+expect_text err 'expected a time'
+
 expect_exit 2 "$PROGRAM" run missing
 expect_text err 'no such file or folder'
 
@@ -30,6 +36,9 @@ expect_exit 2 "$PROGRAM" run bytes
 expect_text err "isn't UTF-8"
 
 expect_exit 3 sh -c '"$PROGRAM" run in > /dev/full'
+expect_text err 'the output is incomplete'
+
+expect_exit 3 sh -c '"$PROGRAM" page in > /dev/full'
 expect_text err 'the output is incomplete'
 
 expect_exit 0 "$PROGRAM" --help
