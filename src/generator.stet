@@ -24,22 +24,45 @@ pub fn generate(seed: Int) -> Text {
     )
   }
 
-  var ms = 0
-  for number in 1..=60 {
-    ms += rng.below(333)
-    lines.push("at {ms}ms {action(edit rng, number, replicas)}")
+  var ms = 0, past = Past {}
+  for number in 1..=75 {
+    ms += rng.below(267)
+    lines.push("at {ms}ms {action(edit rng, edit past, number, replicas)}")
   }
 
   lines.join("\n") + "\n"
 }
 
-fn action(edit rng: Rng, number: Int, replicas: Int) -> Text {
-  match rng.below(20) {
-    0..=8 => "comment {pick(edit rng, sections)} {pick(edit rng, authors)} Comment {number}."
-    9 => "ban {pick(edit rng, authors)}"
-    10..=11 => "subscribe {pick(edit rng, servers)} {pick(edit rng, sections)}"
-    12..=13 => "leave {pick(edit rng, servers)} {pick(edit rng, sections)}"
+// The author of each comment and of each ban so far.
+data Past { comments: List<Text> = [], bans: List<Text> = [] }
+
+fn action(edit rng: Rng, edit past: Past, number: Int, replicas: Int) -> Text {
+  match rng.below(25) {
+    0..=8 => {
+      author = pick(edit rng, authors)
+      past.comments.push(author)
+      "comment {pick(edit rng, sections)} {author} Comment {number}."
+    }
+    9..=10 => {
+      author = pick(edit rng, authors)
+      past.bans.push(author)
+      "ban {author}"
+    }
+    11..=12 => "subscribe {pick(edit rng, servers)} {pick(edit rng, sections)}"
+    13..=14 => "leave {pick(edit rng, servers)} {pick(edit rng, sections)}"
+    15 => "unban {pick_lately(edit rng, past.bans)}"
+    16..=18 if not past.comments.is_empty() => removal(edit rng, past.comments)
     else => "{fault(edit rng, replicas)} for {rng.between(1, 2500)}ms"
+  }
+}
+
+fn removal(edit rng: Rng, comments: [Text]) -> Text {
+  author = pick_lately(edit rng, comments)
+  written = comments.count(other => other == author)
+  match rng.below(3) {
+    0 => "remove {author} all"
+    1 => "remove {author} {written}"
+    else => "remove {author} {rng.between(1, written)}"
   }
 }
 
@@ -60,3 +83,9 @@ fn fault(edit rng: Rng, replicas: Int) -> Text {
 }
 
 fn pick(edit rng: Rng, names: [Text]) -> Text { names[rng.below(names.size)] }
+
+// Favors the latest, whose entry may still be on its way. With none yet, any author will do.
+fn pick_lately(edit rng: Rng, names: [Text]) -> Text {
+  latest = names.last() else return pick(edit rng, authors)
+  if rng.chance(0.5) { latest } else { pick(edit rng, names) }
+}

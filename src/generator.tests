@@ -1,5 +1,6 @@
 // The whole system, under generated faults.
 import ./audit { Evidence }
+import ./report { report }
 import ./scenario { Scenario }
 import ./scenario_parser { parse }
 import ./simulation
@@ -43,4 +44,16 @@ test "a run depends on its seed and on nothing else" {
   timelines = simulation.run(scenario).timelines
   expect simulation.run(scenario).timelines == timelines
   expect simulation.run(Scenario { ..scenario, seed: 2 }).timelines != timelines
+}
+
+test "generated runs have liftings, takedowns, and comments that their removals overtake" {
+  var text = ""
+  for seed in 1..=10 {
+    scenario = parse(generate(seed))
+    text.add(report(scenario, simulation.run(scenario), []))
+  }
+
+  for words in ["ban is lifted", "is removed (", "are removed (", "[removed]", "[hidden]"] {
+    expect text.contains(words)
+  }
 }

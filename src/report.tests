@@ -1,20 +1,36 @@
-// What's printed, against a model that knows only the scenario and the logs.
-import ./entries { moderation }
+// What's printed, against a model that knows only the scenario, the logs and the time at which
+// each entry was merged.
+import ./entries { Comment, moderation }
 import ./generator { generate }
 import ./scenario_parser { parse }
 import ./simulation
+
+fn is_named(comment: Comment, removal: Removal) -> Bool {
+  removal.author == comment.author and removal.first <= comment.number <= removal.last
+}
+
+fn merged_at(outcome: Outcome, server: ServerId, entry: Entry) -> Time {
+  feed = outcome.cluster.servers[server].merge.feed
+  for sight in outcome.timelines[server] {
+    if sight is :delivery(index, at) and feed[index].batch.has(entry) { return at }
+  }
+
+  panic("it was never merged")
+}
 
 // Each line that a server should print for an entry, less its time and with single spaces.
 fn expected_lines(scenario: Scenario, outcome: Outcome, server: ServerId) -> List<Text> {
   end = outcome.cluster.servers[server].merge.next
   var follows = Set.of(scenario.servers[server].sections + [moderation])
   var banned = List<Text>(), lines = List<Text>()
+  var removals = List<Removal>(), up = List<(Comment, Time)>()
   for round in 0..=end.round {
     for stream, name in scenario.streams {
       if not follows.has(stream) or (round, stream) >= (end.round, end.stream) { continue }
       batch = outcome.cluster.streams[stream].published(round) else panic("it was passed over")
       for entry in batch {
         var line = "round {round} {name} "
+        now = merged_at(outcome, server, entry)
         match entry.content {
           :ban(author) => {
             banned.push(author)
@@ -28,9 +44,22 @@ fn expected_lines(scenario: Scenario, outcome: Outcome, server: ServerId) -> Lis
             line.add("{removal.author} #{removal.first}")
             line.add(if removal.last > removal.first { "-{removal.last} are" } else { " is" })
             line.add(" removed")
+            removals.push(removal)
+            gone = up.filter(((comment, _)) => is_named(comment, removal))
+            up.retain(((comment, _)) => not is_named(comment, removal))
+            if gone.first() is some((_, since)) {
+              line.add(" ({gone.size} taken down here, up for {seconds(now - since)})")
+            }
           }
           :comment(comment) => {
-            if banned.has(comment.author) { line.add("[hidden] ") }
+            if removals.any(removal => is_named(comment, removal)) {
+              line.add("[removed] ")
+            } else if banned.has(comment.author) {
+              line.add("[hidden] ")
+            } else {
+              up.push((comment, now))
+            }
+
             line.add("{comment.author}: {comment.text}")
           }
           :change(change) => {
@@ -50,7 +79,7 @@ fn expected_lines(scenario: Scenario, outcome: Outcome, server: ServerId) -> Lis
   lines
 }
 
-test "each feed is printed whole, in order, and with the right comments hidden" (seed: Int) {
+test "each feed is printed whole, in order, and with the right marks and takedowns" (seed: Int) {
   set_time_limit(120s)
   scenario = parse(generate(seed))
   outcome = simulation.run(scenario)
