@@ -87,4 +87,61 @@ pub proof fn hidden_just_if_banned_first(history: History, merge: Merge, d: Size
     hidden_comments(merge.feed).has(merge.feed[d].batch[i].id)
       == is_banned_in(history, merge.feed[d].position.round, comment.author)
   }
+
+  if merge.feed[d].batch[i].content is :comment(comment) {
+    a_feed_has_every_ban(history, merge, d, comment.author)
+    comments_ban_nobody(
+      merge.feed[d].batch[..i],
+      comment.author,
+      is_banned_after_deliveries(merge.feed, d, comment.author),
+    )
+  }
+}
+
+// The last of moderation's rounds that's merged before this turn.
+spec fn moderated_through(position: Position) -> Int {
+  if position.stream == moderation { position.round - 1 } else { position.round }
+}
+
+// Between two deliveries moderation only skipped, and a section's delivery has no ban or lifting.
+proof fn a_feed_has_every_ban(history: History, merge: Merge, d: Size, author: Str) {
+  require has_bans_only_in_moderation(history), merge.is_faithful(history), d < merge.feed.size
+  claim is_banned_after_deliveries(merge.feed, d, author)
+    == is_banned_in(history, moderated_through(merge.feed[d].position), author)
+
+  spec through = moderated_through(merge.feed[d].position)
+  if d == 0 {
+    skips_ban_nobody(history, -1, through, author)
+  } else {
+    spec previous = merge.feed[d - 1]
+    a_feed_has_every_ban(history, merge, d - 1, author)
+    if previous.position.stream != moderation {
+      comments_ban_nobody(
+        previous.batch,
+        author,
+        is_banned_after_deliveries(merge.feed, d - 1, author),
+      )
+    }
+
+    skips_ban_nobody(history, previous.position.round, through, author)
+  }
+}
+
+proof fn comments_ban_nobody(entries: [Entry], author: Str, before: Bool) {
+  require every entry in entries { entry.content is not :ban(_) | :unban(_) }
+  claim is_banned_after(entries, author, before) == before
+}
+
+proof fn skips_ban_nobody(history: History, from: Int, through: Int, author: Str) {
+  require from <= through, through < 0 or Round.of(through) is not none
+  require every round: Round {
+    if from < round <= through {
+      history.get(Position { round, stream: moderation }) is some(batch) and batch.is_empty()
+    }
+  }
+
+  claim is_banned_in(history, through, author) == is_banned_in(history, from, author)
+  decreases through - from
+
+  if from < through { skips_ban_nobody(history, from, through - 1, author) }
 }

@@ -169,8 +169,8 @@ pub proof fn changes_and_bans_keep_their_order(
   }
 }
 
-// Whichever server shows a section's comment, it's hidden just if its author was banned by that
-// round.
+// Whichever server shows a section's comment, it's hidden just if its author's last ban or lifting
+// up to that round is a ban.
 pub proof fn servers_hide_the_same_comments(
   cluster: Cluster,
   server: ServerId,
