@@ -1,6 +1,6 @@
 // What a ban does to a feed: it hides the author's comments that come after it, until it's lifted.
-import ./entries { Entry, EntryId, Round, moderation }
-import ./merge { Delivery, History, Merge, Position, has_no_repeats }
+import ./entries { Comment, Entry, Round, moderation }
+import ./merge { Delivery, History, Merge, Place, Position, comment_at }
 
 // Whether the author is banned after these entries. The last ban or lifting decides.
 spec fn is_banned_after(entries: [Entry], author: Str, before: Bool) -> Bool {
@@ -27,31 +27,30 @@ spec fn is_banned_by(feed: [Delivery], delivery: Int, index: Int, author: Str) -
   }
 }
 
-// Whether that part of the feed has a comment with this id, whose author was banned when it came.
-spec fn is_hidden_by(feed: [Delivery], delivery: Int, index: Int, id: EntryId) -> Bool {
-  any d, each in feed {
-    any i, entry in each.batch {
-      (d < delivery or (d == delivery and i < index))
-        and entry.id == id
-        and entry.content is :comment(comment)
-        and is_banned_by(feed, d, i, comment.author)
-    }
-  }
+// Whether there's a comment at this place, whose author was banned when it came.
+pub spec fn came_under_ban(feed: [Delivery], place: Place) -> Bool {
+  comment_at(feed, place) is some(comment)
+    and is_banned_by(feed, place.delivery, place.index, comment.author)
 }
 
-pub fn hidden_comments(feed: [Delivery]) -> Set<EntryId> {
-  claim every id: EntryId { result.has(id) == is_hidden_by(feed, feed.size, 0, id) }
+pub fn hidden_comments(feed: [Delivery]) -> Set<Place> {
+  claim every place: Place { result.has(place) == came_under_ban(feed, place) }
 
-  var banned = Set<Text>(), hidden = Set<EntryId>()
+  var banned = Set<Text>(), hidden = Set<Place>()
   for d, delivery in feed {
     for i, entry in delivery.batch {
       invariant every author: Text { banned.has(author) == is_banned_by(feed, d, i, author) }
-      invariant every id: EntryId { hidden.has(id) == is_hidden_by(feed, d, i, id) }
+      invariant every place: Place {
+        hidden.has(place)
+          == (place.is_before(Place { delivery: d, index: i }) and came_under_ban(feed, place))
+      }
 
       match entry.content {
         :ban(author) => banned.add(author)
         :unban(author) => banned.swap_remove(author)
-        :comment(comment) => if banned.has(comment.author) { hidden.add(entry.id) }
+        :comment(comment) => if banned.has(comment.author) {
+          hidden.add(Place { delivery: d, index: i })
+        }
         :removal(_) | :change(_) => {}
       }
     }
@@ -79,23 +78,34 @@ pub spec fn has_bans_only_in_moderation(history: History) -> Bool {
 }
 
 // The answer depends on the logs alone, so every server that shows the comment gives the same one.
-pub proof fn hidden_just_if_banned_first(history: History, merge: Merge, d: Size, i: Size) {
-  require has_no_repeats(history), has_bans_only_in_moderation(history), merge.is_faithful(history)
-  require d < merge.feed.size, i < merge.feed[d].batch.size
-  require merge.feed[d].position.stream != moderation
-  claim if merge.feed[d].batch[i].content is :comment(comment) {
-    hidden_comments(merge.feed).has(merge.feed[d].batch[i].id)
-      == is_banned_in(history, merge.feed[d].position.round, comment.author)
-  }
+pub proof fn bans_go_by_the_logs(history: History, merge: Merge, place: Place, comment: Comment) {
+  require has_bans_only_in_moderation(history), merge.is_faithful(history)
+  require comment_at(merge.feed, place) == comment
 
-  if merge.feed[d].batch[i].content is :comment(comment) {
-    a_feed_has_every_ban(history, merge, d, comment.author)
-    comments_ban_nobody(
-      merge.feed[d].batch[..i],
-      comment.author,
-      is_banned_after_deliveries(merge.feed, d, comment.author),
-    )
-  }
+  spec delivery = merge.feed[place.delivery]
+
+  require delivery.position.stream != moderation
+
+  claim came_under_ban(merge.feed, place)
+    == is_banned_in(history, delivery.position.round, comment.author)
+
+  a_feed_has_every_ban(history, merge, place.delivery, comment.author)
+  spec before = is_banned_after_deliveries(merge.feed, place.delivery, comment.author)
+  comments_ban_nobody(delivery.batch[..place.index], comment.author, before)
+}
+
+// What's merged later changes nothing about the deliveries so far.
+pub proof fn a_ban_does_not_reach_back(
+  feed: [Delivery],
+  later: [Delivery],
+  count: Size,
+  author: Str,
+) {
+  require feed.is_prefix_of(later), count <= feed.size
+  claim is_banned_after_deliveries(feed, count, author)
+    == is_banned_after_deliveries(later, count, author)
+
+  if count > 0 { a_ban_does_not_reach_back(feed, later, count - 1, author) }
 }
 
 // The last of moderation's rounds that's merged before this turn.

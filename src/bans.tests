@@ -1,10 +1,12 @@
-import ./entries { Batch }
+import ./entries { Batch, EntryId }
 import ./samples { ban, comment, sport, unban }
 
 fn hidden_in(batches: [Batch]) -> Set<EntryId> {
-  hidden_comments(List.filled_by(batches.size, round => {
+  hidden = hidden_comments(List.filled_by(batches.size, round => {
     Delivery { position: Position { round, stream: sport }, batch: batches[round] }
   }))
+
+  Set.of(hidden.map(place => batches[place.delivery][place.index].id))
 }
 
 test "a ban hides the author's later comments in every section" {

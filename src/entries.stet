@@ -16,6 +16,10 @@ pub data Comment { section: StreamId, author: Text, number: CommentNumber, text:
 // Names the author's comments from `first` to `last`, both included.
 pub data Removal { author: Text, first: CommentNumber, last: CommentNumber }
 
+pub spec fn Removal.names(self, comment: Comment) -> Bool {
+  comment.author == @author and @first <= comment.number <= @last
+}
+
 // A server subscribes to a section, or leaves it.
 pub data Change { server: ServerId, section: StreamId, subscribes: Bool }
 

@@ -1,11 +1,10 @@
 // The rules of SPEC.md and NOTES.md, stated of the replicas' logs and the servers' feeds. Each is
 // proved of any Cluster, so it holds after every step of every run.
-import ./bans {
-  has_bans_only_in_moderation, hidden_comments, hidden_just_if_banned_first, is_banned_in,
-}
+import ./bans { has_bans_only_in_moderation, bans_go_by_the_logs, is_banned_in }
 import ./cluster { Cluster, published }
-import ./entries { Entry, EntryId, Round, ServerId, StreamId, moderation }
-import ./merge { Place, Position, has_no_repeats }
+import ./entries { Comment, Entry, EntryId, Round, ServerId, StreamId, moderation }
+import ./fates { fates, has_removals_only_in_moderation, is_removed_in, removals_go_by_the_logs }
+import ./merge { Place, Position, comment_at, has_no_repeats }
 
 // Some replica has published the entry in this stream and round.
 spec fn is_logged(cluster: Cluster, entry: Entry, position: Position) -> Bool {
@@ -28,6 +27,7 @@ pub proof fn logs_hold_only_what_was_sent(cluster: Cluster, entry: Entry, positi
 proof fn nothing_is_published_twice(cluster: Cluster) {
   claim has_no_repeats(published(cluster.streams))
   claim has_bans_only_in_moderation(published(cluster.streams))
+  claim has_removals_only_in_moderation(published(cluster.streams))
 
   prove every stream, log in published(cluster.streams).logs {
     every batch in log {
@@ -169,30 +169,29 @@ pub proof fn changes_and_bans_keep_their_order(
   }
 }
 
-// Whichever server shows a section's comment, it's hidden just if its author's last ban or lifting
-// up to that round is a ban.
-pub proof fn servers_hide_the_same_comments(
+// Whichever server shows a section's comment, its mark depends only on what moderation committed up
+// to the comment's round.
+pub proof fn servers_mark_comments_alike(
   cluster: Cluster,
   server: ServerId,
-  delivery: Size,
-  index: Size,
+  place: Place,
+  comment: Comment,
 ) {
-  require server < cluster.servers.size, delivery < cluster.servers[server].merge.feed.size
+  require server < cluster.servers.size
 
   spec feed = cluster.servers[server].merge.feed
 
-  require index < feed[delivery].batch.size, feed[delivery].position.stream != moderation
+  require comment_at(feed, place) == comment, feed[place.delivery].position.stream != moderation
 
-  claim if feed[delivery].batch[index].content is :comment(comment) {
-    hidden_comments(feed).has(feed[delivery].batch[index].id)
-      == is_banned_in(published(cluster.streams), feed[delivery].position.round, comment.author)
-  }
+  spec history = published(cluster.streams)
+  spec round = feed[place.delivery].position.round
+  spec is_too_late = is_removed_in(history, round, comment)
+
+  claim (fates(feed).get(place) == :removed) == is_too_late
+  claim (fates(feed).get(place) == :hidden)
+    == (not is_too_late and is_banned_in(history, round, comment.author))
 
   nothing_is_published_twice(cluster)
-  hidden_just_if_banned_first(
-    published(cluster.streams),
-    cluster.servers[server].merge,
-    delivery,
-    index,
-  )
+  bans_go_by_the_logs(history, cluster.servers[server].merge, place, comment)
+  removals_go_by_the_logs(history, cluster.servers[server].merge, place, comment)
 }

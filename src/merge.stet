@@ -1,7 +1,7 @@
 // The fixed pattern in which a server merges its streams: round 0 of each, then round 1 of each,
 // and so on. Moderation goes first in a round, and a subscription change in it takes effect at
 // once, so the change's own position is the agreed start or end.
-import ./entries { Batch, Entry, EntryId, Round, ServerId, StreamId, moderation }
+import ./entries { Batch, Comment, Entry, EntryId, Round, ServerId, StreamId, moderation }
 
 part merge_rules
 

@@ -123,6 +123,16 @@ pub fn Place.is_before(self, other: Place) -> Bool {
   @delivery < other.delivery or (@delivery == other.delivery and @index < other.index)
 }
 
+pub spec fn entry_at(feed: [Delivery], place: Place) -> Entry? {
+  delivery = try feed.get(place.delivery)
+  delivery.batch.get(place.index)
+}
+
+pub spec fn comment_at(feed: [Delivery], place: Place) -> Comment? {
+  entry = try entry_at(feed, place)
+  if entry.content is :comment(comment) { comment } else { none }
+}
+
 pub spec fn Merge.shows(self, id: EntryId, place: Place) -> Bool {
   @feed.get(place.delivery) is some(delivery) and holds(delivery.batch, place.index, id)
 }
