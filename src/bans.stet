@@ -94,20 +94,6 @@ pub proof fn bans_go_by_the_logs(history: History, merge: Merge, place: Place, c
   comments_ban_nobody(delivery.batch[..place.index], comment.author, before)
 }
 
-// What's merged later changes nothing about the deliveries so far.
-pub proof fn a_ban_does_not_reach_back(
-  feed: [Delivery],
-  later: [Delivery],
-  count: Size,
-  author: Str,
-) {
-  require feed.is_prefix_of(later), count <= feed.size
-  claim is_banned_after_deliveries(feed, count, author)
-    == is_banned_after_deliveries(later, count, author)
-
-  if count > 0 { a_ban_does_not_reach_back(feed, later, count - 1, author) }
-}
-
 // The last of moderation's rounds that's merged before this turn.
 spec fn moderated_through(position: Position) -> Int {
   if position.stream == moderation { position.round - 1 } else { position.round }
@@ -120,9 +106,7 @@ proof fn a_feed_has_every_ban(history: History, merge: Merge, d: Size, author: S
     == is_banned_in(history, moderated_through(merge.feed[d].position), author)
 
   spec through = moderated_through(merge.feed[d].position)
-  if d == 0 {
-    skips_ban_nobody(history, -1, through, author)
-  } else {
+  if d > 0 {
     spec previous = merge.feed[d - 1]
     a_feed_has_every_ban(history, merge, d - 1, author)
     if previous.position.stream != moderation {

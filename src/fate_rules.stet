@@ -45,10 +45,6 @@ pub proof fn a_removed_comment_is_never_up_again(
 ) {
   require feed.is_prefix_of(later), is_removed(feed, comment)
   claim not comments_up(later).has(comment)
-
-  prove every place: Place {
-    if removes(feed, place, comment) { removes(later, place, comment) }
-  }
 }
 
 pub proof fn no_other_comment_is_taken_down(feed: [Delivery], later: [Delivery], comment: Comment) {
@@ -60,8 +56,6 @@ pub proof fn no_other_comment_is_taken_down(feed: [Delivery], later: [Delivery],
       comment_at(later, place) == comment
         and came_under_ban(later, place) == came_under_ban(feed, place)
     }
-  } by {
-    a_ban_does_not_reach_back(feed, later, place.delivery, comment.author)
   }
 }
 

@@ -1,6 +1,6 @@
 // What has become of each comment in a feed. A server saves its feed and nothing else about them,
 // so no crash can bring one back.
-import ./bans { a_ban_does_not_reach_back, came_under_ban, hidden_comments }
+import ./bans { came_under_ban, hidden_comments }
 import ./entries { Comment, Round, moderation }
 import ./merge { Delivery, History, Merge, Place, Position, comment_at, entry_at }
 import ./removals { FirstRemovals }
