@@ -19,6 +19,18 @@ comments() {
 comments 50000 0 | settles 50000
 printf 'at 1s slow a.2 by 5m\nat 1s slow x by 5m\nat 20m ban ann\n' | settles 1
 
+# Each `all` names every comment again, and mustn't cost as much again.
+{ comments 100000 0; yes 'at 1s remove ann all' | head -n 100000; } | settles 200000
+[ "$(grep -c 'taken down here' out)" = 2 ]
+grep -q 'ann #1-100000 are removed (100000 taken down here' out
+[ "$("$PROGRAM" page in --at 1s | grep -c '^.removal pending. ann')" = 200000 ]
+[ "$("$PROGRAM" page in | grep -c '^(no comments)')" = 2 ]
+
+# One author's bans and liftings go out one at a time, so the last of these takes most of an hour.
+{ yes 'at 0s ban ann
+at 0s unban ann' | head -n 30000; echo 'at 2h comment a ann Back.'; } | settles 30001
+grep -q '  ann: Back' out
+
 for seed in $(seq 1 200); do
   "$PROGRAM" generate "$seed" | "$PROGRAM" run > out
   grep -q '^Settled' out || { echo "seed $seed stalled"; exit 1; }
