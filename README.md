@@ -3,11 +3,12 @@
 Simulates a newspaper's comment system. Each section has a replicated log of comments, and there's
 one more for site-wide moderation. Display servers follow different sections, yet agree on whether
 a ban came before a comment. The program plays a scenario of comments, delays and crashes, and
-prints each server's merged feed and what held it up.
+prints each server's merged feed and what held it up, or the comments that are still up there.
 
     stet build
     tmp/main run scenarios/match-day.txt
     tmp/main run scenarios/match-day.txt --seed 2   # the same events, with other delays
+    tmp/main page scenarios/libel.txt --at 4s       # what's up on each server at that time
     tmp/main generate 7 | tmp/main run              # a random scenario, full of faults
 
 This is part of the first run. The ban was committed on time, but `front` can't show it until sport
@@ -28,8 +29,29 @@ A run ends as *settled* once every entry is confirmed and every server has caugh
 lossy as a whole can reach it though it would have finished. The exit code is 0 for either, 1 if the
 audit at the end finds a broken rule, 2 for bad input and 3 if output was lost.
 
+## Removals and pages
+A comment is *up* on a server from when it's merged, unless it's hidden or already removed, until
+that server merges its removal. Leaving a section takes nothing down. A removal's row says what it
+took down on that server, and a comment that comes after its removal reads `[removed]`.
+
+    4.570s  round 30  moderation  bob #2 is removed (1 taken down here, up for 2.440s)
+
+`page [FILE] [--seed N] [--at TIME]` plays the same run, and prints only what's up on each server at
+that time, or else at the end. Here `mobile` is down, so it has the page that it saved, with a
+comment whose removal has been asked for.
+
+    == front
+    bob #1 in sport: What a goal!
+
+    == mobile
+    bob #1 in sport: What a goal!
+    [removal pending] bob #2 in sport: The referee was bribed.
+
+`page` audits the whole run, has the same exit codes, and names any broken rule on standard error.
+
 ## How it works
-- **The desk** sends each entry to its stream until the stream confirms it (src/desk.stet).
+- **The desk** sends each entry to its stream until the stream confirms it (src/desk.stet). The
+  changes to one subscription go out one at a time, and so do one author's bans and liftings.
 - **Replicas** agree on one batch for each numbered round, by Multi-Paxos (src/paxos.stet). The
   leader closes rounds on time, and commits a skip for a quiet one (src/replica.stet). It
   keeps its place for as long as a majority hears from it, and sends a replica that's far behind all
@@ -37,7 +59,9 @@ audit at the end finds a broken rule, 2 for bad input and 3 if output was lost.
 - **Servers** merge round by round: moderation first, then their sections in the order that the
   scenario declares them (src/merge.stet).
 - **A subscription change** is an entry of the moderation stream, and takes effect at its own
-  position in the merged order.
+  position in the merged order. So do bans, liftings and removals.
+- **A comment's mark, and whether it's up,** are worked out from the server's feed alone
+  (src/fates.stet).
 
 ## Scenarios
 Declarations come first, and then events. A line that begins with `#` is a remark.
@@ -55,8 +79,8 @@ Declarations come first, and then events. A line that begins with `#` is a remar
 | Event | Meaning |
 |-|-|
 | `at TIME comment SECTION AUTHOR TEXT` | Post a comment. |
-| `at TIME remove AUTHOR N` | Remove the author's Nth comment, counting from 1 across all sections. |
-| `at TIME remove AUTHOR all` | Remove all that the author has written so far. |
+| `at TIME remove AUTHOR N` | Remove the author's Nth comment for good. It has to be written by then. |
+| `at TIME remove AUTHOR all` | Remove all that the author has written by then, which has to be at least one. |
 | `at TIME ban AUTHOR` | Hide the author's later comments. |
 | `at TIME unban AUTHOR` | Lift the ban. What was hidden stays hidden. |
 | `at TIME subscribe SERVER SECTION` | Start following a section. |
@@ -64,6 +88,8 @@ Declarations come first, and then events. A line that begins with `#` is a remar
 | `at TIME crash TARGET [for TIME]` | It stops, and loses its memory. Without `for`, a fault never ends. |
 | `at TIME cut TARGET [for TIME]` | It runs on, but no message gets in or out. |
 | `at TIME slow TARGET by TIME [for TIME]` | Its messages take that much longer, both ways. |
+
+Each author's comments are numbered from 1 across all sections, by time, with ties in file order.
 
 A target is a server, a replica (`sport.2`), a stream's latest leader (`sport.leader`) or all of a
 stream's replicas (`sport`).
@@ -73,8 +99,8 @@ of three streams takes about a second and 60 MB.
 
 ## What's proved
 These hold of the real replicas, servers and desk, after every step of every run, whatever the
-network loses, repeats or delays and whoever crashes. Most are stated in src/guarantees.stet, and
-the first in src/stream.stet.
+network loses, repeats or delays and whoever crashes. Most are stated in src/guarantees.stet,
+the first in src/stream.stet, and those on what's up in src/fate_rules.stet.
 - **Replicas agree.** No two commit or publish different versions of a round, down to the order of
   its entries, and none changes or drops one. A replica publishes just what it has committed, less
   any entry that the stream has published already.
@@ -84,17 +110,23 @@ the first in src/stream.stet.
   for a skip, or for a round that held nothing but repeats.
 - **A subscriber has each entry once.** As far as its feed has got, it has every entry from its
   agreed start to its agreed end exactly once, and no others. A feed never takes anything back.
-- **A section's comment is marked hidden just if its author was banned in its round or an earlier
-  one,** so every server marks the same ones.
+- **Every server gives a section's comment the same mark.** It's marked removed just if a removal in
+  its round or an earlier one names it. Otherwise it's hidden just if its author's last ban or
+  lifting up to that round is a ban.
+- **Once a server has merged a removal, the comments that it names are never up there again.**
+- **No other comment is taken down.** One that came unmarked is up until the server merges the first
+  removal that names it.
 - **A confirmed entry is never lost.** It's in its stream's log for good, and in that same round on
   every replica that gets so far.
 - **The logs hold only the scenario's entries,** unaltered, each in its own stream, and none in a
   round that closed before it was sent.
-- **The changes to a subscription keep their order.** One is logged only after all the earlier ones.
+- **The changes to a subscription keep their order, and so do one author's bans and liftings.** One
+  is logged only after all the earlier ones.
 
 Where the proofs stop:
-- They begin with the parsed scenario, and end with the logs, the feeds and the set of hidden
-  comments. Reading and printing are only tested.
+- They begin with the parsed scenario, and end with the logs, the feeds, each comment's mark and
+  which comments a feed has up. Reading and printing are only tested. That includes numbering the
+  comments, working out what `all` names, and finding how far a feed had got at a page's time.
 - They say that nothing wrong happens, and not that anything happens. A cluster that never
   committed or confirmed anything would meet them, so progress is only tested.
 - They cover calls that return. Freedom from panics isn't proved.
@@ -103,7 +135,7 @@ Where the proofs stop:
 ## What's checked at run time
 - The simulated clock never runs backwards, or the run panics. The proof that no entry is backdated
   relies on that.
-- Every run is audited against the eight rules that it prints, by code of the audit's own
+- Every run is audited against the ten rules that it prints, by code of the audit's own
   (src/audit.stet). Whether a server passed a silent stream is checked after each of its steps,
   against the logs as they are then (src/lookout.stet). The rest is checked when the run ends.
 
@@ -118,7 +150,11 @@ Where the proofs stop:
 - That a long outage or a slow replica doesn't make a run take much longer than one with no faults
   (test/pace.sh).
 - The printed report. On generated scenarios, each entry's line is compared with what the logs call
-  for, including `[hidden]`, and each hold-up's line with the time that it lasted.
+  for, including its mark and what it took down, and each hold-up's line with the time that it
+  lasted.
+- The printed pages, with their order and `[removal pending]`. On generated scenarios, they're
+  compared with a plain model at each moment when one may change, and just before.
+- That a removal is sent at once, whatever else is waiting.
 - That the audit notices each broken rule.
 - What a crash loses, and that the network delays, loses and repeats as the scenario asks.
 - Reading scenarios, the reasons given for hold-ups, when a run counts as stalled, and the exit
