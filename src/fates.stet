@@ -64,7 +64,7 @@ pub fn comments_up(feed: [Delivery]) -> List<Comment> {
 
 fn fate(place: Place, is_banned: Bool, first_removal: Place?) -> Fate {
   match first_removal {
-    some(removal) if removal.is_before(place) => :removed
+    some(removal) if (removal.delivery, removal.index) < (place.delivery, place.index) => :removed
     _ if is_banned => :hidden
     some(removal) => :taken_down(removal)
     none => :up

@@ -119,7 +119,7 @@ pub spec fn Merge.continues(self, before: Merge) -> Bool {
 // Where an entry is in a feed.
 pub data Place { delivery: Size, index: Size }
 
-pub fn Place.is_before(self, other: Place) -> Bool {
+pub spec fn Place.is_before(self, other: Place) -> Bool {
   @delivery < other.delivery or (@delivery == other.delivery and @index < other.index)
 }
 
