@@ -1,12 +1,12 @@
 # Notes
 
 ## Open questions
-- Does "a removal waits for no other entry" cover sending it again? It's taken to mean that the desk
-  never queues a removal behind a ban, a lifting or the comment that it names. But one that's lost is
-  sent again like any entry, oldest first and a few at a time, so that a dead stream isn't flooded.
-  After an outage of moderation it can therefore come a few retry periods after older entries.
-- Is a comment "written yet" for a removal of the same instant? It's taken to be only if its line
-  comes first in the file, as with other ties.
+- Should a pardon put up a hidden comment that has since been removed? Read literally, it puts up
+  all that the ban hid, but rule 13 says that a removed comment is never up again. Rule 13 is kept,
+  so the comment stays down and isn't counted in the pardon's row.
+- Should a pardon wait for a removal that was asked for before it? It's taken not to, since a removal
+  holds no entry back. So if that removal is lost or late, the comment is up, as `[removal pending]`,
+  from the pardon until the removal is merged.
 
 ## Rules that must always hold
 1. Any two servers order the entries they share identically, so they agree on whether a ban came
@@ -21,16 +21,17 @@
    asked for.
 8. Every server that shows a comment gives it the same mark. It's `[removed]` just if its removal
    came before it. Otherwise it's `[hidden]` just if its author's last ban or lifting before it is a
-   ban.
+   ban. A pardon is a lifting, and changes no earlier mark.
 9. While a stream's leader and a majority, counting the leader, are healthy and no messages are lost,
    the other replicas hold up no feed, whether they're slow, cut off, crashed or coming back.
 10. A leader that's down, cut off or silent is replaced within a second at the default settings, if
     a majority is healthy.
 11. When a majority is healthy and one of them is up to date, a hold-up doesn't grow with the length
     of another replica's absence.
-12. One author's bans and liftings take effect in the order that they were asked for.
+12. One author's bans, liftings and pardons take effect in the order that they were asked for.
 13. Once a server has merged a removal, the comments that it names are never up there again,
     whichever came first and whatever crashes. No other comment is ever taken down.
+14. A pardon puts up nothing but comments hidden by the ban that it ends.
 
 ## Other rules
 - A server may not leave moderation.
@@ -38,6 +39,13 @@
   it's committed in, not from when it was sent. A removal wins within its round too.
 - A ban or a lifting isn't sent until its author's previous one is confirmed, so two that are asked
   for together go in different rounds.
+- A pardon puts up the author's comments that the server has marked `[hidden]` since their previous
+  lifting, even in a section that it has left, unless it has merged their removal.
+- A pardon and a removal in one round go by their order in it. If the pardon is first, its row counts
+  the comment, and the removal's row says that it was up for 0.000s.
+- A removal is never queued behind another entry. But one that's lost is sent again like any entry,
+  oldest first and a few at a time, so after an outage it can come after older entries.
+- A comment counts as written for a removal of the same instant only if its line comes first.
 - Leaving a dead section doesn't free a server from the rounds up to its agreed end.
 - An entry that's delayed goes in a later round, so entries can be merged in another order than they
   were written, even two by one author.
