@@ -141,7 +141,7 @@ fn Evidence.hides_rightly(self) -> Bool {
   var rulings = Map<Text, List<Ruling>>(), too_late = Set<EntryId>()
   for round, batch in longest(@logs[moderation]) {
     for entry in batch {
-      if entry.content is :ban(author) | :unban(author) {
+      if entry.content is :ban(author) | :unban(author) | :pardon(author) {
         rulings.get_or_insert(author, []).push(Ruling { round, is_ban: entry.content is :ban(_) })
       }
     }
@@ -267,5 +267,5 @@ fn subscription_changed(content: Content) -> (ServerId, StreamId)? {
 }
 
 fn author_ruled_on(content: Content) -> Text? {
-  if content is :ban(author) | :unban(author) { author } else { none }
+  if content is :ban(author) | :unban(author) | :pardon(author) { author } else { none }
 }

@@ -80,11 +80,13 @@ test "a comment that's shown after its ban, or hidden before it" {
 }
 
 const lifting = "at 500ms unban ann\nat 520ms comment sport ann Third."
+const pardoning = "at 500ms pardon ann\nat 520ms comment sport ann Third."
 
 test "a comment that's hidden after a lifting, or shown because of a later one" {
-  expect verdict_after(_ => {}, lifting) == []
-  expect verdict_after(run => { run.feeds[0].hidden.add(5) }, lifting) == [:bans_hide]
-  expect verdict_after(run => run.feeds[0].hidden.clear(), lifting) == [:bans_hide]
+  events = each(lifting, pardoning)
+  expect verdict_after(_ => {}, events) == []
+  expect verdict_after(run => { run.feeds[0].hidden.add(5) }, events) == [:bans_hide]
+  expect verdict_after(run => run.feeds[0].hidden.clear(), events) == [:bans_hide]
 }
 
 // Ann's first comment is taken down, her second stays hidden and her third comes after its removal.
@@ -145,16 +147,17 @@ test "a leave that overtakes its subscribe, or gets in without it" {
 }
 
 test "a lifting that overtakes its ban, or gets in without it" {
+  events = each(lifting, pardoning)
   expect verdict_after(run => {
     run.feeds.clear()
     for edit log in run.logs[moderation] {
       ban = replace(edit log[3], [])
       log[5].append(ban)
     }
-  }, lifting) == [:bans_in_order]
+  }, events) == [:bans_in_order]
 
   expect verdict_after(run => {
     run.feeds.clear()
     for edit log in run.logs[moderation] { log[3].clear() }
-  }, lifting) == [:none_lost, :bans_in_order]
+  }, events) == [:none_lost, :bans_in_order]
 }

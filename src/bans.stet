@@ -6,7 +6,7 @@ import ./merge { Delivery, History, Merge, Place, Position, comment_at }
 spec fn is_banned_after(entries: [Entry], author: Str, before: Bool) -> Bool {
   last = entries.last() else return before
   if last.content is :ban(name) and name == author { return true }
-  if last.content is :unban(name) and name == author { return false }
+  if last.content is :unban(name) | :pardon(name) and name == author { return false }
   is_banned_after(entries[..entries.size - 1], author, before)
 }
 
@@ -47,7 +47,7 @@ pub fn hidden_comments(feed: [Delivery]) -> Set<Place> {
 
       match entry.content {
         :ban(author) => banned.add(author)
-        :unban(author) => banned.swap_remove(author)
+        :unban(author) | :pardon(author) => banned.swap_remove(author)
         :comment(comment) => if banned.has(comment.author) {
           hidden.add(Place { delivery: d, index: i })
         }
@@ -71,7 +71,7 @@ pub spec fn has_bans_only_in_moderation(history: History) -> Bool {
   every position: Position {
     if history.get(position) is some(batch) {
       every entry in batch {
-        entry.content is not :ban(_) | :unban(_) or position.stream == moderation
+        entry.content is not :ban(_) | :unban(_) | :pardon(_) or position.stream == moderation
       }
     }
   }
@@ -122,7 +122,7 @@ proof fn a_feed_has_every_ban(history: History, merge: Merge, d: Size, author: S
 }
 
 proof fn comments_ban_nobody(entries: [Entry], author: Str, before: Bool) {
-  require every entry in entries { entry.content is not :ban(_) | :unban(_) }
+  require every entry in entries { entry.content is not :ban(_) | :unban(_) | :pardon(_) }
   claim is_banned_after(entries, author, before) == before
 }
 

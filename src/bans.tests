@@ -1,5 +1,5 @@
 import ./entries { Batch, EntryId }
-import ./samples { ban, comment, sport, unban }
+import ./samples { ban, comment, pardon, sport, unban }
 
 fn hidden_in(batches: [Batch]) -> Set<EntryId> {
   hidden = hidden_comments(List.filled_by(batches.size, round => {
@@ -29,4 +29,8 @@ test "lifting a ban that isn't there changes nothing" {
 test "lifting the ban of a similar name shows nothing" {
   other = Entry { id: 1, content: :unban(each("Ann", "an", "anne", "")) }
   expect hidden_in([[ban(0), other], [comment(2)]]) == Set.of([2])
+}
+
+test "a pardon ends a ban too, and changes no earlier mark" {
+  expect hidden_in([[ban(0), ban(1)], [comment(2)], [pardon(3)], [comment(4)]]) == Set.of([2])
 }

@@ -1,5 +1,5 @@
 import ./entries { moderation }
-import ./samples { arts, ban, comment, leave, removal, sport, subscribe, unban }
+import ./samples { arts, ban, comment, leave, pardon, removal, sport, subscribe, unban }
 
 // Empties the outbox, and returns the ids of the entries that were in it.
 fn drain(edit outbox: Outbox) -> List<EntryId> {
@@ -47,6 +47,15 @@ test "a ban or a lifting waits for the one before it, if it's of the same author
   desk.confirm(0s, moderation, 2, edit outbox)
   desk.submit(0s, unban(4), edit outbox)
   expect drain(edit outbox) == [4]
+}
+
+test "a pardon waits for its author's ban, and the next ban waits for it" {
+  var desk = Desk.new(Settings { replicas: 1 }, 3), outbox: Outbox = []
+  for entry in [ban(0), pardon(1), ban(2)] { desk.submit(0s, entry, edit outbox) }
+  for id in 0..3 {
+    expect drain(edit outbox) == [id]
+    desk.confirm(0s, moderation, id, edit outbox)
+  }
 }
 
 test "a removal waits for no other entry, and holds none back" {

@@ -27,6 +27,7 @@ pub type Content =
   | comment(Comment)
   | ban(author: Text)
   | unban(author: Text)
+  | pardon(author: Text)  // A lifting too, which also puts up what the ban hid.
   | removal(Removal)
   | change(Change)
 
@@ -38,7 +39,7 @@ pub type Batch = List<Entry>
 pub fn Content.stream(self) -> StreamId {
   match self {
     :comment(comment) => comment.section
-    :ban(_) | :unban(_) | :removal(_) | :change(_) => moderation
+    :ban(_) | :unban(_) | :pardon(_) | :removal(_) | :change(_) => moderation
   }
 }
 
@@ -48,7 +49,7 @@ pub type Switch = subscription(ServerId, StreamId) | ban(author: Text)
 pub fn Content.switch(self) -> Switch? {
   match self {
     :comment(_) | :removal(_) => none
-    :ban(author) | :unban(author) => :ban(author)
+    :ban(author) | :unban(author) | :pardon(author) => :ban(author)
     :change(change) => :subscription(change.server, change.section)
   }
 }
@@ -59,7 +60,8 @@ pub spec fn Entry.must_precede(self, other: Entry) -> Bool {
   @id < other.id and match (@content, other.content) {
     (:change(mine), :change(theirs)) =>
       mine.server == theirs.server and mine.section == theirs.section
-    (:ban(mine) | :unban(mine), :ban(theirs) | :unban(theirs)) => mine == theirs
+    (:ban(mine) | :unban(mine) | :pardon(mine), :ban(theirs) | :unban(theirs) | :pardon(theirs)) =>
+      mine == theirs
     else => false
   }
 }

@@ -508,6 +508,13 @@ test "removing a comment that isn't written yet is bad input" with scenarios {
   })
 }
 
+test "a pardon without an author is bad input" with scenarios {
+  with_tool(() => {
+    expect run_command("run", input: "section a\nserver x follows a\nat 1s ban bob\nat 2s pardon\n")
+      == CommandResult { exit_code: 2, stderr: "streams: line 4: expected an author\n" }
+  })
+}
+
 test "a stream may have 1000 replicas, and no more" with scenarios {
   with_tool(() => {
     stderr = "streams: line 3: a stream has at most 1000 replicas\n"

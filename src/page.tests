@@ -16,7 +16,7 @@ fn expected_up(outcome: Outcome, server: ServerId, time: Time) -> List<Comment> 
     for entry in outcome.cluster.servers[server].merge.feed[index].batch {
       match entry.content {
         :ban(author) => banned.add(author)
-        :unban(author) => banned.swap_remove(author)
+        :unban(author) | :pardon(author) => banned.swap_remove(author)
         :comment(comment) => if not banned.has(comment.author) { up.push(comment) }
         :removal(removal) => merged.push(removal)
         :change(_) => {}

@@ -120,6 +120,7 @@ fn describe_entry(scenario: Scenario, entry: Entry, fate: Fate?) -> Text {
     :comment(comment) => "{comment.author}: {comment.text}"
     :ban(author) => "{author} is banned"
     :unban(author) => "{author}'s ban is lifted"
+    :pardon(author) => "{author} is pardoned"
     :removal(removal) => describe_removal(removal)
     :change(change) => {
       verb = if change.subscribes { "subscribes to" } else { "leaves" }

@@ -40,6 +40,10 @@ fn expected_lines(scenario: Scenario, outcome: Outcome, server: ServerId) -> Lis
             banned.retain(other => other != author)
             line.add("{author}'s ban is lifted")
           }
+          :pardon(author) => {
+            banned.retain(other => other != author)
+            line.add("{author} is pardoned")
+          }
           :removal(removal) => {
             line.add("{removal.author} #{removal.first}")
             line.add(if removal.last > removal.first { "-{removal.last} are" } else { " is" })

@@ -12,6 +12,8 @@ pub fn ban(id: EntryId) -> Entry { Entry { id, content: :ban("ann") } }
 
 pub fn unban(id: EntryId) -> Entry { Entry { id, content: :unban("ann") } }
 
+pub fn pardon(id: EntryId) -> Entry { Entry { id, content: :pardon("ann") } }
+
 pub fn removal(id: EntryId, first: Size, last: Size) -> Entry {
   Entry { id, content: :removal(Removal { author: "ann", first, last }) }
 }

@@ -109,7 +109,7 @@ fn read_declaration(edit line: Line, edit scenario: Scenario) {
   }
 }
 
-const verbs = "comment, remove, ban, unban, subscribe, leave, crash, cut or slow"
+const verbs = "comment, remove, ban, unban, pardon, subscribe, leave, crash, cut or slow"
 
 fn read_request(edit line: Line, scenario: Scenario) -> Request {
   verb = line.word(verbs)
@@ -136,6 +136,7 @@ fn read_action(verb: Str, edit line: Line, scenario: Scenario) -> Action {
   match verb {
     "ban" => :submit(:ban(line.word("an author")))
     "unban" => :submit(:unban(line.word("an author")))
+    "pardon" => :submit(:pardon(line.word("an author")))
     "subscribe" | "leave" => {
       name = line.word("a server")
       server = find_server(scenario, name) else fail line.unexpected("a server", name)

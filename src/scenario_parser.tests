@@ -32,6 +32,7 @@ test "every action is read" {
     == :submit(:comment(Comment { section: 1, author: "zoë", number: 1, text: "We're  #1" }))
   expect action("ban ann") == :submit(:ban("ann"))
   expect action("unban ann") == :submit(:unban("ann"))
+  expect action("pardon ann") == :submit(:pardon("ann"))
   expect action("subscribe a sport")
     == :submit(:change(Change { server: 0, section: 1, subscribes: true }))
   expect action("leave a sport")
@@ -117,6 +118,7 @@ test "a mistake is reported with its line" {
     ("at 1s remove ann 1-3", `expected a comment's number, from 1, or "all", but found "1-3"`),
     ("at 1s remove ann all 1", `expected the end of the line, but found "1"`),
     ("at 1s unban", "expected an author"),
+    ("at 1s pardon", "expected an author"),
     ("at 1s comment sport ann", "expected the comment's text"),
     ("at 1s leave a moderation", "moderation isn't a section: every server follows it"),
     ("at 1s subscribe b sport", `expected a server, but found "b"`),

@@ -50,6 +50,11 @@ test "the last of many bans and liftings at one instant stands" {
   expect Evidence.of(outcome).feeds[0].hidden.has(41) == is_hidden
 }
 
+test "many bans, liftings and pardons at one instant are merged in the order asked" {
+  rulings = "at 0s ban ann\nat 0s pardon ann\nat 0s unban ann\n".repeat(15)
+  expect play("loss 20%\nduplicates 20%\n{rulings}").feeds()[0] == List.filled_by(45, id => id)
+}
+
 test "odd scenarios come to an end" {
   expect not run(parse("")).is_stalled
   expect not play("delay 0s\nround 1ms\nreplicas 1\nat 0s crash sport for 0s").is_stalled
