@@ -24,8 +24,9 @@ pub table Rule     | wording: Str {
 
 pub data Feed {
   entries: List<Entry>,
-  hidden: Set<EntryId> = Set(),
-  removed: Set<EntryId> = Set(),  // The comments that were marked so when they came.
+  hidden: Set<EntryId> = Set(),  // The comments that were marked so when they came.
+  put_up: Set<EntryId> = Set(),  // Those of them that a pardon put up.
+  removed: Set<EntryId> = Set(),  // These were marked when they came too.
   taken_down: Set<EntryId> = Set(),  // Any other comment is up.
   end: Position,  // The first position that the server hasn't merged.
   has_passed_early: Bool,  // As seen during the run, since the logs may have caught up by now.
@@ -44,6 +45,11 @@ fn Feed.of(merge: Merge, lookout: Lookout) -> Feed {
       :up => {}
       :taken_down(_) => feed.taken_down.add(id)
       :hidden => feed.hidden.add(id)
+      :put_up(_, taken_down_by) => {
+        feed.hidden.add(id)
+        feed.put_up.add(id)
+        if taken_down_by is not none { feed.taken_down.add(id) }
+      }
       :removed => feed.removed.add(id)
     }
   }
@@ -186,7 +192,7 @@ fn Evidence.removes_rightly(self) -> Bool {
 fn Feed.keeps_to(self, id: EntryId, lifetime: Lifetime?) -> Bool {
   Lifetime { came_in, removed_in } =
     lifetime else return not @removed.has(id) and not @taken_down.has(id)
-  was_up = came_in < removed_in and not @hidden.has(id)
+  was_up = came_in < removed_in and (not @hidden.has(id) or @put_up.has(id))
   is_merged = (removed_in, moderation) < (@end.round, @end.stream)
   @removed.has(id) == (removed_in <= came_in) and @taken_down.has(id) == (was_up and is_merged)
 }

@@ -27,6 +27,7 @@ spec fn has_fate(feed: [Delivery], place: Place, fate: Fate) -> Bool {
     :up => not is_banned and not is_removed(feed, comment)
     :taken_down(by) => not is_banned and place.is_before(by) and is_first_removal(feed, by, comment)
     :hidden => is_banned and not is_removed_before(feed, place, comment)
+    :put_up(_, _) => is_banned and not is_removed_before(feed, place, comment)
     :removed => is_removed_before(feed, place, comment)
   }
 }

@@ -3,6 +3,7 @@
 import ./bans { came_under_ban, hidden_comments }
 import ./entries { Comment, Round, moderation }
 import ./merge { Delivery, History, Merge, Place, Position, comment_at, entry_at }
+import ./pardons { next_pardons }
 import ./removals { FirstRemovals }
 
 part fate_rules
@@ -11,7 +12,13 @@ pub type Fate =
   | up
   | taken_down(by: Place)  // It was up, until this removal.
   | hidden
-  | removed  // Its removal came first.
+  | put_up(by: Place, taken_down_by: Place?)  // It was hidden, until this pardon.
+  | removed                                   // Its removal came first.
+
+// A pardon changes no mark.
+pub fn Fate.is_marked_hidden(self) -> Bool { self is :hidden | :put_up(_, _) }
+
+fn Fate.is_up(self) -> Bool { self is :up | :put_up(_, none) }
 
 // The comments are in the order of the feed.
 pub fn fates(feed: [Delivery]) -> Map<Place, Fate> {
@@ -19,6 +26,7 @@ pub fn fates(feed: [Delivery]) -> Map<Place, Fate> {
   claim every place, each in result { has_fate(feed, place, each) }
 
   hidden = hidden_comments(feed)
+  pardons = next_pardons(feed)
   removals = first_removals(feed)
   var by_place = Map<Place, Fate>()
   for d, delivery in feed {
@@ -33,7 +41,7 @@ pub fn fates(feed: [Delivery]) -> Map<Place, Fate> {
 
       :comment(comment) = entry.content else continue
       place = Place { delivery: d, index: i }
-      by_place[place] = fate(place, hidden.has(place), removals.get(comment))
+      by_place[place] = fate(place, hidden.has(place), pardons.get(place), removals.get(comment))
     }
   }
 
@@ -49,12 +57,12 @@ pub fn comments_up(feed: [Delivery]) -> List<Comment> {
   for place, each in by_place {
     invariant every comment in comments { is_up(feed, comment) }
     invariant every done, its_fate in by_place {
-      if its_fate == :up and not _rest.has(done) and comment_at(feed, done) is some(comment) {
+      if its_fate.is_up() and not _rest.has(done) and comment_at(feed, done) is some(comment) {
         comments.has(comment)
       }
     }
 
-    if each == :up and feed[place.delivery].batch[place.index].content is :comment(comment) {
+    if each.is_up() and feed[place.delivery].batch[place.index].content is :comment(comment) {
       comments.push(comment)
     }
   }
@@ -62,13 +70,19 @@ pub fn comments_up(feed: [Delivery]) -> List<Comment> {
   comments
 }
 
-fn fate(place: Place, is_banned: Bool, first_removal: Place?) -> Fate {
-  match first_removal {
-    some(removal) if (removal.delivery, removal.index) < (place.delivery, place.index) => :removed
-    _ if is_banned => :hidden
-    some(removal) => :taken_down(removal)
-    none => :up
+fn fate(place: Place, is_banned: Bool, next_pardon: Place?, first_removal: Place?) -> Fate {
+  if comes_before(first_removal, place) { return :removed }
+  if not is_banned {
+    return if first_removal is some(removal) { :taken_down(removal) } else { :up }
   }
+
+  // A removal is for good, so a pardon doesn't put up a comment that was removed while hidden.
+  pardon = next_pardon else return :hidden
+  if comes_before(first_removal, pardon) { :hidden } else { :put_up(pardon, first_removal) }
+}
+
+fn comes_before(removal: Place?, place: Place) -> Bool {
+  removal is some(at) and (at.delivery, at.index) < (place.delivery, place.index)
 }
 
 fn first_removals(feed: [Delivery]) -> FirstRemovals<Place> {

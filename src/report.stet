@@ -41,6 +41,7 @@ fn timeline(scenario: Scenario, outcome: Outcome, server: ServerId) -> Text {
   feed = outcome.cluster.servers[server].merge.feed
   comments = fates(feed)
   takedowns = count_takedowns(comments, outcome.merge_times(server))
+  put_up = count_put_up(comments)
   var rows = List<List<Text>>()
   for sight in outcome.timelines[server] {
     match sight {
@@ -57,6 +58,7 @@ fn timeline(scenario: Scenario, outcome: Outcome, server: ServerId) -> Text {
             words.add(" ({takedown.count} taken down here, up for {seconds(takedown.longest)})")
           }
 
+          if put_up.get(place) is some(count) { words.add(" ({count} put up here)") }
           rows.push([seconds(at), "round {delivery.position.round}", stream, words])
         }
       }
@@ -72,13 +74,28 @@ data Takedown { count: Size = 0, longest: Duration = 0s }
 fn count_takedowns(comments: Map<Place, Fate>, merge_times: [Time]) -> Map<Place, Takedown> {
   var takedowns = Map<Place, Takedown>()
   for place, fate in comments {
-    :taken_down(removal) = fate else continue
-    up_for = merge_times[removal.delivery] - merge_times[place.delivery]
+    (since, removal) = match fate {
+      :taken_down(by) => (place, by)
+      :put_up(pardon, some(by)) => (pardon, by)
+      :up | :hidden | :put_up(_, none) | :removed => continue
+    }
+
+    up_for = merge_times[removal.delivery] - merge_times[since.delivery]
     edit takedown = takedowns.get_or_insert(removal, Takedown {})
     takedown = Takedown { count: takedown.count + 1, longest: max(takedown.longest, up_for) }
   }
 
   takedowns
+}
+
+// How many comments each pardon put up on one server.
+fn count_put_up(comments: Map<Place, Fate>) -> Map<Place, Int> {
+  var counts = Map<Place, Int>()
+  for _, fate in comments {
+    if fate is :put_up(pardon, _) { counts.increment(pardon) }
+  }
+
+  counts
 }
 
 // This is none for a hold-up that had hardly begun when the run settled.
@@ -116,7 +133,8 @@ fn describe_cause(scenario: Scenario, cause: Cause) -> Text {
 fn describe_entry(scenario: Scenario, entry: Entry, fate: Fate?) -> Text {
   match entry.content {
     :comment(comment) if fate == :removed => "[removed] {comment.author}: {comment.text}"
-    :comment(comment) if fate == :hidden => "[hidden] {comment.author}: {comment.text}"
+    :comment(comment) if fate?.is_marked_hidden() == true =>
+      "[hidden] {comment.author}: {comment.text}"
     :comment(comment) => "{comment.author}: {comment.text}"
     :ban(author) => "{author} is banned"
     :unban(author) => "{author}'s ban is lifted"
