@@ -89,7 +89,7 @@ pub fn Evidence.broken_rules(self, scenario: Scenario) -> List<Rule> {
 
   if not @logs.all(copies_agree) { broken.add(:replicas_agree) }
   if not @logs_match(scenario) { broken.add(:none_lost) }
-  if not @hides_rightly() { broken.add(:bans_hide) }
+  if not (@hides_rightly() and @pardons_rightly()) { broken.add(:bans_hide) }
   if @has_backdated_entry(scenario) { broken.add(:not_backdated) }
   if not @keeps_order(scenario, subscription_changed) { broken.add(:changes_in_order) }
   if not @keeps_order(scenario, author_ruled_on) { broken.add(:bans_in_order) }
@@ -169,18 +169,65 @@ fn Evidence.hides_rightly(self) -> Bool {
   }))
 }
 
+// An entry's round in moderation's log, and its index in that round.
+type Spot = (Round, Size)
+
+data Lifting { spot: Spot, is_pardon: Bool }
+
+// A hidden comment is put up just if the server has merged a pardon that's due to it.
+fn Evidence.pardons_rightly(self) -> Bool {
+  due = @pardon_rounds()
+  @feeds.all(feed => feed.entries.all(entry => {
+    is_pardoned = due.get(entry.id) is some(round) and feed.has_merged_moderation(round)
+    feed.put_up.has(entry.id) == (is_pardoned and feed.hidden.has(entry.id))
+  }))
+}
+
+// For each comment whose author's next lifting is a pardon, and comes before any removal of it, the
+// round of that pardon.
+fn Evidence.pardon_rounds(self) -> Map<EntryId, Round> {
+  var liftings = Map<Text, List<Lifting>>(), rounds = Map<EntryId, Round>()
+  for round, batch in longest(@logs[moderation]) {
+    for index, entry in batch {
+      if entry.content is :unban(author) | :pardon(author) {
+        lifting = Lifting { spot: (round, index), is_pardon: entry.content is :pardon(_) }
+        liftings.get_or_insert(author, []).push(lifting)
+      }
+    }
+  }
+
+  removals = RemovalSpots.of(longest(@logs[moderation]))
+  for copies in @logs {
+    for came_in, batch in longest(copies) {
+      for entry in batch {
+        :comment(comment) = entry.content else continue
+        theirs = liftings.get(comment.author) else continue
+        next = theirs.get(theirs.partition_point(each => each.spot.0 <= came_in)) else continue
+        is_too_late = removals.first_for(comment) is some(removal) and removal < next.spot
+        if next.is_pardon and not is_too_late { rounds[entry.id] = next.spot.0 }
+      }
+    }
+  }
+
+  rounds
+}
+
+fn Feed.has_merged_moderation(self, round: Round) -> Bool {
+  (round, moderation) < (@end.round, @end.stream)
+}
+
 // The rounds in which a comment and its first removal were committed.
 data Lifetime { came_in: Round, removed_in: Round }
 
 // This goes by the rounds in the logs too.
 fn Evidence.removes_rightly(self) -> Bool {
-  removals = RemovalRounds.of(longest(@logs[moderation]))
+  removals = RemovalSpots.of(longest(@logs[moderation]))
   var lifetimes = Map<EntryId, Lifetime>()
   for copies in @logs {
     for came_in, batch in longest(copies) {
       for entry in batch {
-        if entry.content is :comment(comment) and removals.first_for(comment) is some(removed_in) {
-          lifetimes[entry.id] = Lifetime { came_in, removed_in }
+        if entry.content is :comment(comment) and removals.first_for(comment) is some(spot) {
+          lifetimes[entry.id] = Lifetime { came_in, removed_in: spot.0 }
         }
       }
     }
@@ -193,42 +240,42 @@ fn Feed.keeps_to(self, id: EntryId, lifetime: Lifetime?) -> Bool {
   Lifetime { came_in, removed_in } =
     lifetime else return not @removed.has(id) and not @taken_down.has(id)
   was_up = came_in < removed_in and (not @hidden.has(id) or @put_up.has(id))
-  is_merged = (removed_in, moderation) < (@end.round, @end.stream)
+  is_merged = @has_merged_moderation(removed_in)
   @removed.has(id) == (removed_in <= came_in) and @taken_down.has(id) == (was_up and is_merged)
 }
 
 // A removal of an author's comments from the first to this one.
-data Sweep { last: CommentNumber, round: Round }
+data Sweep { last: CommentNumber, spot: Spot }
 
-data RemovalRounds {
-  singles: Map<(Text, CommentNumber), Round> = Map(),
+data RemovalSpots {
+  singles: Map<(Text, CommentNumber), Spot> = Map(),
   sweeps: Map<Text, List<Sweep>> = Map(),  // Each reaches further than the one before it.
 }
 
-fn RemovalRounds.of(log: [Batch]) -> RemovalRounds {
-  var rounds = RemovalRounds {}
+fn RemovalSpots.of(log: [Batch]) -> RemovalSpots {
+  var spots = RemovalSpots {}
   for round, batch in log {
-    for entry in batch {
+    for index, entry in batch {
       :removal(removal) = entry.content else continue
       if removal.first == removal.last {
-        _ = rounds.singles.get_or_insert((removal.author, removal.last), round)
+        _ = spots.singles.get_or_insert((removal.author, removal.last), (round, index))
         continue
       }
 
-      edit sweeps = rounds.sweeps.get_or_insert(removal.author, [])
+      edit sweeps = spots.sweeps.get_or_insert(removal.author, [])
       if sweeps.last() is some(furthest) and furthest.last >= removal.last { continue }
-      sweeps.push(Sweep { last: removal.last, round })
+      sweeps.push(Sweep { last: removal.last, spot: (round, index) })
     }
   }
 
-  rounds
+  spots
 }
 
-fn RemovalRounds.first_for(self, comment: Comment) -> Round? {
+fn RemovalSpots.first_for(self, comment: Comment) -> Spot? {
   single = @singles.get((comment.author, comment.number))
   sweeps = @sweeps.get(comment.author) else return single
   sweep = sweeps.get(sweeps.partition_point(each => each.last < comment.number)) else return single
-  min(sweep.round, single else sweep.round)
+  if single is some(spot) and spot < sweep.spot { spot } else { sweep.spot }
 }
 
 fn Evidence.has_backdated_entry(self, scenario: Scenario) -> Bool {

@@ -120,6 +120,31 @@ test "a comment that's taken down on a server that hasn't merged its removal" {
   expect verdict_after(run => { run.feeds[0].taken_down.add(0) }, stuck) == [:removals_hold]
 }
 
+test "a hidden comment that a pardon didn't put up, or another that it did" {
+  expect verdict_after(run => run.feeds[1].put_up.clear(), pardoning) == [:bans_hide]
+  expect verdict_after(run => { run.feeds[0].put_up.add(each(0, 5)) }, pardoning) == [:bans_hide]
+}
+
+test "a comment that's put up with no pardon, past a lifting, or before the pardon is merged" {
+  events = each("", "{lifting}\nat 700ms pardon ann", "at 600ms crash fan\nat 620ms pardon ann")
+  expect verdict_after(_ => {}, events) == []
+  expect verdict_after(run => { run.feeds[0].put_up.add(3) }, events) == [:bans_hide]
+}
+
+// In these two, the removal and the pardon share a round.
+test "a removed comment that a pardon put up" {
+  events = "at 610ms remove ann {each("2", "all")}\nat 650ms pardon ann"
+  expect verdict_after(_ => {}, events) == []
+  expect verdict_after(run => { run.feeds[0].put_up.add(3) }, events)
+    == [:bans_hide, :removals_hold]
+}
+
+test "a pardoned comment that's still up after its removal" {
+  events = "at 610ms pardon ann\nat 650ms remove ann {each("2", "all")}"
+  expect verdict_after(_ => {}, events) == []
+  expect verdict_after(run => run.feeds[0].taken_down.clear(), events) == [:removals_hold]
+}
+
 const leaving = "at 500ms leave newcomer sport"
 
 // These clear the feeds, which would otherwise disagree with the altered logs as well.
