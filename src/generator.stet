@@ -25,8 +25,8 @@ pub fn generate(seed: Int) -> Text {
   }
 
   var ms = 0, past = Past {}
-  for number in 1..=75 {
-    ms += rng.below(267)
+  for number in 1..=81 {
+    ms += rng.below(247)
     lines.push("at {ms}ms {action(edit rng, edit past, number, replicas)}")
   }
 
@@ -37,7 +37,7 @@ pub fn generate(seed: Int) -> Text {
 data Past { comments: List<Text> = [], bans: List<Text> = [] }
 
 fn action(edit rng: Rng, edit past: Past, number: Int, replicas: Int) -> Text {
-  match rng.below(25) {
+  match rng.below(27) {
     0..=8 => {
       author = pick(edit rng, authors)
       past.comments.push(author)
@@ -51,7 +51,8 @@ fn action(edit rng: Rng, edit past: Past, number: Int, replicas: Int) -> Text {
     11..=12 => "subscribe {pick(edit rng, servers)} {pick(edit rng, sections)}"
     13..=14 => "leave {pick(edit rng, servers)} {pick(edit rng, sections)}"
     15 => "unban {pick_lately(edit rng, past.bans)}"
-    16..=18 if not past.comments.is_empty() => removal(edit rng, past.comments)
+    16..=17 => "pardon {pick_lately(edit rng, past.bans)}"
+    18..=20 if not past.comments.is_empty() => removal(edit rng, past.comments)
     else => "{fault(edit rng, replicas)} for {rng.between(1, 2500)}ms"
   }
 }

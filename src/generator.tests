@@ -46,14 +46,16 @@ test "a run depends on its seed and on nothing else" {
   expect simulation.run(Scenario { ..scenario, seed: 2 }).timelines != timelines
 }
 
-test "generated runs have liftings, takedowns, and comments that their removals overtake" {
+test "generated runs have liftings, pardons, takedowns, and comments that their removals overtake" {
   var text = ""
   for seed in 1..=10 {
     scenario = parse(generate(seed))
     text.add(report(scenario, simulation.run(scenario), []))
   }
 
-  for words in ["ban is lifted", "is removed (", "are removed (", "[removed]", "[hidden]"] {
+  for words in [
+    "ban is lifted", "is removed (", "are removed (", "[removed]", "[hidden]", "is pardoned (",
+  ] {
     expect text.contains(words)
   }
 }

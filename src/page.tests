@@ -9,15 +9,23 @@ fn is_named(comment: Comment, removals: [Removal]) -> Bool {
 }
 
 fn expected_up(outcome: Outcome, server: ServerId, time: Time) -> List<Comment> {
-  var up = List<Comment>(), banned = Set<Text>(), merged = List<Removal>()
+  var came = List<Comment>(), banned = Set<Text>(), merged = List<Removal>()
+  var up = List<Comment>(), hidden = List<Comment>()  // Hidden since their author's last lifting.
   for sight in outcome.timelines[server] {
     :delivery(index, at) = sight else continue
     if at > time { break }
     for entry in outcome.cluster.servers[server].merge.feed[index].batch {
       match entry.content {
         :ban(author) => banned.add(author)
-        :unban(author) | :pardon(author) => banned.swap_remove(author)
-        :comment(comment) => if not banned.has(comment.author) { up.push(comment) }
+        :unban(author) | :pardon(author) => {
+          banned.swap_remove(author)
+          if entry.content is :pardon(_) { up.append(hidden.filter(each => each.author == author)) }
+          hidden.retain(each => each.author != author)
+        }
+        :comment(comment) => {
+          came.push(comment)
+          if banned.has(comment.author) { hidden.push(comment) } else { up.push(comment) }
+        }
         :removal(removal) => merged.push(removal)
         :change(_) => {}
       }
@@ -26,7 +34,7 @@ fn expected_up(outcome: Outcome, server: ServerId, time: Time) -> List<Comment> 
     }
   }
 
-  up
+  came.filter(comment => up.has(comment))
 }
 
 fn expected_page(scenario: Scenario, outcome: Outcome, server: ServerId, time: Time) -> Text {

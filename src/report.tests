@@ -24,6 +24,7 @@ fn expected_lines(scenario: Scenario, outcome: Outcome, server: ServerId) -> Lis
   var follows = Set.of(scenario.servers[server].sections + [moderation])
   var banned = List<Text>(), lines = List<Text>()
   var removals = List<Removal>(), up = List<(Comment, Time)>()
+  var hidden = List<Comment>()  // Since their author's last lifting, and not removed.
   for round in 0..=end.round {
     for stream, name in scenario.streams {
       if not follows.has(stream) or (round, stream) >= (end.round, end.stream) { continue }
@@ -38,17 +39,23 @@ fn expected_lines(scenario: Scenario, outcome: Outcome, server: ServerId) -> Lis
           }
           :unban(author) => {
             banned.retain(other => other != author)
+            hidden.retain(comment => comment.author != author)
             line.add("{author}'s ban is lifted")
           }
           :pardon(author) => {
             banned.retain(other => other != author)
             line.add("{author} is pardoned")
+            theirs = hidden.filter(comment => comment.author == author)
+            hidden.retain(comment => comment.author != author)
+            for comment in theirs { up.push((comment, now)) }
+            if not theirs.is_empty() { line.add(" ({theirs.size} put up here)") }
           }
           :removal(removal) => {
             line.add("{removal.author} #{removal.first}")
             line.add(if removal.last > removal.first { "-{removal.last} are" } else { " is" })
             line.add(" removed")
             removals.push(removal)
+            hidden.retain(comment => not is_named(comment, removal))
             gone = up.filter(((comment, _)) => is_named(comment, removal))
             up.retain(((comment, _)) => not is_named(comment, removal))
             if gone.first() is some((_, since)) {
@@ -60,6 +67,7 @@ fn expected_lines(scenario: Scenario, outcome: Outcome, server: ServerId) -> Lis
               line.add("[removed] ")
             } else if banned.has(comment.author) {
               line.add("[hidden] ")
+              hidden.push(comment)
             } else {
               up.push((comment, now))
             }
@@ -83,7 +91,7 @@ fn expected_lines(scenario: Scenario, outcome: Outcome, server: ServerId) -> Lis
   lines
 }
 
-test "each feed is printed whole, in order, and with the right marks and takedowns" (seed: Int) {
+test "each feed is printed whole, in order, and with the right marks and counts" (seed: Int) {
   set_time_limit(120s)
   scenario = parse(generate(seed))
   outcome = simulation.run(scenario)
