@@ -31,6 +31,13 @@ grep -q 'ann #1-100000 are removed (100000 taken down here' out
 at 0s unban ann' | head -n 30000; echo 'at 2h comment a ann Back.'; } | settles 30001
 grep -q '  ann: Back' out
 
+# One pardon puts up all that a ban hid but the removed comment, and later ones mustn't cost as much.
+{ echo 'at 0s ban ann'; comments 100000 0; echo 'at 5s remove ann 1'
+  yes 'at 6s pardon ann' | head -n 10000; } | settles 110002
+[ "$(grep -c 'put up here' out)" = 2 ]
+grep -q 'ann is pardoned (99999 put up here)' out
+[ "$("$PROGRAM" page in | grep -c '^ann #')" = 199998 ]
+
 for seed in $(seq 1 200); do
   "$PROGRAM" generate "$seed" | "$PROGRAM" run > out
   grep -q '^Settled' out || { echo "seed $seed stalled"; exit 1; }
