@@ -20,21 +20,35 @@ spec fn is_first_removal(feed: [Delivery], place: Place, comment: Comment) -> Bo
   removes(feed, place, comment) and not is_removed_before(feed, place, comment)
 }
 
+// Whether the comment at this place came hidden, and the pardon puts it up.
+spec fn is_put_up(feed: [Delivery], place: Place, pardon: Place) -> Bool {
+  comment_at(feed, place) is some(comment)
+    and came_under_ban(feed, place)
+    and is_next_pardon(feed, place, pardon)
+    and not is_removed_before(feed, pardon, comment)
+}
+
 spec fn has_fate(feed: [Delivery], place: Place, fate: Fate) -> Bool {
   comment = comment_at(feed, place) else return false
   is_banned = came_under_ban(feed, place)
   match fate {
     :up => not is_banned and not is_removed(feed, comment)
     :taken_down(by) => not is_banned and place.is_before(by) and is_first_removal(feed, by, comment)
-    :hidden => is_banned and not is_removed_before(feed, place, comment)
-    :put_up(_, _) => is_banned and not is_removed_before(feed, place, comment)
+    :hidden => is_banned
+      and not is_removed_before(feed, place, comment)
+      and not any pardon: Place { is_put_up(feed, place, pardon) }
+    :put_up(pardon, none) => is_put_up(feed, place, pardon) and not is_removed(feed, comment)
+    :put_up(pardon, some(by)) =>
+      is_put_up(feed, place, pardon) and is_first_removal(feed, by, comment)
     :removed => is_removed_before(feed, place, comment)
   }
 }
 
 spec fn is_up(feed: [Delivery], comment: Comment) -> Bool {
   not is_removed(feed, comment) and any place: Place {
-    comment_at(feed, place) == comment and not came_under_ban(feed, place)
+    comment_at(feed, place) == comment
+      and (not came_under_ban(feed, place)
+        or any pardon: Place { is_next_pardon(feed, place, pardon) })
   }
 }
 

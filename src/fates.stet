@@ -3,7 +3,7 @@
 import ./bans { came_under_ban, hidden_comments }
 import ./entries { Comment, Round, moderation }
 import ./merge { Delivery, History, Merge, Place, Position, comment_at, entry_at }
-import ./pardons { next_pardons }
+import ./pardons { is_next_pardon, next_pardons }
 import ./removals { FirstRemovals }
 
 part fate_rules

@@ -188,7 +188,7 @@ pub proof fn servers_mark_comments_alike(
   spec is_too_late = is_removed_in(history, round, comment)
 
   claim (fates(feed).get(place) == :removed) == is_too_late
-  claim (fates(feed).get(place) == :hidden)
+  claim (fates(feed).get(place) is some(fate) and fate.is_marked_hidden())
     == (not is_too_late and is_banned_in(history, round, comment.author))
 
   nothing_is_published_twice(cluster)

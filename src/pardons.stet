@@ -1,11 +1,69 @@
 // Which pardon reaches back to each comment. None reaches past its author's previous lifting.
-import ./merge { Delivery, Place }
+import ./merge { Delivery, Place, comment_at, entry_at }
+
+spec fn pardons(feed: [Delivery], place: Place, author: Str) -> Bool {
+  entry_at(feed, place) is some(entry) and entry.content is :pardon(name) and name == author
+}
+
+spec fn lifts(feed: [Delivery], place: Place, author: Str) -> Bool {
+  entry_at(feed, place) is some(entry)
+    and entry.content is :unban(name) | :pardon(name)
+    and name == author
+}
+
+// Whether the author's first lifting from this place on is a pardon, and is at `pardon`.
+spec fn is_pardon_ahead(feed: [Delivery], from: Place, pardon: Place, author: Str) -> Bool {
+  pardons(feed, pardon, author) and not pardon.is_before(from) and every other: Place {
+    if lifts(feed, other, author) { other.is_before(from) or not other.is_before(pardon) }
+  }
+}
+
+// Whether there's a comment at this place, whose author's next lifting is the pardon.
+pub spec fn is_next_pardon(feed: [Delivery], place: Place, pardon: Place) -> Bool {
+  comment_at(feed, place) is some(comment) and is_pardon_ahead(feed, place, pardon, comment.author)
+}
 
 // For each comment whose author's next lifting is a pardon, where that pardon is.
 pub fn next_pardons(feed: [Delivery]) -> Map<Place, Place> {
+  claim every place: Place {
+    every pardon: Place {
+      (result.get(place) == pardon) == is_next_pardon(feed, place, pardon)
+    }
+  }
+
   var ahead = Map<Text, Place>(), by_comment = Map<Place, Place>()
   for d, delivery in reverse feed {
+    invariant every author: Text {
+      every pardon: Place {
+        (ahead.get(author) == pardon)
+          == is_pardon_ahead(feed, Place { delivery: d, index: 0 }, pardon, author)
+      }
+    }
+
+    invariant every done: Place {
+      every pardon: Place {
+        (by_comment.get(done) == pardon)
+          == (not done.is_before(Place { delivery: d, index: 0 })
+            and is_next_pardon(feed, done, pardon))
+      }
+    }
+
     for i, entry in reverse delivery.batch {
+      invariant every author: Text {
+        every pardon: Place {
+          (ahead.get(author) == pardon)
+            == is_pardon_ahead(feed, Place { delivery: d, index: i }, pardon, author)
+        }
+      }
+
+      invariant every done: Place {
+        every pardon: Place {
+          (by_comment.get(done) == pardon)
+            == (not done.is_before(Place { delivery: d, index: i })
+              and is_next_pardon(feed, done, pardon))
+        }
+      }
+
       place = Place { delivery: d, index: i }
       match entry.content {
         :pardon(author) => ahead[author] = place
