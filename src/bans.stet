@@ -17,7 +17,7 @@ spec fn is_banned_after_deliveries(feed: [Delivery], count: Int, author: Str) ->
 }
 
 // The same, after the deliveries before this one and its first `index` entries.
-spec fn is_banned_by(feed: [Delivery], delivery: Int, index: Int, author: Str) -> Bool {
+pub spec fn is_banned_by(feed: [Delivery], delivery: Int, index: Int, author: Str) -> Bool {
   before = is_banned_after_deliveries(feed, delivery, author)
   current = feed.get(delivery) else return before
   if 0 <= index <= current.batch.size {

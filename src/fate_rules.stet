@@ -74,6 +74,13 @@ pub proof fn no_other_comment_is_taken_down(feed: [Delivery], later: [Delivery],
   }
 }
 
+pub proof fn a_pardon_puts_up_only_what_its_ban_hid(feed: [Delivery], place: Place, pardon: Place) {
+  require fates(feed).get(place) is some(:put_up(by, _)) and by == pardon
+  claim ends_the_ban_that_hid(feed, place, pardon)
+
+  the_next_pardon_ends_the_ban(feed, place, pardon)
+}
+
 // Whether moderation committed a removal of the comment in this round or an earlier one.
 pub spec fn is_removed_in(history: History, round: Round, comment: Comment) -> Bool {
   any earlier in 0..=round {

@@ -3,7 +3,9 @@
 import ./bans { came_under_ban, hidden_comments }
 import ./entries { Comment, Round, moderation }
 import ./merge { Delivery, History, Merge, Place, Position, comment_at, entry_at }
-import ./pardons { is_next_pardon, next_pardons }
+import ./pardons {
+  ends_the_ban_that_hid, is_next_pardon, next_pardons, the_next_pardon_ends_the_ban,
+}
 import ./removals { FirstRemovals }
 
 part fate_rules

@@ -1,4 +1,5 @@
 // Which pardon reaches back to each comment. None reaches past its author's previous lifting.
+import ./bans { came_under_ban, is_banned_by }
 import ./merge { Delivery, Place, comment_at, entry_at }
 
 spec fn pardons(feed: [Delivery], place: Place, author: Str) -> Bool {
@@ -77,4 +78,53 @@ pub fn next_pardons(feed: [Delivery]) -> Map<Place, Place> {
   }
 
   by_comment
+}
+
+// Whether the author of the comment at this place was banned when it came, and at every entry from
+// there to this pardon of theirs.
+pub spec fn ends_the_ban_that_hid(feed: [Delivery], place: Place, pardon: Place) -> Bool {
+  comment = comment_at(feed, place) else return false
+  pardons(feed, pardon, comment.author) and place.is_before(pardon) and every at: Place {
+    if entry_at(feed, at) is not none and not at.is_before(place) and not pardon.is_before(at) {
+      is_banned_by(feed, at.delivery, at.index, comment.author)
+    }
+  }
+}
+
+pub proof fn the_next_pardon_ends_the_ban(feed: [Delivery], place: Place, pardon: Place) {
+  require came_under_ban(feed, place), is_next_pardon(feed, place, pardon)
+  claim ends_the_ban_that_hid(feed, place, pardon)
+
+  if comment_at(feed, place) is some(comment) {
+    prove every at: Place {
+      if entry_at(feed, at) is not none and not at.is_before(place) and not pardon.is_before(at) {
+        is_banned_by(feed, at.delivery, at.index, comment.author)
+      }
+    } by {
+      a_ban_lasts_until_lifted(feed, place, at, comment.author)
+    }
+  }
+}
+
+proof fn a_ban_lasts_until_lifted(feed: [Delivery], from: Place, to: Place, author: Str) {
+  require entry_at(feed, from) is not none, not to.is_before(from)
+  require to.delivery < feed.size, to.index <= feed[to.delivery].batch.size
+  require is_banned_by(feed, from.delivery, from.index, author)
+  require every at: Place {
+    if lifts(feed, at, author) { at.is_before(from) or not at.is_before(to) }
+  }
+
+  claim is_banned_by(feed, to.delivery, to.index, author)
+  decreases (to.delivery, to.index)
+
+  if to != from {
+    spec previous = if to.index > 0 {
+      Place { ..to, index: to.index - 1 }
+    } else {
+      Place { delivery: to.delivery - 1, index: feed[to.delivery - 1].batch.size }
+    }
+
+    a_ban_lasts_until_lifted(feed, from, previous, author)
+    prove not lifts(feed, previous, author)
+  }
 }
