@@ -125,6 +125,5 @@ proof fn a_ban_lasts_until_lifted(feed: [Delivery], from: Place, to: Place, auth
     }
 
     a_ban_lasts_until_lifted(feed, from, previous, author)
-    prove not lifts(feed, previous, author)
   }
 }
