@@ -29,12 +29,18 @@ A run ends as *settled* once every entry is confirmed and every server has caugh
 lossy as a whole can reach it though it would have finished. The exit code is 0 for either, 1 if the
 audit at the end finds a broken rule, 2 for bad input and 3 if output was lost.
 
-## Removals and pages
+## Removals, pardons and pages
 A comment is *up* on a server from when it's merged, unless it's hidden or already removed, until
 that server merges its removal. Leaving a section takes nothing down. A removal's row says what it
 took down on that server, and a comment that comes after its removal reads `[removed]`.
 
     4.570s  round 30  moderation  bob #2 is removed (1 taken down here, up for 2.440s)
+
+A pardon lifts a ban, and puts up the author's comments that the server has marked `[hidden]` since
+their previous lifting, except any whose removal it has merged. Their rows still read `[hidden]`.
+They're up from when the server merges the pardon, each in its original place in the feed.
+
+    5.130s  round 50  moderation  bob is pardoned (2 put up here)
 
 `page [FILE] [--seed N] [--at TIME]` plays the same run, and prints only what's up on each server at
 that time, or else at the end. Here `mobile` is down, so it has the page that it saved, with a
@@ -52,6 +58,7 @@ comment whose removal has been asked for.
 ## How it works
 - **The desk** sends each entry to its stream until the stream confirms it (src/desk.stet). The
   changes to one subscription go out one at a time, and so do one author's bans and liftings.
+  A pardon counts as a lifting, here and below.
 - **Replicas** agree on one batch for each numbered round, by Multi-Paxos (src/paxos.stet). The
   leader closes rounds on time, and commits a skip for a quiet one (src/replica.stet). It
   keeps its place for as long as a majority hears from it, and sends a replica that's far behind all
@@ -83,6 +90,7 @@ Declarations come first, and then events. A line that begins with `#` is a remar
 | `at TIME remove AUTHOR all` | Remove all that the author has written by then, which has to be at least one. |
 | `at TIME ban AUTHOR` | Hide the author's later comments. |
 | `at TIME unban AUTHOR` | Lift the ban. What was hidden stays hidden. |
+| `at TIME pardon AUTHOR` | Lift the ban, and put up what it hid, unless that's removed. |
 | `at TIME subscribe SERVER SECTION` | Start following a section. |
 | `at TIME leave SERVER SECTION` | Stop following it. |
 | `at TIME crash TARGET [for TIME]` | It stops, and loses its memory. Without `for`, a fault never ends. |
@@ -113,15 +121,19 @@ the first in src/stream.stet, and those on what's up in src/fate_rules.stet.
 - **Every server gives a section's comment the same mark.** It's marked removed just if a removal in
   its round or an earlier one names it. Otherwise it's hidden just if its author's last ban or
   lifting up to that round is a ban.
-- **Once a server has merged a removal, the comments that it names are never up there again.**
-- **No other comment is taken down.** One that came unmarked is up until the server merges the first
-  removal that names it.
+- **Once a server has merged a removal, the comments that it names are never up there again,** even
+  after a pardon.
+- **No other comment is taken down.** One that came unmarked, or was put up, is up until the server
+  merges the first removal that names it.
+- **A pardon puts up nothing but comments hidden by the ban that it ends.** Their author was banned
+  from each of them to the pardon, with no break. It puts up all such comments in the server's feed,
+  except those whose removal came before it.
 - **A confirmed entry is never lost.** It's in its stream's log for good, and in that same round on
   every replica that gets so far.
 - **The logs hold only the scenario's entries,** unaltered, each in its own stream, and none in a
   round that closed before it was sent.
-- **The changes to a subscription keep their order, and so do one author's bans and liftings.** One
-  is logged only after all the earlier ones.
+- **The changes to a subscription keep their order, and so do one author's bans, liftings and
+  pardons.** One is logged only after all the earlier ones.
 
 Where the proofs stop:
 - They begin with the parsed scenario, and end with the logs, the feeds, each comment's mark and
@@ -137,7 +149,8 @@ Where the proofs stop:
   relies on that.
 - Every run is audited against the ten rules that it prints, by code of the audit's own
   (src/audit.stet). Whether a server passed a silent stream is checked after each of its steps,
-  against the logs as they are then (src/lookout.stet). The rest is checked when the run ends.
+  against the logs as they are then (src/lookout.stet). The rest is checked when the run ends. What
+  a pardon put up is checked under the rule on hidden comments.
 
 ## What's only tested
 - Progress: once the faults end, a leader is elected, every entry is committed and every server
@@ -150,8 +163,8 @@ Where the proofs stop:
 - That a long outage or a slow replica doesn't make a run take much longer than one with no faults
   (test/pace.sh).
 - The printed report. On generated scenarios, each entry's line is compared with what the logs call
-  for, including its mark and what it took down, and each hold-up's line with the time that it
-  lasted.
+  for, including its mark and what it took down or put up, and each hold-up's line with the time
+  that it lasted.
 - The printed pages, with their order and `[removal pending]`. On generated scenarios, they're
   compared with a plain model at each moment when one may change, and just before.
 - That a removal is sent at once, whatever else is waiting.
