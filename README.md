@@ -109,40 +109,42 @@ of three streams takes about a second and 60 MB.
 These hold of the real replicas, servers and desk, after every step of every run, whatever the
 network loses, repeats or delays and whoever crashes. Most are stated in src/guarantees.stet,
 the first in src/stream.stet, and those on what's up in src/fate_rules.stet.
-- **Replicas agree.** No two commit or publish different versions of a round, down to the order of
-  its entries, and none changes or drops one. A replica publishes just what it has committed, less
-  any entry that the stream has published already.
+- **Replicas agree.** No two hold different versions of a committed round, down to the order of its
+  entries, and none changes or drops one. Servers get each round as it was committed, less any entry
+  that the stream has carried already.
 - **Any two servers order the entries they share identically.**
-- **No stream is passed over.** When a server gets past a round of a stream that it follows, a
-  replica has already published that round, and the server has all of it. So it shows nothing only
-  for a skip, or for a round that held nothing but repeats.
-- **A subscriber has each entry once.** As far as its feed has got, it has every entry from its
-  agreed start to its agreed end exactly once, and no others. A feed never takes anything back.
-- **Every server gives a section's comment the same mark.** It's marked removed just if a removal in
-  its round or an earlier one names it. Otherwise it's hidden just if its author's last ban or
-  lifting up to that round is a ban.
+- **No stream is passed over.** A server gets past a round of a stream that it follows only once that
+  round is committed, and it has all of the round's entries.
+- **A subscriber has each entry once.** As far as its feed has got, it has every entry of the rounds
+  in which it followed the section, exactly once, and no others. A feed never takes anything back.
+- **Every server gives a comment the same mark.** It's `[removed]` just if a removal in its round or
+  an earlier one names it. Otherwise it's `[hidden]` just if its author's last ban or lifting up to
+  that round is a ban.
 - **Once a server has merged a removal, the comments that it names are never up there again,** even
   after a pardon.
-- **No other comment is taken down.** One that came unmarked, or was put up, is up until the server
-  merges the first removal that names it.
-- **A pardon puts up nothing but comments hidden by the ban that it ends.** Their author was banned
-  from each of them to the pardon, with no break. It puts up all such comments in the server's feed,
-  except those whose removal came before it.
+- **No other comment is taken down.** One that came unmarked, or that a pardon put up, is up until
+  the server merges a removal that names it.
+- **A pardon puts up nothing but comments hidden by the ban that it ends.** It puts up all of those
+  that are in the server's feed, except any whose removal the server merged first.
 - **A confirmed entry is never lost.** It's in its stream's log for good, and in that same round on
   every replica that gets so far.
 - **The logs hold only the scenario's entries,** unaltered, each in its own stream, and none in a
   round that closed before it was sent.
 - **The changes to a subscription keep their order, and so do one author's bans, liftings and
-  pardons.** One is logged only after all the earlier ones.
+  pardons.** Each is committed in a later round than those that were asked for before it.
 
 Where the proofs stop:
+- They go by the round in which an entry is committed, which can be long after it was asked for. So
+  a comment that's written after a ban was asked for can still go up, and a pardon can put up a
+  comment whose removal was asked for first, until that removal is merged.
 - They begin with the parsed scenario, and end with the logs, the feeds, each comment's mark and
-  which comments a feed has up. Reading and printing are only tested. That includes numbering the
-  comments, working out what `all` names, and finding how far a feed had got at a page's time.
+  which comments a feed has up. Reading and printing are only tested. That includes sorting the
+  events by time, numbering the comments, working out what `all` names, the counts and times in a
+  row, and finding how far a feed had got at a page's time.
 - They say that nothing wrong happens, and not that anything happens. A cluster that never
   committed or confirmed anything would meet them, so progress is only tested.
-- They cover calls that return. Freedom from panics isn't proved.
-- They take it that no disk is lost, and that all nodes read one clock, as the simulation has it.
+- They don't rule out a panic.
+- They assume that no disk is lost, and that all nodes read one clock, as in the simulation.
 
 ## What's checked at run time
 - The simulated clock never runs backwards, or the run panics. The proof that no entry is backdated
