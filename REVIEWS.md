@@ -85,3 +85,66 @@ example with comments begins with `section a`, `server x follows a` and `delay 1
 - **Time grows with the square of the servers.** 10,000 comments take 2s with 100 servers, 27s with
   500 and 89s with 1,000. Also, a ten-second run of 1,000 replicas takes 19s and 1.2 GB if the stream
   is slow by 1s for five seconds, against 0.3s and 26 MB if it isn't.
+
+## 2027-01-08, second review, at 22c5cfe
+The code is the same as in the review above, so its three bugs are still open.
+
+### What was tried
+- 5,000 random scenarios with rounds of 1ms to 5s, delays from 0, up to nine replicas and up to 100%
+  duplicates, and 3,000 in which replicas stay unevenly slow by up to 30s. All settled.
+- Rule 9, on 40,000 runs in which a minority leaves during an election and returns much later, with
+  several lengths of round. No feed was held up once it was back.
+- Rule 11, on 2,160 runs with absences of 5s to 10m and up to 25% loss. The wait didn't grow.
+- The hold-up rows of 2,000 runs, compared with the scenario's faults. Every late entry had its
+  hold-up, no reason contradicted the faults, and no server showed anything while down or cut off.
+- The same 2,000, which have no pardon, on the program from before pardons (0f99bba). `run` and
+  `page` printed the same. The cases in examples.jsonl and ticket.jsonl pass too.
+- Odd arguments, ways to write a time, line endings and Unicode spaces.
+- Time and memory when heavy traffic meets a long fault. This found bug 1.
+
+### Bugs
+Neither loses or reorders an entry.
+
+**1. A rush of comments just as a long outage begins makes a run take minutes, not seconds.**
+
+    { printf '%s\n' 'section a' 'server x follows a' 'at 1050ms cut a.leader for 1h'
+      yes 'at 1s comment a ann Goal!' | head -n 50000; } | tmp/main run
+
+It should take about a second, as it does with `crash` in place of `cut` (1.3s), or over an hour with
+no fault (1.4s). README.md says that a long outage doesn't make a run take much longer than one with
+no faults, and test/large.sh has both 50,000 comments at once and an hour's outage, though not
+together. It took **five minutes**, and printed nothing until then. The output was right: the
+comments are shown at 1.611s, and nothing happens in the rest of the hour.
+
+The time grows with the size of the rush: 2s for 1,000 comments and 12s for 5,000. It also happens
+when a stream loses its majority, and the comments needn't share an instant. With
+`at 1s crash a.2 for 3h`, `at 1s crash a.3 for 3h` and 10,000 comments spread evenly from 1s to 6s,
+a run takes 48s. With `at 1s crash a for 3h` in place of those two faults, it takes 2.4s.
+
+**2. A leader that's slow but steady is replaced when a follower comes back from a cut.** This is
+minor, and the feed is the better for it, so it may be NOTES.md that should change.
+
+    server x
+    at 1s slow moderation.1 by 400ms
+    at 5s cut moderation.3 for 2s
+    at 20s ban bob
+
+NOTES.md says that "a leader that's slow but steady keeps its place". So replica 1 should go on
+leading, and the ban should be shown at about 21.7s, as it is without the `cut` line or with `crash`
+in its place. But the feed stops being late at 7.160s, just after replica 3 is back, and the ban is
+shown at 20.135s, which is too soon for replica 1 to have led. It happens with each of seeds 1 to 50.
+
+### For the owner to decide
+Each example begins with `section a` and `server x follows a`.
+- **A slow server and a rush of comments take gigabytes.** `at 1s slow x by 5m` and 10,000 lines of
+  `at 1s comment a ann Goal!` take 4s and 5 GB, against 36 MB with `at 1s cut x for 10m`. Half as
+  many take half as much, so 50,000 would need about 25 GB, which wasn't tried. README.md says only
+  that memory grows with the number of rounds.
+- **A ban can miss its author without warning.** A no-break space after `at 1s ban bob`, as text
+  pasted from a web page may have, becomes part of the name. The feed says `bob  is banned`, and
+  bob's later comments go up. Likewise a ban of `José` misses a `José` whose accent is a separate
+  character. NOTES.md does say that names are compared exactly.
+- **At 70% loss a busy section falls far behind.** With a comment every 10ms for ten minutes, the
+  last to be shown waits 103 minutes. At 60% loss, none waits more than 12s. Both runs settle.
+- **A file whose lines end in a bare carriage return is read as one line.** If it begins with a
+  remark, the run reports `Settled` with 0 of 0 entries, and exits with 0.
