@@ -649,6 +649,77 @@ test "a pardon and a removal in one round go by their order in it" with scenario
   )
 }
 
+// Expects just these lines on the page of a server that follows one section.
+fn expect_page(command: Str, events: Str, lines: Str) {
+  with_tool(() => {
+    expect run_command(command, input: "section a\nserver x follows a\n{events}")
+      == CommandResult { stdout: "== x\n{lines}\n" }
+  })
+}
+
+// What's sent to moderation at 3s is lost, and what's sent at 3.06s isn't.
+const brief_cut = "delay 10ms\nat 1s ban bob\nat 2.9s cut moderation for 150ms"
+
+test "a pardon doesn't put up a comment whose removal was lost on the way" with scenarios {
+  events = """
+    {brief_cut}
+    at 2s comment a bob libel
+    at 3s remove bob 1
+    at 3.06s pardon bob
+    at 3.25s crash x for 1m
+    """
+  expect_page("page --at 30s", events, "(no comments)")
+}
+
+test "a pardon waits for a removal of all its author's comments" with scenarios {
+  events = """
+    {brief_cut}
+    at 2s comment a bob libel
+    at 2.5s comment a bob worse
+    at 3s remove bob all
+    at 3.06s pardon bob
+    """
+  expect_page("page --at 3.25s", events, "(no comments)")
+}
+
+test "a ban still comes after a pardon that had to wait" with scenarios {
+  events = """
+    {brief_cut}
+    at 2s comment a bob libel
+    at 2.5s comment a bob fair
+    at 3s remove bob 1
+    at 3.06s pardon bob
+    at 3.07s ban bob
+    at 6s comment a bob again
+    """
+  expect_page("page", events, "bob #2 in a: fair")
+}
+
+test "a pardon doesn't wait for another author's removal" with scenarios {
+  events = """
+    section b
+    {brief_cut}
+    at 1s comment b ann oops
+    at 2s comment a bob fair
+    at 3s remove ann 1
+    at 3.06s pardon bob
+    """
+  expect_page("page --at 3.25s", events, "bob #1 in a: fair")
+}
+
+test "a pardon doesn't wait for a removal on a later line of the same instant" with scenarios {
+  expect_run(
+    "at 1s ban bob\nat 2s comment a bob one\nat 3s pardon bob\nat 3s remove bob 1",
+    """
+      1.130s  round 10  moderation  bob is banned
+      2.130s  round 20  a           [hidden] bob: one
+      3.130s  round 30  moderation  bob is pardoned (1 put up here)
+      3.130s  round 30  moderation  bob #1 is removed (1 taken down here, up for 0.000s)
+      """,
+    "Settled at 3.230s with seed 1. Entries confirmed: 4 of 4.",
+  )
+}
+
 test "a stall is explained, and breaks no rule" with scenarios {
   with_tool(() => {
     result = run_command("run", input: "server a\nat 50ms crash moderation\nat 1s ban ann")
