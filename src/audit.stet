@@ -92,7 +92,10 @@ pub fn Evidence.broken_rules(self, scenario: Scenario) -> List<Rule> {
   if not (@hides_rightly() and @pardons_rightly()) { broken.add(:bans_hide) }
   if @has_backdated_entry(scenario) { broken.add(:not_backdated) }
   if not @keeps_order(scenario, subscription_changed) { broken.add(:changes_in_order) }
-  if not @keeps_order(scenario, author_ruled_on) { broken.add(:bans_in_order) }
+  if not @keeps_order(scenario, author_ruled_on) or @has_early_pardon(scenario) {
+    broken.add(:bans_in_order)
+  }
+
   if not @removes_rightly() { broken.add(:removals_hold) }
   Rule.all.filter(rule => broken.has(rule))
 }
@@ -301,6 +304,28 @@ fn Evidence.keeps_order<K: Key + Owned + Copy>(
   asked = ids_by_subject(sent, subject)
   logged = ids_by_subject(longest(@logs[moderation]).flat_map(batch => copy batch), subject)
   logged.all((key, ids) => asked.get(key) is some(all) and all.first_items(ids.size) == ids)
+}
+
+// Whether a pardon is in the log ahead of a removal of its author's that was asked for before it.
+fn Evidence.has_early_pardon(self, scenario: Scenario) -> Bool {
+  var unseen = Map<Text, Deque<EntryId>>(), seen = Set<EntryId>()
+  for id, event in scenario.events {
+    if event.action is :submit(:removal(removal)) {
+      unseen.get_or_insert(removal.author, Deque()).push_back(id)
+    }
+  }
+
+  for batch in longest(@logs[moderation]) {
+    for entry in batch {
+      seen.add(entry.id)
+      :pardon(author) = entry.content else continue
+      edit removals = unseen.get(author) else continue
+      while removals.first() is some(id) and seen.has(id) { removals.pop_front() }
+      if removals.first() is some(id) and id < entry.id { return true }
+    }
+  }
+
+  false
 }
 
 fn ids_by_subject<K: Key + Owned + Copy>(

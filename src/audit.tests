@@ -186,3 +186,20 @@ test "a lifting that overtakes its ban, or gets in without it" {
     for edit log in run.logs[moderation] { log[3].clear() }
   }, events) == [:none_lost, :bans_in_order]
 }
+
+test "a pardon that overtakes an earlier removal, or gets in without it" {
+  events = "at 520ms remove ann {each("2", "all")}\nat 720ms pardon ann"
+  expect verdict_after(_ => {}, events) == []
+  expect verdict_after(run => {
+    run.feeds.clear()
+    for edit log in run.logs[moderation] {
+      removal = replace(edit log[5], [])
+      log[7].append(removal)
+    }
+  }, events) == [:bans_in_order]
+
+  expect verdict_after(run => {
+    run.feeds.clear()
+    for edit log in run.logs[moderation] { log[5].clear() }
+  }, events) == [:none_lost, :bans_in_order]
+}

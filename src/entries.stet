@@ -54,14 +54,15 @@ pub fn Content.switch(self) -> Switch? {
   }
 }
 
-// Whether this was asked for before the other, and both are changes to one subscription, or bans or
-// liftings of one author.
+// Whether this was asked for before the other, and they're changes to one subscription, bans or
+// liftings of one author, or a removal and a pardon of one author.
 pub spec fn Entry.must_precede(self, other: Entry) -> Bool {
   @id < other.id and match (@content, other.content) {
     (:change(mine), :change(theirs)) =>
       mine.server == theirs.server and mine.section == theirs.section
     (:ban(mine) | :unban(mine) | :pardon(mine), :ban(theirs) | :unban(theirs) | :pardon(theirs)) =>
       mine == theirs
+    (:removal(removal), :pardon(author)) => removal.author == author
     else => false
   }
 }

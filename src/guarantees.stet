@@ -4,7 +4,7 @@ import ./bans { has_bans_only_in_moderation, bans_go_by_the_logs, is_banned_in }
 import ./cluster { Cluster, published }
 import ./entries { Comment, Entry, EntryId, Round, ServerId, StreamId, moderation }
 import ./fates { fates, has_removals_only_in_moderation, is_removed_in, removals_go_by_the_logs }
-import ./merge { Place, Position, comment_at, has_no_repeats }
+import ./merge { Place, Position, comment_at, entry_at, has_no_repeats }
 
 // Some replica has published the entry in this stream and round.
 spec fn is_logged(cluster: Cluster, entry: Entry, position: Position) -> Bool {
@@ -147,7 +147,7 @@ pub proof fn no_confirmed_entry_is_lost(cluster: Cluster, id: EntryId) {
 }
 
 // When a change is logged, each earlier one to that subscription is in an earlier round. So it is
-// with one author's bans and liftings.
+// with one author's bans and liftings, and with a pardon and its author's earlier removals.
 pub proof fn changes_and_bans_keep_their_order(
   cluster: Cluster,
   earlier: Entry,
@@ -194,4 +194,33 @@ pub proof fn servers_mark_comments_alike(
   nothing_is_published_twice(cluster)
   bans_go_by_the_logs(history, cluster.servers[server].merge, place, comment)
   removals_go_by_the_logs(history, cluster.servers[server].merge, place, comment)
+}
+
+// This goes by when the removal was asked for, and not by whether it has got anywhere yet.
+pub proof fn a_pardon_puts_up_nothing_asked_to_be_removed(
+  cluster: Cluster,
+  server: ServerId,
+  place: Place,
+  comment: Comment,
+  pardon_place: Place,
+  pardon: Entry,
+  earlier: Entry,
+) {
+  require server < cluster.servers.size
+
+  spec feed = cluster.servers[server].merge.feed
+
+  require comment_at(feed, place) == comment, entry_at(feed, pardon_place) == pardon
+  require cluster.desk.submissions.get(earlier.id) is some(sent) and sent.entry == earlier
+  require earlier.id < pardon.id, earlier.content is :removal(removal) and removal.names(comment)
+
+  claim not (fates(feed).get(place) is some(:put_up(by, _)) and by == pardon_place)
+
+  if pardon.content == :pardon(comment.author) {
+    spec position = feed[pardon_place.delivery].position
+    feeds_hold_only_what_was_logged(cluster)
+    logs_hold_only_what_was_sent(cluster, pardon, position)
+    changes_and_bans_keep_their_order(cluster, earlier, pardon, position.round)
+    prove any at: Place { at.is_before(pardon_place) and entry_at(feed, at) == earlier }
+  }
 }
