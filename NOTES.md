@@ -1,12 +1,7 @@
 # Notes
 
 ## Open questions
-- Should a pardon put up a hidden comment that has since been removed? Read literally, it puts up
-  all that the ban hid, but rule 13 says that a removed comment is never up again. Rule 13 is kept,
-  so the comment stays down and isn't counted in the pardon's row.
-- Should a pardon wait for a removal that was asked for before it? It's taken not to, since a removal
-  holds no entry back. So if that removal is lost or late, the comment is up, as `[removal pending]`,
-  from the pardon until the removal is merged.
+None.
 
 ## Rules that must always hold
 1. Any two servers order the entries they share identically, so they agree on whether a ban came
@@ -32,6 +27,8 @@
 13. Once a server has merged a removal, the comments that it names are never up there again,
     whichever came first and whatever crashes. No other comment is ever taken down.
 14. A pardon puts up nothing but comments hidden by the ban that it ends.
+15. A pardon never puts up a comment whose removal was asked for before it, on any server, whatever
+    is lost or crashes. Requests of one instant go by their order in the file.
 
 ## Other rules
 - A server may not leave moderation.
@@ -40,9 +37,13 @@
 - A ban or a lifting isn't sent until its author's previous one is confirmed, so two that are asked
   for together go in different rounds.
 - A pardon puts up the author's comments that the server has marked `[hidden]` since their previous
-  lifting, even in a section that it has left, unless it has merged their removal.
-- A pardon and a removal in one round go by their order in it. If the pardon is first, its row counts
-  the comment, and the removal's row says that it was up for 0.000s.
+  lifting, even in a section that it has left, unless it has merged their removal. A hidden comment
+  that's removed before the pardon stays down, and isn't counted in the pardon's row.
+- A pardon isn't sent until its author's earlier removals are confirmed, so it goes in a later round
+  than they do, and the author's later bans and liftings wait behind it. It waits for no later
+  removal, and no other author's.
+- A pardon and a later removal can share a round, and go by their order in it. If the pardon is
+  first, its row counts the comment, and the removal's row says that it was up for 0.000s.
 - A removal is never queued behind another entry. But one that's lost is sent again like any entry,
   oldest first and a few at a time, so after an outage it can come after older entries.
 - A comment counts as written for a removal of the same instant only if its line comes first.

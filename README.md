@@ -38,7 +38,8 @@ took down on that server, and a comment that comes after its removal reads `[rem
 
 A pardon lifts a ban, and puts up the author's comments that the server has marked `[hidden]` since
 their previous lifting, except any whose removal it has merged. Their rows still read `[hidden]`.
-They're up from when the server merges the pardon, each in its original place in the feed.
+They're up from when the server merges the pardon, each in its original place in the feed. A pardon
+takes effect only after every removal of its author's comments that was asked for before it.
 
     5.130s  round 50  moderation  bob is pardoned (2 put up here)
 
@@ -58,7 +59,7 @@ comment whose removal has been asked for.
 ## How it works
 - **The desk** sends each entry to its stream until the stream confirms it (src/desk.stet). The
   changes to one subscription go out one at a time, and so do one author's bans and liftings.
-  A pardon counts as a lifting, here and below.
+  A pardon counts as a lifting, here and below, and also waits for its author's earlier removals.
 - **Replicas** agree on one batch for each numbered round, by Multi-Paxos (src/paxos.stet). The
   leader closes rounds on time, and commits a skip for a quiet one (src/replica.stet). It
   keeps its place for as long as a majority hears from it, and sends a replica that's far behind all
@@ -126,6 +127,8 @@ the first in src/stream.stet, and those on what's up in src/fate_rules.stet.
   the server merges a removal that names it.
 - **A pardon puts up nothing but comments hidden by the ban that it ends.** It puts up all of those
   that are in the server's feed, except any whose removal the server merged first.
+- **A pardon never puts up a comment whose removal was asked for before it.** It's committed in a
+  later round than every earlier removal of its author's comments.
 - **A confirmed entry is never lost.** It's in its stream's log for good, and in that same round on
   every replica that gets so far.
 - **The logs hold only the scenario's entries,** unaltered, each in its own stream, and none in a
@@ -134,9 +137,8 @@ the first in src/stream.stet, and those on what's up in src/fate_rules.stet.
   pardons.** Each is committed in a later round than those that were asked for before it.
 
 Where the proofs stop:
-- They go by the round in which an entry is committed, which can be long after it was asked for. So
-  a comment that's written after a ban was asked for can still go up, and a pardon can put up a
-  comment whose removal was asked for first, until that removal is merged.
+- A mark goes by the round in which an entry is committed, which can be long after it was asked for.
+  So a comment that's written after a ban was asked for can still go up.
 - They begin with the parsed scenario, and end with the logs, the feeds, each comment's mark and
   which comments a feed has up. Reading and printing are only tested. That includes sorting the
   events by time, numbering the comments, working out what `all` names, the counts and times in a
@@ -152,7 +154,8 @@ Where the proofs stop:
 - Every run is audited against the ten rules that it prints, by code of the audit's own
   (src/audit.stet). Whether a server passed a silent stream is checked after each of its steps,
   against the logs as they are then (src/lookout.stet). The rest is checked when the run ends. What
-  a pardon put up is checked under the rule on hidden comments.
+  a pardon put up is checked under the rule on hidden comments, and that it followed the earlier
+  removals under the rule on bans and liftings.
 
 ## What's only tested
 - Progress: once the faults end, a leader is elected, every entry is committed and every server
@@ -169,7 +172,8 @@ Where the proofs stop:
   that it lasted.
 - The printed pages, with their order and `[removal pending]`. On generated scenarios, they're
   compared with a plain model at each moment when one may change, and just before.
-- That a removal is sent at once, whatever else is waiting.
+- That a removal is sent at once, whatever else is waiting, and that a pardon waits for no later
+  removal and no other author's.
 - That the audit notices each broken rule.
 - What a crash loses, and that the network delays, loses and repeats as the scenario asks.
 - Reading scenarios, the reasons given for hold-ups, when a run counts as stalled, and the exit

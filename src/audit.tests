@@ -131,7 +131,6 @@ test "a comment that's put up with no pardon, past a lifting, or before the pard
   expect verdict_after(run => { run.feeds[0].put_up.add(3) }, events) == [:bans_hide]
 }
 
-// In these two, the removal and the pardon share a round.
 test "a removed comment that a pardon put up" {
   events = "at 610ms remove ann {each("2", "all")}\nat 650ms pardon ann"
   expect verdict_after(_ => {}, events) == []
@@ -139,6 +138,7 @@ test "a removed comment that a pardon put up" {
     == [:bans_hide, :removals_hold]
 }
 
+// The removal and the pardon share a round.
 test "a pardoned comment that's still up after its removal" {
   events = "at 610ms pardon ann\nat 650ms remove ann {each("2", "all")}"
   expect verdict_after(_ => {}, events) == []

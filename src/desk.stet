@@ -1,6 +1,6 @@
 // The newspaper's front end. It sends each entry to its stream until the stream confirms it.
 import sorted { SortedMap }
-import ./entries { Entry, EntryId, StreamId, Switch }
+import ./entries { Entry, EntryId, StreamId, Switch, moderation }
 import ./protocol { Outbox, Settings, Time }
 
 part desk_rules
@@ -19,8 +19,12 @@ pub type Desk {
   channels: List<Channel>,
 
   // The entries for one switch go out one at a time, or a leave or a lifting could overtake the
-  // subscribe or the ban that it was meant to end. The first in each queue has been sent.
+  // subscribe or the ban that it was meant to end. The first in each queue has been sent, unless
+  // it's a pardon that's waiting for a removal.
   queues: Map<Switch, Deque<Entry>> = Map(),
+
+  // Each author's removals, from the oldest that isn't confirmed.
+  removals: Map<Text, Deque<EntryId>> = Map(),
   pub readonly confirmed: Set<EntryId> = Set(),
   pub readonly submissions: ProofOnly<SpecMap<EntryId, Submission>> = proof_only(SpecMap()),
 }
@@ -30,6 +34,7 @@ pub type Desk {
   claim @awaits_only_what_it_may_send()
   claim @queues_are_in_order()
   claim @queues_every_open_switch()
+  claim @lists_every_open_removal()
 
 pub fn Desk.new(settings: Settings, stream_count: Size) -> Desk {
   claim result.confirmed.is_empty() and every id: EntryId { not result.submissions.has(id) }
@@ -47,13 +52,16 @@ pub fn Desk.submit(edit self, now: Time, entry: Entry, edit outbox: Outbox) {
   claim if (old outbox).is_empty() { @justifies_all(outbox) }
 
   @submissions = proof_only(@submissions.with_entry(entry.id, Submission { entry, at: now }))
-  if entry.content.switch() is some(switch) {
-    edit queue = @queues.get_or_insert(switch, Deque())
-    queue.push_back(entry)
-    if queue.size > 1 { return }
+  if entry.content is :removal(removal) {
+    @removals.get_or_insert(removal.author, Deque()).push_back(entry.id)
   }
 
-  @send(now, entry, edit outbox)
+  if entry.content.switch() is some(switch) {
+    @queues.get_or_insert(switch, Deque()).push_back(entry)
+    @send_next(now, switch, edit outbox)
+  } else {
+    @send(now, entry, edit outbox)
+  }
 }
 
 pub fn Desk.confirm(edit self, now: Time, stream: StreamId, id: EntryId, edit outbox: Outbox) {
@@ -73,11 +81,32 @@ pub fn Desk.confirm(edit self, now: Time, stream: StreamId, id: EntryId, edit ou
   @channels[stream].confirmations += 1
   if sent.entry.content.switch() is some(switch) {
     @queues[switch].pop_front()
-    match @queues[switch].first() {
-      some(next) => @send(now, next, edit outbox)
-      none => @queues.swap_remove(switch)
-    }
+    if @queues[switch].is_empty() { @queues.swap_remove(switch) }
+    @send_next(now, switch, edit outbox)
+  } else if sent.entry.content is :removal(removal) {
+    @forget_confirmed_removals(removal.author)
+    @send_next(now, :ban(removal.author), edit outbox)
   }
+}
+
+fn Desk.forget_confirmed_removals(edit self, author: Str) {
+  edit removals = @removals.get(author) else return
+  while removals.first() is some(oldest) and @confirmed.has(oldest) { removals.pop_front() }
+}
+
+// Sends the first entry in the switch's queue, unless it's on its way or has to wait.
+fn Desk.send_next(edit self, now: Time, switch: Switch, edit outbox: Outbox) {
+  claim if (old outbox).is_empty() { @justifies_all(outbox) }
+
+  next = @queues.get(switch)?.first() else return
+  if @channels[moderation].unconfirmed.has(next.id) or @awaits_removal(next) { return }
+  @send(now, next, edit outbox)
+}
+
+// A pardon that overtook an earlier removal would put up what that's meant to keep down.
+fn Desk.awaits_removal(self, entry: Entry) -> Bool {
+  :pardon(author) = entry.content else return false
+  @removals.get(author)?.first() is some(oldest) and oldest < entry.id
 }
 
 // Sends overdue entries again. A stream gets the oldest, and four more for each that it has just

@@ -58,11 +58,31 @@ test "a pardon waits for its author's ban, and the next ban waits for it" {
   }
 }
 
-test "a removal waits for no other entry, and holds none back" {
+test "a removal waits for no other entry, and holds back no ban or unban" {
   var desk = Desk.new(Settings { replicas: 1 }, 3), outbox: Outbox = []
   for entry in [comment(0), removal(1, 1, 1), ban(2), unban(3), removal(4, 1, 1)] {
     desk.submit(0s, entry, edit outbox)
   }
 
   expect drain(edit outbox) == [0, 1, 2, 4]
+}
+
+test "a pardon waits for its ban and its earlier removals, in whatever order they're confirmed" {
+  order: List<EntryId> = each([0, 1, 2], [2, 1, 0], [0, 2, 1])
+  var desk = Desk.new(Settings { replicas: 1 }, 3), outbox: Outbox = []
+  for entry in [ban(0), removal(1, 1, 1), removal(2, 2, 2), pardon(3), removal(4, 3, 3), ban(5)] {
+    desk.submit(0s, entry, edit outbox)
+  }
+
+  expect drain(edit outbox) == [0, 1, 2, 4]
+  for id in order {
+    expect drain(edit outbox) == []
+    desk.confirm(0s, moderation, id, edit outbox)
+  }
+
+  expect drain(edit outbox) == [3]
+  desk.confirm(0s, moderation, 4, edit outbox)
+  expect drain(edit outbox) == []
+  desk.confirm(0s, moderation, 3, edit outbox)
+  expect drain(edit outbox) == [5]
 }

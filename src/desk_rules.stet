@@ -57,3 +57,16 @@ spec fn Desk.queues_every_open_switch(self) -> Bool {
     }
   }
 }
+
+spec fn Desk.lists_every_open_removal(self) -> Bool {
+  (every _, ids in @removals {
+    every i, id in ids.items() {
+      @submissions.has(id) and every j in 0..i { ids.items()[j] < id }
+    }
+  })
+    and every id, submission in @submissions {
+      if submission.entry.content is :removal(removal) and not @confirmed.has(id) {
+        @removals.get(removal.author) is some(ids) and ids.items().has(id)
+      }
+    }
+}

@@ -196,6 +196,32 @@ pub proof fn servers_mark_comments_alike(
   removals_go_by_the_logs(history, cluster.servers[server].merge, place, comment)
 }
 
+// Every server follows moderation, so a delivery comes after all of its earlier rounds' entries.
+proof fn moderation_is_shown_in_order(
+  cluster: Cluster,
+  server: ServerId,
+  entry: Entry,
+  later: Place,
+) {
+  require server < cluster.servers.size
+
+  spec feed = cluster.servers[server].merge.feed
+
+  require later.delivery < feed.size,
+    any round: Round {
+      round < feed[later.delivery].position.round
+        and is_logged(cluster, entry, Position { round, stream: moderation })
+    }
+
+  claim any place: Place { place.is_before(later) and entry_at(feed, place) == entry }
+
+  prove any d, delivery in feed { d < later.delivery and delivery.batch.has(entry) }
+  if feed[..later.delivery].find_where(each => each.batch.has(entry)) is some(delivery)
+      and feed[delivery].batch.find(entry) is some(index) {
+    prove entry_at(feed, Place { delivery, index }) == entry
+  }
+}
+
 // This goes by when the removal was asked for, and not by whether it has got anywhere yet.
 pub proof fn a_pardon_puts_up_nothing_asked_to_be_removed(
   cluster: Cluster,
@@ -221,6 +247,6 @@ pub proof fn a_pardon_puts_up_nothing_asked_to_be_removed(
     feeds_hold_only_what_was_logged(cluster)
     logs_hold_only_what_was_sent(cluster, pardon, position)
     changes_and_bans_keep_their_order(cluster, earlier, pardon, position.round)
-    prove any at: Place { at.is_before(pardon_place) and entry_at(feed, at) == earlier }
+    moderation_is_shown_in_order(cluster, server, earlier, pardon_place)
   }
 }

@@ -627,7 +627,8 @@ test "a comment that was removed while hidden stays down after a pardon" with sc
   })
 }
 
-test "a pardon and a removal in one round go by their order in it" with scenarios {
+test "a pardon goes in a later round than a removal that was asked for just before it"
+    with scenarios {
   expect_run(
     """
       at 1s ban bob
@@ -642,10 +643,10 @@ test "a pardon and a removal in one round go by their order in it" with scenario
       2.130s  round 20  a           [hidden] bob: one
       2.130s  round 20  a           [hidden] bob: two
       3.130s  round 30  moderation  bob #1 is removed
-      3.130s  round 30  moderation  bob is pardoned (1 put up here)
-      3.130s  round 30  moderation  bob #2 is removed (1 taken down here, up for 0.000s)
+      3.130s  round 30  moderation  bob #2 is removed
+      3.230s  round 31  moderation  bob is pardoned
       """,
-    "Settled at 3.230s with seed 1. Entries confirmed: 6 of 6.",
+    "Settled at 3.330s with seed 1. Entries confirmed: 6 of 6.",
   )
 }
 

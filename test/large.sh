@@ -38,6 +38,12 @@ grep -q '  ann: Back' out
 grep -q 'ann is pardoned (99999 put up here)' out
 [ "$("$PROGRAM" page in | grep -c '^ann #')" = 199998 ]
 
+# Each pardon waits for all the removals before it, and mustn't go over them again.
+{ echo 'at 0s ban ann'; comments 50000 0
+  seq 50000 | awk '{ print "at 5s remove ann " $1 } $1 % 10 == 0 { print "at 5s pardon ann" }'
+} | settles 105001
+[ "$(grep -c 'put up here' out)" = 0 ]
+
 for seed in $(seq 1 200); do
   "$PROGRAM" generate "$seed" | "$PROGRAM" run > out
   grep -q '^Settled' out || { echo "seed $seed stalled"; exit 1; }
