@@ -721,6 +721,33 @@ test "a pardon doesn't wait for a removal on a later line of the same instant" w
   )
 }
 
+test "a leader that crashes after a slow spell is replaced" with scenarios {
+  long_spell = """
+    at 1s slow moderation by 15s for 40s
+    at 42s ban ann
+    at 43s crash moderation.leader
+    at 44s comment a bob hi
+    """
+  short_spell = """
+    at 1s slow moderation by 2s for 5s
+    at 7s crash moderation.leader
+    at 7.5s comment a bob hi
+    """
+  (events, time) = each((long_spell, "45s"), (short_spell, "8.5s"))
+  expect_page("page --at {time}", events, "bob #1 in a: hi")
+}
+
+test "a newly elected leader is replaced as soon as any other" with scenarios {
+  events = """
+    seed 1
+    at 1s crash moderation.leader for 1.5s
+    at 2s crash moderation.2 for 800ms
+    at 2.8s crash moderation.leader
+    at 3.5s comment a ann hi
+    """
+  expect_page("page --at 4.2s", events, "ann #1 in a: hi")
+}
+
 test "a stall is explained, and breaks no rule" with scenarios {
   with_tool(() => {
     result = run_command("run", input: "server a\nat 50ms crash moderation\nat 1s ban ann")
