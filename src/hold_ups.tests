@@ -171,3 +171,46 @@ test "a silent leader is replaced within a second, whatever went before" (seed: 
     expect at * 1ms < hold_up.from and hold_up.until <= at * 1ms + 1s
   }
 }
+
+// A few faults of any kind, which strike any of sport's three replicas and are over by this time in
+// ms. Slowness may build up in steps that are too small to cause an election.
+fn rough_past(edit rng: Rng, until: Int) -> Text {
+  targets: List<Text> = ["sport", "sport.leader", "sport.1", "sport.2", "sport.3"]
+  var events = ""
+  for _ in 0..rng.between(1, 6) {
+    target = targets[rng.below(targets.size)]
+    start = until - rng.below(min([1500, 4000, until][rng.below(3)], until))
+    end = if rng.chance(0.5) { until } else { rng.between(start, until) }
+    match rng.below(5) {
+      0 => events.add("at {start}ms crash {target} for {end - start}ms\n")
+      1 => events.add("at {start}ms cut {target} for {end - start}ms\n")
+      2 => for at in start..end by 700 {
+        events.add("at {at}ms slow {target} by 150ms for {end - at}ms\n")
+      }
+      else => {
+        extra = rng.below([600, 3000, 15_000][rng.below(3)])
+        events.add("at {start}ms slow {target} by {extra}ms for {end - start}ms\n")
+      }
+    }
+  }
+
+  events
+}
+
+// The leader may fail before the others are healthy or after, and old messages go on arriving.
+test "a second after a majority is healthy and its leader is gone, no feed is held up" (seed: Int) {
+  set_time_limit(120s)
+  var rng = random.new(seed)
+  for _ in 0..5 {
+    healthy_at = rng.between(2000, 15_000)
+    fails_at = healthy_at + [0, rng.below(3000), -rng.below(2000)][rng.below(3)]
+    late = hold_ups(fan, """
+      seed {rng.below(1000)}
+      delay 5ms to 20ms
+      {rough_past(edit rng, healthy_at)}
+      at {fails_at}ms {["crash", "cut"][rng.below(2)]} sport.leader
+      at 50s ban ann
+      """)
+    expect late.filter(each => each.until > max(healthy_at, fails_at) * 1ms + 1s) == []
+  }
+}
