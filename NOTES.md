@@ -19,8 +19,9 @@ None.
    ban. A pardon is a lifting, and changes no earlier mark.
 9. While a stream's leader and a majority, counting the leader, are healthy and no messages are lost,
    the other replicas hold up no feed, whether they're slow, cut off, crashed or coming back.
-10. A leader that's down, cut off or silent is replaced within a second at the default settings, if
-    a majority is healthy.
+10. At the default settings, once a majority is healthy, a leader that's down, cut off or silent is
+    replaced within a second, whatever faults came earlier. That's for the default three replicas.
+    With more, a contested election may occasionally take longer.
 11. When a majority is healthy and one of them is up to date, a hold-up doesn't grow with the length
     of another replica's absence.
 12. One author's bans, liftings and pardons take effect in the order that they were asked for.
@@ -63,7 +64,13 @@ None.
 - A replica campaigns when its leader has been silent for three retry periods (540ms by default).
   After an election that came to nothing it waits five times as long, until its log grows again.
   Another replica backs it only if the leader had been silent to it too, for two retry periods,
-  going by when the messages were sent. So a leader that's slow but steady keeps its place.
+  going by when the messages were sent.
+- A replica doesn't wait any longer once its leader's latest message was sent three retry periods and
+  a longest delay ago (560ms by default), if a majority answers its roll call. A replica answers
+  only a call that took at most half a retry period.
+- A leader that's slow but steady keeps its place, unless its messages get as old as that, when it
+  can't be told from one that has crashed. It may also be replaced when a follower returns from a
+  cut.
 - A feed counts as held up once its next round is overdue by seven of the longest delays and a tenth
   of a round (150ms by default). Hold-ups are measured from then, to a tenth of a round.
 - A hold-up that's still going when a run settles is measured up to that moment, and left out if

@@ -63,7 +63,8 @@ comment whose removal has been asked for.
 - **Replicas** agree on one batch for each numbered round, by Multi-Paxos (src/paxos.stet). The
   leader closes rounds on time, and commits a skip for a quiet one (src/replica.stet). It
   keeps its place for as long as a majority hears from it, and sends a replica that's far behind all
-  that it lacks in one packet.
+  that it lacks in one packet. Elections get more time over slow links, so a follower with only old
+  word of its leader calls the roll, and campaigns at once if a majority answers quickly.
 - **Servers** merge round by round: moderation first, then their sections in the order that the
   scenario declares them (src/merge.stet).
 - **A subscription change** is an entry of the moderation stream, and takes effect at its own
@@ -161,8 +162,10 @@ Where the proofs stop:
 - Progress: once the faults end, a leader is elected, every entry is committed and every server
   catches up. That includes long outages under loss, streams that stay slow by a few seconds, and
   up to 70% loss.
-- That a faulty minority without the leader holds up no feed when no messages are lost, and that a
-  silent leader is replaced within a second at the default settings.
+- That a faulty minority without the leader holds up no feed when no messages are lost.
+- That at the default settings, once a majority is healthy, a silent leader is replaced within a
+  second, whatever faults came earlier. With more than three replicas, a contested election may
+  occasionally take longer.
 - That a comment is shown within three seconds after replicas return from a long absence, at up to
   5% loss, even if the leader crashes just then.
 - That a long outage or a slow replica doesn't make a run take much longer than one with no faults

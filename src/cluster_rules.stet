@@ -9,8 +9,8 @@ pub spec fn published(streams: [Stream]) -> History {
 spec fn is_true_to(streams: [Stream], packet: Packet) -> Bool {
   match packet {
     :replica(_, _, :submit(_) | :fetch(_)) => true
-    :replica(stream, _, :peer(_, _) | :bundle(_, _)) | :desk(stream, _) =>
-      stream < streams.size and streams[stream].history.justifies(packet)
+    :replica(stream, _, :peer(_, _) | :bundle(_, _) | :roll_call(_) | :present(_))
+      | :desk(stream, _) => stream < streams.size and streams[stream].history.justifies(packet)
     :server(_, answer) =>
       answer.stream < streams.size and streams[answer.stream].history.justifies(packet)
   }

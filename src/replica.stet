@@ -11,7 +11,10 @@ data Pending { entry: Entry, arrived_in: Round }
 // What a crash loses.
 data Memory {
   campaign_at: Time,
+  doubt_at: Time,  // When the latest word of the leader or candidate that it backs is too old.
   announce_at: Time = 0s,
+  roll_call_at: Time = 0s,
+  present: Set<PeerId> = Set(),            // Who has answered since the last roll call.
   led_until: Time = 0s,                    // A rival's bid from before this is turned down.
   fruitful_attempt: Size = 0,              // The promised one, as of the last start or new round.
   pending: Deque<Pending> = Deque(),       // In order of arrival, with any repeats.
@@ -60,7 +63,11 @@ pub fn Replica.new(settings: Settings, stream: StreamId, id: PeerId) -> Replica 
   claim result.peer.id == id and result.settings == settings
   claim result.fits(StreamHistory.at_start(stream, settings.replicas))
 
-  memory = Memory { campaign_at: if id == 0 { 0s } else { settings.election_timeout() } }
+  memory = Memory {
+    campaign_at: if id == 0 { 0s } else { settings.election_timeout() },
+    doubt_at: settings.doubt_after(),
+  }
+
   peer = Peer.new(id, settings.replicas, settings.repair_window())
   Replica { stream, peer, log: StreamLog.new(), settings, memory }
 }
@@ -73,6 +80,7 @@ pub fn Replica.restart(edit self, now: Time) {
   @peer.crash()
   @memory = Memory {
     campaign_at: now + @settings.election_timeout(),
+    doubt_at: now + @settings.doubt_after(),
     fruitful_attempt: @peer.promised.attempt,
   }
 }
@@ -89,8 +97,15 @@ pub fn Replica.tick(
   claim @steps_from(old self, old history, history) and history.justifies_all(outbox)
   claim history.offers == (old history).offers
 
-  if @peer.is_follower() and now >= @memory.campaign_at {
+  if @is_in_doubt(now) and now >= @memory.roll_call_at {
+    @memory.present.clear()
+    @memory.roll_call_at = now + @settings.roll_call_period()
+    @settings.send_to_stream(@stream, :roll_call(@stamp(now)), edit outbox)
+  }
+
+  if @should_campaign(now) {
     @peer.campaign()
+    @memory.announce_at = now
     spec later = history.paxos.with_promise_of(@peer)
     proof a_paxos_step_is_sound(history, later, @peer.id)
     history = proof_only(history.with_paxos(later))
@@ -109,6 +124,19 @@ pub fn Replica.tick(
 
     @propose(now, round, edit outbox, edit history)
   }
+}
+
+// Whether this follower is waiting on one that may be gone. Messages that are still arriving from
+// a slow spell don't show that their sender is alive.
+fn Replica.is_in_doubt(self, now: Time) -> Bool {
+  @peer.is_follower() and @memory.doubt_at <= now < @memory.campaign_at
+}
+
+// Over slow links all word is old and elections are long, so a follower is patient. It has no need
+// to be once a majority has answered its roll call.
+fn Replica.should_campaign(self, now: Time) -> Bool {
+  (@peer.is_follower() and now >= @memory.campaign_at)
+    or (@is_in_doubt(now) and 2 * @memory.present.size > @settings.replicas)
 }
 
 // Whether this replica leads, and its oldest open round has been due for an election timeout.
@@ -194,6 +222,10 @@ pub fn Replica.receive(
       if @memory.fetches.get(fetch.server) is some(held) and held.first >= fetch.first { return }
       @memory.fetches[fetch.server] = fetch
     }
+    :roll_call(stamp) => if @settings.is_quick(now - stamp.sent_at) {
+      outbox.push(:replica(@stream, stamp.sender, :present(@peer.id)))
+    }
+    :present(peer) => @memory.present.add(peer)
     :peer(stamp, inner) => {
       if @take_part(now, stamp, inner, edit outbox, edit history) is some(reply) {
         @send(now, stamp.sender, reply, edit outbox)
@@ -279,7 +311,9 @@ fn Replica.is_false_alarm(self, stamp: Stamp, message: paxos.Message) -> Bool {
     else => return false
   }
 
-  stamp.sent_at < @memory.led_until and ballot.owner != @peer.promised.owner
+  // The leader may raise its own ballot, or step down by backing another.
+  leader = @peer.promised.owner
+  stamp.sent_at < @memory.led_until and ballot.owner != leader and stamp.sender != leader
 }
 
 // The candidate or leader that this replica backs has shown that it's alive.
@@ -290,14 +324,19 @@ fn Replica.note_backing(
   message: paxos.Message,
   before: paxos.Ballot,
 ) {
+  // What it heard from the last one, which may have been itself, says nothing for another.
+  is_new = stamp.sender != before.owner
   if message is not :prepare(_, _) {
-    @memory.led_until = max(@memory.led_until, stamp.sent_at + @settings.loyalty())
+    led_until = stamp.sent_at + @settings.loyalty()
+    if is_new or led_until > @memory.led_until { @memory.led_until = led_until }
   } else if stamp.sent_at < @memory.led_until {
     // The leader is only raising its ballot, so no election has failed.
     @memory.fruitful_attempt += @peer.promised.attempt - before.attempt
   }
 
   @memory.campaign_at = now + @patience()
+  doubt_at = stamp.sent_at + @settings.doubt_after()
+  if is_new or doubt_at > @memory.doubt_at { @memory.doubt_at = doubt_at }
 }
 
 // A peer gets all that it lacks, so that catching up takes no longer after a long absence. But a

@@ -167,3 +167,57 @@ test "of a server's waiting fetches, the newest is answered, whichever came firs
   expect replica.step(100ms, []) == []
   expect replica.step(200ms, []) == [:server(7, Rounds { stream: sport, first: 1, batches: [[]] })]
 }
+
+// Its leader's word has been coming steadily, but is two seconds old.
+fn doubter(now: Time) -> (Replica, Outbox) {
+  var replica = Replica.new(Settings {}, sport, 1)
+  heartbeat = paxos.Message.heartbeat(paxos.Ballot { attempt: 1, owner: 0 })
+  _ = replica.step(0s, [from(0, 0s, heartbeat)])
+  sent = replica.step(now, [from(0, now - 2s, heartbeat)])
+  (replica, sent)
+}
+
+test "a follower with only old word of its leader campaigns once a majority answers its roll call" {
+  (doubting, sent) = doubter(5s)
+  var replica = doubting
+  expect sent.has(:replica(sport, 2, :roll_call(Stamp { sender: 1, sent_at: 5s })))
+  _ = replica.step(5100ms, [])
+  expect replica.peer.is_follower()
+  _ = replica.step(5100ms, [:present(2)])
+  expect not replica.peer.is_follower()
+}
+
+test "a roll call is answered only if it came quickly" {
+  var replica = Replica.new(Settings {}, sport, 2)
+  call = ToReplica.roll_call(Stamp { sender: 1, sent_at: 0s })
+  expect replica.step(90ms, [call]) == [:replica(sport, 1, :present(2))]
+  expect replica.step(91ms, [call]) == []
+}
+
+test "a leader that an old message has deposed backs the next bid" {
+  var replica = Replica.new(Settings {}, sport, 0)
+  first = paxos.Ballot { attempt: 1, owner: 0 }
+  promise = Frozen.of(paxos.Promise { voter: 1, ballot: first, from: 0, votes: Map() })
+  _ = replica.step(0s, [])
+  _ = replica.step(5s, [from(1, 5s, :promise(promise))])
+  expect replica.is_leader()
+
+  bid = paxos.Ballot { attempt: 3, owner: 1 }
+  _ = replica.step(5s, [
+    from(2, 1s, :heartbeat(paxos.Ballot { attempt: 2, owner: 2 })),
+    from(1, 5s, :prepare(bid, 0)),
+  ])
+  expect replica.peer.promised == bid
+}
+
+test "a bidder takes the lead from a leader that has backed it, however lately that one spoke" {
+  var replica = Replica.new(Settings {}, sport, 1)
+  bid = paxos.Ballot { attempt: 2, owner: 1 }
+  promise = Frozen.of(paxos.Promise { voter: 0, ballot: bid, from: 0, votes: Map() })
+  _ = replica.step(1s, [])
+  _ = replica.step(1s, [
+    from(0, 1s, :heartbeat(paxos.Ballot { attempt: 1, owner: 0 })),
+    from(0, 1s, :promise(promise)),
+  ])
+  expect replica.is_leader()
+}

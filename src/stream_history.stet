@@ -69,6 +69,7 @@ pub spec fn StreamHistory.is_peers_word(self, message: ToReplica) -> Bool {
   match message {
     :peer(_, inner) => @paxos.justifies(inner)
     :bundle(_, messages) => @paxos.justifies_all(messages)
+    :roll_call(_) | :present(_) => true
     :submit(_) | :fetch(_) => false
   }
 }
