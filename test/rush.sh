@@ -37,3 +37,18 @@ costs_about "$(cost 'at 1s crash a for 3h')" 'at 1s crash a.2 for 3h' 'at 1s cra
 
 rush 10000 0
 costs_about "$(cost 'at 1s cut x for 10m')" 'at 1s slow x by 5m'
+
+# Every kind of fault strikes each kind of node, with a rush in one round or spread over fifty.
+for gap in 0 250; do
+  rush 20000 "$gap"
+  mv comments all
+  for targets in x a a.leader a.2 'a.2 a.3' moderation; do
+    for fault in 'crash %s for 30m' 'cut %s for 30m' 'slow %s by 2m for 10m'; do
+      events=$(printf "at 1050ms $fault\n" $targets)
+      : > comments
+      apart=$(cost "$events")
+      cp all comments
+      costs_about $((apart + $(cost))) "$events"
+    done
+  done
+done
