@@ -30,6 +30,7 @@ None.
 14. A pardon puts up nothing but comments hidden by the ban that it ends.
 15. A pardon never puts up a comment whose removal was asked for before it, on any server, whatever
     is lost or crashes. Requests of one instant go by their order in the file.
+16. A rush of comments that meets a long outage or a slow server costs about what the two cost apart.
 
 ## Other rules
 - A server may not leave moderation.

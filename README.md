@@ -105,7 +105,8 @@ A target is a server, a replica (`sport.2`), a stream's latest leader (`sport.le
 stream's replicas (`sport`).
 
 Logs are kept whole, skips included, so time and memory grow with the number of rounds. A quiet hour
-of three streams takes about a second and 60 MB.
+of three streams takes about a second and 60 MB. A rush of 50,000 comments takes about 110 MB, even
+if a server is slow by minutes, since all the nodes and packets share a round's entries.
 
 ## What's proved
 These hold of the real replicas, servers and desk, after every step of every run, whatever the
@@ -169,7 +170,8 @@ Where the proofs stop:
 - That a comment is shown within three seconds after replicas return from a long absence, at up to
   5% loss, even if the leader crashes just then.
 - That a long outage or a slow replica doesn't make a run take much longer than one with no faults
-  (test/pace.sh).
+  (test/pace.sh), and that a rush of comments which meets a long fault takes about as long as the two
+  do apart (test/rush.sh). Memory is only measured by hand.
 - The printed report. On generated scenarios, each entry's line is compared with what the logs call
   for, including its mark and what it took down or put up, and each hold-up's line with the time
   that it lasted.

@@ -1,5 +1,5 @@
 // Each test tampers with the evidence of a good run, to show that the audit would notice.
-import ./samples { comment, sport }
+import ./samples { comment, skip, sport }
 import ./scenario_parser { parse }
 import ./simulation
 
@@ -52,7 +52,7 @@ test "an entry that's missing, repeated or from before the subscription" {
 }
 
 test "a replica with its own version of a round" {
-  expect verdict_after(run => { run.logs[sport][2] = [[], []] }) == [:replicas_agree]
+  expect verdict_after(run => { run.logs[sport][2] = [skip(), skip()] }) == [:replicas_agree]
 }
 
 test "a confirmed entry that's in no log" {
@@ -62,13 +62,13 @@ test "a confirmed entry that's in no log" {
 test "an entry that was altered, or is in the wrong stream" {
   expect verdict_after(run => {
     run.feeds.clear()
-    for edit log in run.logs[sport] { log[1][0] = comment(0) }
+    for edit log in run.logs[sport] { log[1] = Frozen.of([comment(0)]) }
   }) == [:none_lost]
 
   expect verdict_after(run => {
     run.feeds.clear()
     for id in 0..3 {
-      batch = replace(edit run.logs[sport][id][1], [])
+      batch = replace(edit run.logs[sport][id][1], skip())
       run.logs[moderation][id][1] = batch
     }
   }) == [:none_lost]
@@ -147,6 +147,12 @@ test "a pardoned comment that's still up after its removal" {
 
 const leaving = "at 500ms leave newcomer sport"
 
+// Moves a round's entries to the end of a later round.
+fn postpone(edit log: List<Batch>, from: Round, to: Round) {
+  moved = replace(edit log[from], skip())
+  log[to].edit_value(entries => entries.extend(moved.value))
+}
+
 // These clear the feeds, which would otherwise disagree with the altered logs as well.
 test "an entry in a round that closed just as it was sent" {
   expect verdict_after(_ => {}, leaving) == []
@@ -159,15 +165,12 @@ test "an entry in a round that closed just as it was sent" {
 test "a leave that overtakes its subscribe, or gets in without it" {
   expect verdict_after(run => {
     run.feeds.clear()
-    for edit log in run.logs[moderation] {
-      subscribe = replace(edit log[2], [])
-      log[5].append(subscribe)
-    }
+    for edit log in run.logs[moderation] { postpone(edit log, 2, 5) }
   }, leaving) == [:changes_in_order]
 
   expect verdict_after(run => {
     run.feeds.clear()
-    for edit log in run.logs[moderation] { log[2].clear() }
+    for edit log in run.logs[moderation] { log[2] = skip() }
   }, leaving) == [:none_lost, :changes_in_order]
 }
 
@@ -175,15 +178,12 @@ test "a lifting that overtakes its ban, or gets in without it" {
   events = each(lifting, pardoning)
   expect verdict_after(run => {
     run.feeds.clear()
-    for edit log in run.logs[moderation] {
-      ban = replace(edit log[3], [])
-      log[5].append(ban)
-    }
+    for edit log in run.logs[moderation] { postpone(edit log, 3, 5) }
   }, events) == [:bans_in_order]
 
   expect verdict_after(run => {
     run.feeds.clear()
-    for edit log in run.logs[moderation] { log[3].clear() }
+    for edit log in run.logs[moderation] { log[3] = skip() }
   }, events) == [:none_lost, :bans_in_order]
 }
 
@@ -192,14 +192,11 @@ test "a pardon that overtakes an earlier removal, or gets in without it" {
   expect verdict_after(_ => {}, events) == []
   expect verdict_after(run => {
     run.feeds.clear()
-    for edit log in run.logs[moderation] {
-      removal = replace(edit log[5], [])
-      log[7].append(removal)
-    }
+    for edit log in run.logs[moderation] { postpone(edit log, 5, 7) }
   }, events) == [:bans_in_order]
 
   expect verdict_after(run => {
     run.feeds.clear()
-    for edit log in run.logs[moderation] { log[5].clear() }
+    for edit log in run.logs[moderation] { log[5] = skip() }
   }, events) == [:none_lost, :bans_in_order]
 }

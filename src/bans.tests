@@ -1,9 +1,9 @@
-import ./entries { Batch, EntryId }
+import ./entries { EntryId }
 import ./samples { ban, comment, pardon, sport, unban }
 
-fn hidden_in(batches: [Batch]) -> Set<EntryId> {
+fn hidden_in(batches: [List<Entry>]) -> Set<EntryId> {
   hidden = hidden_comments(List.filled_by(batches.size, round => {
-    Delivery { position: Position { round, stream: sport }, batch: batches[round] }
+    Delivery { position: Position { round, stream: sport }, batch: Frozen.of(batches[round]) }
   }))
 
   Set.of(hidden.map(place => batches[place.delivery][place.index].id))

@@ -3,7 +3,11 @@
 part of cluster
 
 pub spec fn published(streams: [Stream]) -> History {
-  History { logs: streams.map(stream => stream.history.rounds) }
+  claim result.logs.size == streams.size
+  claim every id, stream in streams { identical(result.logs[id], stream.history.rounds) }
+
+  last = streams.last() else return History { logs: [] }
+  History { logs: published(streams[..streams.size - 1]).logs + [last.history.rounds] }
 }
 
 spec fn is_true_to(streams: [Stream], packet: Packet) -> Bool {

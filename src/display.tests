@@ -1,5 +1,5 @@
-import ./entries { Batch, moderation }
-import ./samples { sport, subscribe }
+import ./entries { Entry, moderation }
+import ./samples { batches_of, sport, subscribe }
 
 fn following(sections: [StreamId]) -> Display {
   Display.new(Settings { replicas: 1 }, 0, 2, sections)
@@ -19,9 +19,9 @@ fn Display.sent_at(edit self, now: Time) -> Outbox {
   outbox
 }
 
-fn Display.given(edit self, stream: StreamId, first: Round, batches: List<Batch>) -> Outbox {
+fn Display.given(edit self, stream: StreamId, first: Round, rounds: [List<Entry>]) -> Outbox {
   var outbox: Outbox = []
-  @receive(0s, Rounds { stream, first, batches }, edit outbox)
+  @receive(0s, Rounds { stream, first, batches: batches_of(rounds) }, edit outbox)
   outbox
 }
 

@@ -33,8 +33,9 @@ pub type Content =
 
 pub data Entry { id: EntryId, content: Content }
 
-// What a stream commits for one round. A batch with no entries is a skip.
-pub type Batch = List<Entry>
+// What a stream commits for one round. A batch with no entries is a skip. It may hold a rush of
+// entries and be sent again for hours, so every vote, log and packet shares it.
+pub type Batch = Frozen<List<Entry>>
 
 pub fn Content.stream(self) -> StreamId {
   match self {

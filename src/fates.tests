@@ -5,7 +5,7 @@ import ./samples { arts, ban, comment, leave, pardon, removal, sport, unban }
 // Each entry is a delivery of its own.
 fn fates_in(entries: [Entry]) -> List<Fate> {
   fates(List.filled_by(entries.size, round => {
-    Delivery { position: Position { round, stream: sport }, batch: [entries[round]] }
+    Delivery { position: Position { round, stream: sport }, batch: Frozen.of([entries[round]]) }
   })).values()
 }
 

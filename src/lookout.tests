@@ -1,7 +1,8 @@
-import ./samples { comment, leave, sport }
+import ./samples { batches_of, comment, leave, sport }
 
-fn Lookout.follow_to(edit self, round: Size, logs: [List<Batch>]) -> ignorable List<Entry> {
-  @follow(Position { round, stream: moderation }, turn => logs[turn.stream].get(turn.round))
+fn Lookout.follow_to(edit self, round: Size, logs: [List<List<Entry>>]) -> ignorable List<Entry> {
+  published = logs.map(log => batches_of(log))
+  @follow(Position { round, stream: moderation }, turn => published[turn.stream].get(turn.round))
 }
 
 test "a skip that's committed later doesn't excuse passing a silent stream" {

@@ -2,8 +2,8 @@ import ./samples { arts, ban, comment, leave, sport, subscribe }
 
 fn following(sections: [StreamId]) -> Merge { Merge.new(0, 3, Set.of(sections)) }
 
-fn Merge.give(edit self, round: Round, stream: StreamId, batch: Batch) {
-  @receive(Position { round, stream }, batch)
+fn Merge.give(edit self, round: Round, stream: StreamId, entries: List<Entry>) {
+  @receive(Position { round, stream }, Frozen.of(entries))
 }
 
 fn Merge.ids(self) -> List<Size> { @feed.flat_map(each => each.batch.map(entry => entry.id)) }

@@ -1,4 +1,5 @@
 import random
+import ./entries { Entry }
 import ./samples { comment }
 
 data Letter { from: PeerId, to: PeerId, message: Message }
@@ -42,8 +43,8 @@ fn Group.elect(edit self, id: PeerId, connected: [PeerId]) {
   @settle(connected)
 }
 
-fn Group.propose(edit self, id: PeerId, batch: Batch) {
-  proposal = @peers[id].propose(batch)
+fn Group.propose(edit self, id: PeerId, entries: List<Entry>) {
+  proposal = @peers[id].propose(Frozen.of(entries))
   @broadcast(id, :accept(proposal))
 }
 
@@ -68,7 +69,7 @@ test "a new leader keeps a batch that may have been committed" {
   group.elect(2, [1, 2])
   group.propose(2, [])
   group.settle([1, 2])
-  expect group.peers[2].committed[0] == [comment(0)]
+  expect group.peers[2].committed[0].value == [comment(0)]
 }
 
 test "a deposed leader can't commit" {
@@ -86,7 +87,7 @@ test "a peer whose bid nobody took up goes back to voting for the leader" {
   group.elect(2, [2])
   group.propose(0, [comment(0)])
   group.settle([0, 2])
-  expect group.peers[2].committed[0] == [comment(0)] and group.peers[2].is_follower()
+  expect group.peers[2].committed[0].value == [comment(0)] and group.peers[2].is_follower()
 }
 
 test "a leader wins back a peer that backed a failed campaign" {
@@ -99,7 +100,7 @@ test "a leader wins back a peer that backed a failed campaign" {
   group.settle([0, 1, 3])
   group.propose(0, [])
   group.settle([0, 1, 3])
-  expect group.peers[3].committed[0] == [comment(0)]
+  expect group.peers[3].committed[0].value == [comment(0)]
 }
 
 test "a heartbeat repairs lost proposals and lost commits" {

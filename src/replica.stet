@@ -163,7 +163,12 @@ fn Replica.propose(
   claim @steps_from(old self, old history, history) and history.justifies_all(outbox)
   claim history.offers == (old history).offers and history.paxos.votes == (old history).paxos.votes
 
-  wanted: Batch = if @peer.inherits_next_round() { [] } else { @memory.take_batch(round) }
+  wanted: Batch = if @peer.inherits_next_round() {
+    Frozen.of([])
+  } else {
+    @memory.take_batch(round)
+  }
+
   proposal = @peer.propose(wanted)
   spec later = history.with_paxos(history.paxos.with_proposal(proposal))
   proof a_paxos_step_is_sound(history, later.paxos, @peer.id)
@@ -181,14 +186,14 @@ fn Memory.take_batch(edit self, round: Round) -> Batch {
     any pending in (old @pending).items() { pending.entry == entry and pending.arrived_in <= round }
   }
 
-  var batch: Batch = []
+  var batch = List<Entry>()
   while @pending.first() is some(pending) and pending.arrived_in <= round {
     batch.push(pending.entry)
     @pending.pop_front()
   }
 
   batch.sort_by(entry => entry.id)
-  batch
+  Frozen.of(batch)
 }
 
 pub fn Replica.receive(

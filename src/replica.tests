@@ -1,4 +1,4 @@
-import ./samples { comment, sport }
+import ./samples { batches_of, comment, skip, sport }
 
 fn lone_leader() -> Replica {
   var replica = Replica.new(Settings { replicas: 1 }, sport, 0)
@@ -32,7 +32,8 @@ fn Replica.step(edit self, now: Time, messages: [ToReplica]) -> Outbox {
 test "a quiet stream commits a skip when its round closes, and not before" {
   var replica = lone_leader()
   expect replica.step(99ms, [:fetch(Fetch { server: 7, first: 0, is_probe: false })]) == []
-  expect replica.step(100ms, []) == [:server(7, Rounds { stream: sport, first: 0, batches: [[]] })]
+  expect replica.step(100ms, [])
+    == [:server(7, Rounds { stream: sport, first: 0, batches: [skip()] })]
 }
 
 test "a probe gets only a few of the rounds that are ready" {
@@ -40,7 +41,7 @@ test "a probe gets only a few of the rounds that are ready" {
   var replica = lone_leader()
   _ = replica.step(2s, [])
   expect replica.step(2s, [:fetch(Fetch { server: 7, first: 2, is_probe })])
-    == [:server(7, Rounds { stream: sport, first: 2, batches: List.filled(count, List<Entry>()) })]
+    == [:server(7, Rounds { stream: sport, first: 2, batches: List.filled(count, skip()) })]
 }
 
 test "an entry is confirmed once it's committed, and again if it's sent again" {
@@ -48,7 +49,7 @@ test "an entry is confirmed once it's committed, and again if it's sent again" {
   expect replica.step(50ms, [:submit(comment(4))]) == []
   expect replica.step(100ms, []) == [:desk(sport, 4)]
   expect replica.step(200ms, [:submit(comment(4))]) == [:desk(sport, 4)]
-  expect replica.log.rounds == [[comment(4)], []]
+  expect replica.log.rounds == batches_of([[comment(4)], []])
 }
 
 test "rounds that closed during an outage are skips, even if an entry is waiting" {
@@ -57,40 +58,44 @@ test "rounds that closed during an outage are skips, even if an entry is waiting
   _ = replica.step(310ms, [:submit(comment(1)), :submit(comment(0))])
   _ = replica.step(1s, [])
   _ = replica.step(1s, [])
-  expect replica.log.rounds[..5] == [[], [], [], [comment(0), comment(1)], []]
+  expect replica.log.rounds[..5] == batches_of([[], [], [], [comment(0), comment(1)], []])
 }
 
 test "an entry waits for a round that the new leader hasn't inherited" {
   var replica = Replica.new(Settings { replicas: 1 }, sport, 0)
-  skip = paxos.Proposal { ballot: paxos.Ballot { attempt: 1, owner: 0 }, round: 0, batch: [] }
-  _ = replica.step(0s, [from(0, 0s, :accept(skip)), :submit(comment(0)), :submit(comment(0))])
+  vote = paxos.Proposal { ballot: paxos.Ballot { attempt: 1, owner: 0 }, round: 0, batch: skip() }
+  _ = replica.step(0s, [from(0, 0s, :accept(vote)), :submit(comment(0)), :submit(comment(0))])
   for _ in 0..2 { _ = replica.step(1s, []) }
-  expect replica.log.rounds[..3] == [[], [comment(0)], []]
+  expect replica.log.rounds[..3] == batches_of([[], [comment(0)], []])
 }
 
 test "a follower forgets an entry once it's published" {
   var replica = Replica.new(Settings {}, sport, 1)
   _ = replica.step(0s, [:submit(comment(0)), :submit(comment(1))])
-  _ = replica.step(100ms, [from(0, 100ms, :commit(0, [comment(0)]))])
+  _ = replica.step(100ms, [from(0, 100ms, :commit(0, Frozen.of([comment(0)])))])
   expect replica.memory.pending.map(pending => pending.entry) == [comment(1)]
 }
 
 test "a bundle is taken in whole, and its answers travel together" {
   var replica = Replica.new(Settings {}, sport, 1)
   ballot = paxos.Ballot { attempt: 1, owner: 0 }
-  accepts =
-    List.filled_by(9, round => paxos.Message.accept(paxos.Proposal { ballot, round, batch: [] }))
+  accepts = List.filled_by(9, round => paxos.Message.accept(paxos.Proposal {
+    ballot,
+    round,
+    batch: skip(),
+  }))
+
   votes = List.filled_by(9, round => paxos.Message.accepted(1, ballot, round))
   expect replica.step(0s, [
-    :bundle(Stamp { sender: 0, sent_at: 0s }, accepts + [paxos.Message.commit(0, [])]),
+    :bundle(Stamp { sender: 0, sent_at: 0s }, accepts + [paxos.Message.commit(0, skip())]),
   ]) == [:replica(sport, 0, :bundle(Stamp { sender: 1, sent_at: 0s }, votes))]
-  expect replica.log.rounds == [[]]
+  expect replica.log.rounds == batches_of([[]])
 }
 
 test "a peer that's far behind is sent everything, but not again until that could have arrived" {
   var replica = Replica.new(Settings {}, sport, 0)
   _ = replica.step(0s, [])
-  for round in 0..200 { _ = replica.step(0s, [from(1, 0s, :commit(round, []))]) }
+  for round in 0..200 { _ = replica.step(0s, [from(1, 0s, :commit(round, skip()))]) }
   for (sent_at, count) in [(20s, 200), (22s, 57), (30s, 57), (31s, 200)] {
     sent = replica.step(sent_at + 5s, [from(2, sent_at, :progress(2, 0))])
     expect sent[0] is :replica(_, 2, :bundle(_, commits)) and commits.size == count
@@ -131,7 +136,7 @@ test "after a failed election a follower waits five times as long, until its log
   heartbeat = from(0, 0s, :heartbeat(paxos.Ballot { attempt: 2, owner: 0 }))
   _ = replica.step(0s, [heartbeat])
   if log_grows {
-    _ = replica.step(0s, [from(0, 0s, :commit(0, [])), heartbeat])
+    _ = replica.step(0s, [from(0, 0s, :commit(0, skip())), heartbeat])
   }
 
   _ = replica.step(timeout - 1ms, [])
@@ -150,9 +155,9 @@ test "a crash loses the lead, waiting entries and fetches, and keeps the log and
   promised = replica.peer.promised
   replica.restart(150ms)
   expect not replica.is_leader() and replica.peer.promised == promised
-  expect replica.log.rounds == [[comment(0)]]
+  expect replica.log.rounds == batches_of([[comment(0)]])
   for _ in 0..2 { expect replica.step(1s, []) == [] }
-  expect replica.log.rounds[..3] == [[comment(0)], [], []]
+  expect replica.log.rounds[..3] == batches_of([[comment(0)], [], []])
 }
 
 test "of a server's waiting fetches, the newest is answered, whichever came first" {
@@ -165,7 +170,8 @@ test "of a server's waiting fetches, the newest is answered, whichever came firs
   })))
 
   expect replica.step(100ms, []) == []
-  expect replica.step(200ms, []) == [:server(7, Rounds { stream: sport, first: 1, batches: [[]] })]
+  expect replica.step(200ms, [])
+    == [:server(7, Rounds { stream: sport, first: 1, batches: [skip()] })]
 }
 
 // Its leader's word has been coming steadily, but is two seconds old.

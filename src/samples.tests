@@ -1,8 +1,12 @@
 // Entries for the tests of several modules.
-import ./entries { Change, Comment, Entry, EntryId, Removal, ServerId, StreamId }
+import ./entries { Batch, Change, Comment, Entry, EntryId, Removal, ServerId, StreamId }
 
 pub const sport = 1
 pub const arts = 2
+
+pub fn skip() -> Batch { Frozen.of([]) }
+
+pub fn batches_of(rounds: [List<Entry>]) -> List<Batch> { rounds.map(round => Frozen.of(round)) }
 
 pub fn comment(id: EntryId, section: StreamId = sport, number: Size = 1) -> Entry {
   Entry { id, content: :comment(Comment { section, author: "ann", number, text: "hello" }) }

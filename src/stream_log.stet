@@ -32,7 +32,7 @@ pub spec fn is_in(id: EntryId, rounds: [Batch]) -> Bool {
 
 // What's published of a committed batch: in its order, the entries that haven't been seen before.
 pub spec fn first_copies(committed: [Entry], earlier: [Batch]) -> [Entry] {
-  claim every entry in result { committed.has(entry) }
+  claim result.size <= committed.size and every entry in result { committed.has(entry) }
 
   last = committed.last() else return []
   kept = first_copies(committed[..committed.size - 1], earlier)
@@ -62,7 +62,7 @@ pub fn StreamLog.append(edit self, committed: Batch) {
   // Nothing is left free, so replicas that commit the same batches publish the same rounds.
   claim @rounds[@rounds.size - 1] == first_copies(committed, old @rounds)
 
-  var fresh: Batch = []
+  var fresh = List<Entry>()
   for index, entry in committed {
     invariant fresh == first_copies(committed[..index], @rounds)
     invariant every id: EntryId {
@@ -72,5 +72,5 @@ pub fn StreamLog.append(edit self, committed: Batch) {
     if @ids.add(entry.id) { fresh.push(entry) }
   }
 
-  @rounds.push(fresh)
+  @rounds.push(Frozen.of(fresh))
 }

@@ -43,7 +43,7 @@ for gap in 0 250; do
   rush 20000 "$gap"
   mv comments all
   for targets in x a a.leader a.2 'a.2 a.3' moderation; do
-    for fault in 'crash %s for 30m' 'cut %s for 30m' 'slow %s by 2m for 10m'; do
+    for fault in 'crash %s for 30m' 'cut %s for 30m' 'slow %s by 2m for 30m'; do
       events=$(printf "at 1050ms $fault\n" $targets)
       : > comments
       apart=$(cost "$events")
