@@ -54,7 +54,7 @@ None.
   were written, even two by one author.
 - Subscribing twice, or leaving a section that isn't followed, changes nothing.
 - A ban is for the whole site, until it's lifted. One lifting ends any number of bans. Authors' names
-  are compared exactly.
+  are compared exactly, invisible characters and the encoding of accents included.
 - Hidden and removed comments keep their numbers, and `all` names them too.
 - The clock counts microseconds, and printed times are rounded down to the millisecond. So with
   varying delays, `page --at` with a row's printed time may fall just before that row.

@@ -101,6 +101,10 @@ Declarations come first, and then events. A line that begins with `#` is a remar
 
 Each author's comments are numbered from 1 across all sections, by time, with ties in file order.
 
+**A ban can miss its author without warning.** Names are compared exactly, invisible characters and
+the encoding of accents included. So `bob` followed by a no-break space isn't `bob`, and a `José`
+whose accent is a separate character isn't one whose `é` is a single character.
+
 A target is a server, a replica (`sport.2`), a stream's latest leader (`sport.leader`) or all of a
 stream's replicas (`sport`).
 

@@ -748,6 +748,11 @@ test "a newly elected leader is replaced as soon as any other" with scenarios {
   expect_page("page --at 4.2s", events, "ann #1 in a: hi")
 }
 
+test "a ban misses a name that only looks the same" with scenarios {
+  (banned, author) = each(("bob\u{a0}", "bob"), ("Jos\u{e9}", "Jose\u{301}"))
+  expect_page("page", "at 1s ban {banned}\nat 2s comment a {author} hi", "{author} #1 in a: hi")
+}
+
 test "a stall is explained, and breaks no rule" with scenarios {
   with_tool(() => {
     result = run_command("run", input: "server a\nat 50ms crash moderation\nat 1s ban ann")
