@@ -244,7 +244,6 @@ pub proof fn a_pardon_puts_up_nothing_asked_to_be_removed(
 
   if pardon.content == :pardon(comment.author) {
     spec position = feed[pardon_place.delivery].position
-    feeds_hold_only_what_was_logged(cluster)
     logs_hold_only_what_was_sent(cluster, pardon, position)
     changes_and_bans_keep_their_order(cluster, earlier, pardon, position.round)
     moderation_is_shown_in_order(cluster, server, earlier, pardon_place)
