@@ -1,13 +1,12 @@
 // Checks a finished run against the rules. It works from the logs and the feeds alone, and shares
 // no logic with the merge.
-import ./entries {
-  Batch, Comment, CommentNumber, Content, Entry, EntryId, Round, ServerId, StreamId, moderation,
-}
+import ./entries { Batch, Content, Entry, EntryId, Round, ServerId, StreamId, moderation }
 import ./fates { fates }
 import ./lookout { Lookout }
 import ./merge { Merge, Position }
 import ./scenario { Scenario }
 import ./simulation { Outcome }
+import ./standings { Standing, standings }
 
 pub table Rule     | wording: Str {
   same_order       | "servers order the entries they share identically"
@@ -89,14 +88,15 @@ pub fn Evidence.broken_rules(self, scenario: Scenario) -> List<Rule> {
 
   if not @logs.all(copies_agree) { broken.add(:replicas_agree) }
   if not @logs_match(scenario) { broken.add(:none_lost) }
-  if not (@hides_rightly() and @pardons_rightly()) { broken.add(:bans_hide) }
+  by_id = standings(@logs.map(copies => longest(copies)))
+  if not @feeds.all(feed => feed.hides_rightly(by_id)) { broken.add(:bans_hide) }
   if @has_backdated_entry(scenario) { broken.add(:not_backdated) }
   if not @keeps_order(scenario, subscription_changed) { broken.add(:changes_in_order) }
   if not @keeps_order(scenario, author_ruled_on) or @has_early_pardon(scenario) {
     broken.add(:bans_in_order)
   }
 
-  if not @removes_rightly() { broken.add(:removals_hold) }
+  if not @feeds.all(feed => feed.removes_rightly(by_id)) { broken.add(:removals_hold) }
   Rule.all.filter(rule => broken.has(rule))
 }
 
@@ -142,143 +142,32 @@ fn Evidence.logs_match(self, scenario: Scenario) -> Bool {
   logged.has_all(@confirmed)
 }
 
-// A ban or a lifting.
-data Ruling { round: Round, is_ban: Bool }
-
-// This goes by the rounds in the logs, and not by the order of any feed.
-fn Evidence.hides_rightly(self) -> Bool {
-  var rulings = Map<Text, List<Ruling>>(), too_late = Set<EntryId>()
-  for round, batch in longest(@logs[moderation]) {
-    for entry in batch {
-      if entry.content is :ban(author) | :unban(author) | :pardon(author) {
-        rulings.get_or_insert(author, []).push(Ruling { round, is_ban: entry.content is :ban(_) })
-      }
-    }
-  }
-
-  for copies in @logs {
-    for round, batch in longest(copies) {
-      for entry in batch {
-        :comment(comment) = entry.content else continue
-        theirs = rulings.get(comment.author) else continue
-        so_far = theirs[..theirs.partition_point(ruling => ruling.round <= round)]
-        if so_far.last() is some(last) and last.is_ban { too_late.add(entry.id) }
-      }
-    }
-  }
-
-  @feeds.all(feed => feed.entries.all(entry => {
-    feed.hidden.has(entry.id) == (too_late.has(entry.id) and not feed.removed.has(entry.id))
-  }))
+// A comment is hidden just if its author was banned when it came, unless it's marked as removed.
+// It's then put up just if the server has merged a pardon that's due to it.
+fn Feed.hides_rightly(self, by_id: Map<EntryId, Standing>) -> Bool {
+  @entries.all(entry => {
+    standing = by_id.get(entry.id) else Standing {}
+    is_hidden = @hidden.has(entry.id)
+    is_pardoned = standing.pardoned_in is some(round) and @has_merged_moderation(round)
+    is_hidden == (standing.is_banned and not @removed.has(entry.id))
+      and @put_up.has(entry.id) == (is_hidden and is_pardoned)
+  })
 }
 
-// An entry's round in moderation's log, and its index in that round.
-type Spot = (Round, Size)
-
-data Lifting { spot: Spot, is_pardon: Bool }
-
-// A hidden comment is put up just if the server has merged a pardon that's due to it.
-fn Evidence.pardons_rightly(self) -> Bool {
-  due = @pardon_rounds()
-  @feeds.all(feed => feed.entries.all(entry => {
-    is_pardoned = due.get(entry.id) is some(round) and feed.has_merged_moderation(round)
-    feed.put_up.has(entry.id) == (is_pardoned and feed.hidden.has(entry.id))
-  }))
-}
-
-// For each comment whose author's next lifting is a pardon, and comes before any removal of it, the
-// round of that pardon.
-fn Evidence.pardon_rounds(self) -> Map<EntryId, Round> {
-  var liftings = Map<Text, List<Lifting>>(), rounds = Map<EntryId, Round>()
-  for round, batch in longest(@logs[moderation]) {
-    for index, entry in batch {
-      if entry.content is :unban(author) | :pardon(author) {
-        lifting = Lifting { spot: (round, index), is_pardon: entry.content is :pardon(_) }
-        liftings.get_or_insert(author, []).push(lifting)
-      }
-    }
-  }
-
-  removals = RemovalSpots.of(longest(@logs[moderation]))
-  for copies in @logs {
-    for came_in, batch in longest(copies) {
-      for entry in batch {
-        :comment(comment) = entry.content else continue
-        theirs = liftings.get(comment.author) else continue
-        next = theirs.get(theirs.partition_point(each => each.spot.0 <= came_in)) else continue
-        is_too_late = removals.first_for(comment) is some(removal) and removal < next.spot
-        if next.is_pardon and not is_too_late { rounds[entry.id] = next.spot.0 }
-      }
-    }
-  }
-
-  rounds
+// A comment is marked as removed just if its removal came first. It's taken down just if it was up,
+// and the server has merged a later removal.
+fn Feed.removes_rightly(self, by_id: Map<EntryId, Standing>) -> Bool {
+  @entries.all(entry => {
+    standing = by_id.get(entry.id) else Standing {}
+    was_up = not @hidden.has(entry.id) or @put_up.has(entry.id)
+    is_due_down = standing.removal is :came_later(round) and @has_merged_moderation(round)
+    @removed.has(entry.id) == (standing.removal == :came_first)
+      and @taken_down.has(entry.id) == (was_up and is_due_down)
+  })
 }
 
 fn Feed.has_merged_moderation(self, round: Round) -> Bool {
   (round, moderation) < (@end.round, @end.stream)
-}
-
-// The rounds in which a comment and its first removal were committed.
-data Lifetime { came_in: Round, removed_in: Round }
-
-// This goes by the rounds in the logs too.
-fn Evidence.removes_rightly(self) -> Bool {
-  removals = RemovalSpots.of(longest(@logs[moderation]))
-  var lifetimes = Map<EntryId, Lifetime>()
-  for copies in @logs {
-    for came_in, batch in longest(copies) {
-      for entry in batch {
-        if entry.content is :comment(comment) and removals.first_for(comment) is some(spot) {
-          lifetimes[entry.id] = Lifetime { came_in, removed_in: spot.0 }
-        }
-      }
-    }
-  }
-
-  @feeds.all(feed => feed.entries.all(entry => feed.keeps_to(entry.id, lifetimes.get(entry.id))))
-}
-
-fn Feed.keeps_to(self, id: EntryId, lifetime: Lifetime?) -> Bool {
-  Lifetime { came_in, removed_in } =
-    lifetime else return not @removed.has(id) and not @taken_down.has(id)
-  was_up = came_in < removed_in and (not @hidden.has(id) or @put_up.has(id))
-  is_merged = @has_merged_moderation(removed_in)
-  @removed.has(id) == (removed_in <= came_in) and @taken_down.has(id) == (was_up and is_merged)
-}
-
-// A removal of an author's comments from the first to this one.
-data Sweep { last: CommentNumber, spot: Spot }
-
-data RemovalSpots {
-  singles: Map<(Text, CommentNumber), Spot> = Map(),
-  sweeps: Map<Text, List<Sweep>> = Map(),  // Each reaches further than the one before it.
-}
-
-fn RemovalSpots.of(log: [Batch]) -> RemovalSpots {
-  var spots = RemovalSpots {}
-  for round, batch in log {
-    for index, entry in batch {
-      :removal(removal) = entry.content else continue
-      if removal.first == removal.last {
-        _ = spots.singles.get_or_insert((removal.author, removal.last), (round, index))
-        continue
-      }
-
-      edit sweeps = spots.sweeps.get_or_insert(removal.author, [])
-      if sweeps.last() is some(furthest) and furthest.last >= removal.last { continue }
-      sweeps.push(Sweep { last: removal.last, spot: (round, index) })
-    }
-  }
-
-  spots
-}
-
-fn RemovalSpots.first_for(self, comment: Comment) -> Spot? {
-  single = @singles.get((comment.author, comment.number))
-  sweeps = @sweeps.get(comment.author) else return single
-  sweep = sweeps.get(sweeps.partition_point(each => each.last < comment.number)) else return single
-  if single is some(spot) and spot < sweep.spot { spot } else { sweep.spot }
 }
 
 fn Evidence.has_backdated_entry(self, scenario: Scenario) -> Bool {

@@ -125,6 +125,12 @@ test "a hidden comment that a pardon didn't put up, or another that it did" {
   expect verdict_after(run => { run.feeds[0].put_up.add(each(0, 5)) }, pardoning) == [:bans_hide]
 }
 
+test "a hidden comment that a pardon didn't put up, though more bans came in between" {
+  events = "at 510ms ban ann\nat 710ms ban ann\nat 910ms pardon ann"
+  expect verdict_after(_ => {}, events) == []
+  expect verdict_after(run => run.feeds[0].put_up.clear(), events) == [:bans_hide]
+}
+
 test "a comment that's put up with no pardon, past a lifting, or before the pardon is merged" {
   events = each("", "{lifting}\nat 700ms pardon ann", "at 600ms crash fan\nat 620ms pardon ann")
   expect verdict_after(_ => {}, events) == []
