@@ -1,5 +1,7 @@
-// Checks a finished run against the rules. It works from the logs and the feeds alone, and shares
-// no logic with the merge.
+// Checks a finished run against the rules. The feeds, with the fates that the program gave their
+// comments, are compared with the logs, and the logs with what the scenario asked for. What they
+// should hold is worked out here, in lookout.stet and in standings.stet, which share no logic with
+// the merge, the fates or the desk.
 import ./entries { Batch, Content, Entry, EntryId, Round, ServerId, StreamId, moderation }
 import ./fates { fates }
 import ./lookout { Lookout }
@@ -73,45 +75,60 @@ pub fn Evidence.of(outcome: Outcome) -> Evidence {
   }
 }
 
+// The checks follow below, in the order of the rules.
 pub fn Evidence.broken_rules(self, scenario: Scenario) -> List<Rule> {
-  var broken = Set<Rule>()
-  for server, feed in @feeds {
-    if not is_in_same_order(feed, @feeds[..server]) { broken.add(:same_order) }
-    if feed.has_passed_early { broken.add(:no_passing) }
-    match @owed_to(server, scenario.servers[server].sections) {
-      none => broken.add(:no_passing)
-      some(owed) => if owed != feed.entries or has_repeat(feed.entries) {
-        broken.add(:exactly_once)
-      }
+  logs = @logs.map(copies => longest(copies))
+  replays = List.filled_by(@feeds.size, id => @feeds[id].replay(id, logs, scenario))
+  comments = standings(logs)
+  Rule.all.filter(rule => {
+    is_kept = match rule {
+      :same_order => are_in_same_order(@feeds)
+      :no_passing =>
+        not replays.has(:past_the_logs) and not @feeds.any(feed => feed.has_passed_early)
+      :exactly_once => not replays.has(:wrong_entries)
+      :replicas_agree => @logs.all(copies_agree)
+      :none_lost => hold_what_was_sent(logs, scenario, @confirmed)
+      :bans_hide => @feeds.all(feed => feed.hides_rightly(comments))
+      :not_backdated => not logs.any(log => has_backdated_entry(log, scenario))
+      :changes_in_order => changes_keep_order(logs[moderation], scenario)
+      :bans_in_order => rulings_keep_order(logs[moderation], scenario)
+      :removals_hold => @feeds.all(feed => feed.removes_rightly(comments))
+    }
+
+    not is_kept
+  })
+}
+
+// A stream's log is the longest of its replicas' copies.
+fn longest(copies: [List<Batch>]) -> [Batch] {
+  copies.max_by(log => log.size) else panic("a stream has a replica")
+}
+
+fn are_in_same_order(feeds: [Feed]) -> Bool {
+  for server, feed in feeds {
+    var places = Map<EntryId, Int>()
+    for place, entry in feed.entries { places[entry.id] = place }
+    for other in feeds[..server] {
+      if not other.entries.filter_map(entry => places.get(entry.id)).is_sorted() { return false }
     }
   }
 
-  if not @logs.all(copies_agree) { broken.add(:replicas_agree) }
-  if not @logs_match(scenario) { broken.add(:none_lost) }
-  by_id = standings(@logs.map(copies => longest(copies)))
-  if not @feeds.all(feed => feed.hides_rightly(by_id)) { broken.add(:bans_hide) }
-  if @has_backdated_entry(scenario) { broken.add(:not_backdated) }
-  if not @keeps_order(scenario, subscription_changed) { broken.add(:changes_in_order) }
-  if not @keeps_order(scenario, author_ruled_on) or @has_early_pardon(scenario) {
-    broken.add(:bans_in_order)
-  }
-
-  if not @feeds.all(feed => feed.removes_rightly(by_id)) { broken.add(:removals_hold) }
-  Rule.all.filter(rule => broken.has(rule))
+  true
 }
 
-fn is_in_same_order(feed: Feed, others: [Feed]) -> Bool {
-  var places = Map<EntryId, Int>()
-  for place, entry in feed.entries { places[entry.id] = place }
-  others.all(other => other.entries.filter_map(entry => places.get(entry.id)).is_sorted())
-}
+// How a feed compares with what the logs say that its server should have, as far as it got.
+type Replay =
+  | exact
+  | past_the_logs  // It got past a round that a stream it followed never committed.
+  | wrong_entries
 
-fn has_repeat(entries: [Entry]) -> Bool {
-  Set.of(entries.map(entry => entry.id)).size < entries.size
-}
+fn Feed.replay(self, server: ServerId, logs: [[Batch]], scenario: Scenario) -> Replay {
+  var lookout = Lookout.new(server, logs.size, scenario.servers[server].sections)
+  owed = lookout.follow(@end, turn => logs[turn.stream].get(turn.round))
+  if lookout.has_passed_early { return :past_the_logs }
 
-fn longest(copies: [List<Batch>]) -> [Batch] {
-  copies.max_by(log => log.size) else panic("a stream has a replica")
+  has_repeat = Set.of(@entries.map(entry => entry.id)).size < @entries.size
+  if owed != @entries or has_repeat { :wrong_entries } else { :exact }
 }
 
 fn copies_agree(copies: List<List<Batch>>) -> Bool {
@@ -119,19 +136,11 @@ fn copies_agree(copies: List<List<Batch>>) -> Bool {
   copies.all(log => log == whole[..log.size])
 }
 
-// What the logs say that a server should have, as far as it got. Returns none if it got past a
-// round that a stream it followed never committed.
-fn Evidence.owed_to(self, server: ServerId, first_sections: [StreamId]) -> List<Entry>? {
-  var lookout = Lookout.new(server, @logs.size, first_sections)
-  owed = lookout.follow(@feeds[server].end, turn => longest(@logs[turn.stream]).get(turn.round))
-  if lookout.has_passed_early { none } else { owed }
-}
-
 // Whether the logs hold every confirmed entry, and only entries that were sent to them.
-fn Evidence.logs_match(self, scenario: Scenario) -> Bool {
+fn hold_what_was_sent(logs: [[Batch]], scenario: Scenario, confirmed: Set<EntryId>) -> Bool {
   var logged = Set<EntryId>()
-  for stream, copies in @logs {
-    for batch in longest(copies) {
+  for stream, log in logs {
+    for batch in log {
       for entry in batch {
         if scenario.entry(entry.id) != entry or entry.content.stream() != stream { return false }
         logged.add(entry.id)
@@ -139,14 +148,14 @@ fn Evidence.logs_match(self, scenario: Scenario) -> Bool {
     }
   }
 
-  logged.has_all(@confirmed)
+  logged.has_all(confirmed)
 }
 
 // A comment is hidden just if its author was banned when it came, unless it's marked as removed.
 // It's then put up just if the server has merged a pardon that's due to it.
-fn Feed.hides_rightly(self, by_id: Map<EntryId, Standing>) -> Bool {
+fn Feed.hides_rightly(self, comments: Map<EntryId, Standing>) -> Bool {
   @entries.all(entry => {
-    standing = by_id.get(entry.id) else Standing {}
+    standing = comments.get(entry.id) else Standing {}
     is_hidden = @hidden.has(entry.id)
     is_pardoned = standing.pardoned_in is some(round) and @has_merged_moderation(round)
     is_hidden == (standing.is_banned and not @removed.has(entry.id))
@@ -154,11 +163,56 @@ fn Feed.hides_rightly(self, by_id: Map<EntryId, Standing>) -> Bool {
   })
 }
 
+fn has_backdated_entry(log: [Batch], scenario: Scenario) -> Bool {
+  for round, batch in log {
+    closed_at = scenario.round * (round + 1)
+    if batch.any(entry => scenario.events.get(entry.id) is some(sent) and sent.at >= closed_at) {
+      return true
+    }
+  }
+
+  false
+}
+
+// Each change in the log is the oldest to its subscription that wasn't there yet.
+fn changes_keep_order(log: [Batch], scenario: Scenario) -> Bool {
+  var changes = requests(scenario, subscription_changed)
+  for batch in log {
+    for entry in batch {
+      subscription = subscription_changed(entry.content) else continue
+      if changes.take_oldest(subscription) != entry.id { return false }
+    }
+  }
+
+  true
+}
+
+// Each ban or lifting in the log is its author's oldest that wasn't there yet, and a pardon also
+// comes after every removal of its author's that was asked for before it.
+fn rulings_keep_order(log: [Batch], scenario: Scenario) -> Bool {
+  var rulings = requests(scenario, author_ruled_on)
+  var removals = requests(scenario, author_removed), logged = Set<EntryId>()
+  for batch in log {
+    for entry in batch {
+      logged.add(entry.id)
+      author = author_ruled_on(entry.content) else continue
+      if rulings.take_oldest(author) != entry.id { return false }
+      if entry.content is not :pardon(_) { continue }
+      while removals.oldest(author) is some(id) and id < entry.id {
+        if not logged.has(id) { return false }
+        _ = removals.take_oldest(author)
+      }
+    }
+  }
+
+  true
+}
+
 // A comment is marked as removed just if its removal came first. It's taken down just if it was up,
 // and the server has merged a later removal.
-fn Feed.removes_rightly(self, by_id: Map<EntryId, Standing>) -> Bool {
+fn Feed.removes_rightly(self, comments: Map<EntryId, Standing>) -> Bool {
   @entries.all(entry => {
-    standing = by_id.get(entry.id) else Standing {}
+    standing = comments.get(entry.id) else Standing {}
     was_up = not @hidden.has(entry.id) or @put_up.has(entry.id)
     is_due_down = standing.removal is :came_later(round) and @has_merged_moderation(round)
     @removed.has(entry.id) == (standing.removal == :came_first)
@@ -170,63 +224,28 @@ fn Feed.has_merged_moderation(self, round: Round) -> Bool {
   (round, moderation) < (@end.round, @end.stream)
 }
 
-fn Evidence.has_backdated_entry(self, scenario: Scenario) -> Bool {
-  for copies in @logs {
-    for round, batch in longest(copies) {
-      closed_at = scenario.round * (round + 1)
-      if batch.any(entry => scenario.events.get(entry.id) is some(sent) and sent.at >= closed_at) {
-        return true
-      }
-    }
-  }
+// The ids of what a scenario asks for, by subject, in the order of asking.
+type Requests<Subject: Key + Owned + Copy> { ids: Map<Subject, Deque<EntryId>> }
 
-  false
-}
-
-// The log may lack the last entries about a subject, but none before one that it has.
-fn Evidence.keeps_order<K: Key + Owned + Copy>(
-  self,
+fn requests<Subject: Key + Owned + Copy>(
   scenario: Scenario,
-  subject: fn(Content) -> K?,
-) -> Bool {
-  sent = List.filled_by(scenario.events.size, id => id).filter_map(id => scenario.entry(id))
-  asked = ids_by_subject(sent, subject)
-  logged = ids_by_subject(longest(@logs[moderation]).flat_map(batch => copy batch), subject)
-  logged.all((key, ids) => asked.get(key) is some(all) and all.first_items(ids.size) == ids)
-}
-
-// Whether a pardon is in the log ahead of a removal of its author's that was asked for before it.
-fn Evidence.has_early_pardon(self, scenario: Scenario) -> Bool {
-  var unseen = Map<Text, Deque<EntryId>>(), seen = Set<EntryId>()
+  subject_of: fn(Content) -> Subject?,
+) -> Requests<Subject> {
+  var ids = Map<Subject, Deque<EntryId>>()
   for id, event in scenario.events {
-    if event.action is :submit(:removal(removal)) {
-      unseen.get_or_insert(removal.author, Deque()).push_back(id)
+    if event.action is :submit(content) and subject_of(content) is some(subject) {
+      ids.get_or_insert(subject, Deque()).push_back(id)
     }
   }
 
-  for batch in longest(@logs[moderation]) {
-    for entry in batch {
-      seen.add(entry.id)
-      :pardon(author) = entry.content else continue
-      edit removals = unseen.get(author) else continue
-      while removals.first() is some(id) and seen.has(id) { removals.pop_front() }
-      if removals.first() is some(id) and id < entry.id { return true }
-    }
-  }
-
-  false
+  Requests { ids }
 }
 
-fn ids_by_subject<K: Key + Owned + Copy>(
-  entries: [Entry],
-  subject: fn(Content) -> K?,
-) -> Map<K, List<EntryId>> {
-  var ids = Map<K, List<EntryId>>()
-  for entry in entries {
-    if subject(entry.content) is some(key) { ids.get_or_insert(key, []).push(entry.id) }
-  }
+fn Requests.oldest(self, subject: Subject) -> EntryId? { @ids.get(subject)?.first() }
 
-  ids
+fn Requests.take_oldest(edit self, subject: Subject) -> EntryId? {
+  edit queue = @ids.get(subject) else return none
+  queue.pop_front()
 }
 
 fn subscription_changed(content: Content) -> (ServerId, StreamId)? {
@@ -235,4 +254,8 @@ fn subscription_changed(content: Content) -> (ServerId, StreamId)? {
 
 fn author_ruled_on(content: Content) -> Text? {
   if content is :ban(author) | :unban(author) | :pardon(author) { author } else { none }
+}
+
+fn author_removed(content: Content) -> Text? {
+  if content is :removal(removal) { removal.author } else { none }
 }
