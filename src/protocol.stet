@@ -69,23 +69,6 @@ pub spec fn Settings.is_before_close(self, time: Time, round: Int) -> Bool {
 // for a request, a proposal, a vote and an answer.
 pub fn Settings.retry_after(self) -> Duration { @round + @longest_delay * 4 }
 
-pub fn Settings.election_timeout(self) -> Duration { @retry_after() * 3 }
-
-// How long after its leader speaks a replica turns rivals down. The leader may have said more to
-// one replica than to another, so this ends before the first of them can time out.
-pub fn Settings.loyalty(self) -> Duration { @retry_after() * 2 }
-
-// How old its leader's latest word may be, from when it was sent, before a replica calls the roll.
-// If nothing is late, the election timeout comes first.
-pub fn Settings.doubt_after(self) -> Duration { @election_timeout() + @longest_delay }
-
-// A stream that stays slow goes on calling the roll, so in a large one each replica does so less
-// often.
-pub fn Settings.roll_call_period(self) -> Duration { @retry_after() * max(@replicas / 3, 1) }
-
-// Whether a link with this delay allows a question and its answer within a retry period.
-pub fn Settings.is_quick(self, delay: Duration) -> Bool { delay * 2 <= @retry_after() }
-
 // How many rounds a replica is sent again while a full repair may still be on its way to it.
 pub fn Settings.repair_window(self) -> Size { @retry_after() * 32 / @round }
 

@@ -1,5 +1,7 @@
 // One replica of one stream. The leader closes each round on time, with the entries that have come
 // in or else with a skip. Any replica serves the rounds that it knows to be committed.
+// The replicas elect their leader by Paxos, and election.stet decides when one of them campaigns.
+import ./election { Election }
 import ./entries { Batch, Entry, Round, ServerId, StreamId }
 import ./paxos { Peer, PeerId }
 import ./protocol { Fetch, Outbox, Rounds, Settings, Stamp, Time, ToReplica, probe_rounds }
@@ -10,13 +12,8 @@ data Pending { entry: Entry, arrived_in: Round }
 
 // What a crash loses.
 data Memory {
-  campaign_at: Time,
-  doubt_at: Time,  // When the latest word of the leader or candidate that it backs is too old.
+  election: Election,
   announce_at: Time = 0s,
-  roll_call_at: Time = 0s,
-  present: Set<PeerId> = Set(),            // Who has answered since the last roll call.
-  led_until: Time = 0s,                    // A rival's bid from before this is turned down.
-  fruitful_attempt: Size = 0,              // The promised one, as of the last start or new round.
   pending: Deque<Pending> = Deque(),       // In order of arrival, with any repeats.
   fetches: Map<ServerId, Fetch> = Map(),   // Each is answered when its round is published.
   repaired_at: Map<PeerId, Time> = Map(),  // When each peer was last sent all that it lacked.
@@ -58,16 +55,11 @@ pub spec fn Replica.steps_from(
     and every round, batch in before.peer.committed { @peer.committed.get(round) == batch }
 }
 
-// The first replica campaigns at once, so that a run doesn't begin with a timeout.
 pub fn Replica.new(settings: Settings, stream: StreamId, id: PeerId) -> Replica {
   claim result.peer.id == id and result.settings == settings
   claim result.fits(StreamHistory.at_start(stream, settings.replicas))
 
-  memory = Memory {
-    campaign_at: if id == 0 { 0s } else { settings.election_timeout() },
-    doubt_at: settings.doubt_after(),
-  }
-
+  memory = Memory { election: Election.at_start(settings, id) }
   peer = Peer.new(id, settings.replicas, settings.repair_window())
   Replica { stream, peer, log: StreamLog.new(), settings, memory }
 }
@@ -78,11 +70,7 @@ pub fn Replica.restart(edit self, now: Time) {
   }
 
   @peer.crash()
-  @memory = Memory {
-    campaign_at: now + @settings.election_timeout(),
-    doubt_at: now + @settings.doubt_after(),
-    fruitful_attempt: @peer.promised.attempt,
-  }
+  @memory = Memory { election: Election.after_crash(@settings, now, @peer.promised) }
 }
 
 pub fn Replica.is_leader(self) -> Bool { @peer.next_round() is not none }
@@ -97,13 +85,12 @@ pub fn Replica.tick(
   claim @steps_from(old self, old history, history) and history.justifies_all(outbox)
   claim history.offers == (old history).offers
 
-  if @is_in_doubt(now) and now >= @memory.roll_call_at {
-    @memory.present.clear()
-    @memory.roll_call_at = now + @settings.roll_call_period()
+  if @memory.election.should_call_roll(now, @peer) {
+    @memory.election.begin_roll_call(now)
     @settings.send_to_stream(@stream, :roll_call(@stamp(now)), edit outbox)
   }
 
-  if @should_campaign(now) {
+  if @memory.election.should_campaign(now, @peer) {
     @peer.campaign()
     @memory.announce_at = now
     spec later = history.paxos.with_promise_of(@peer)
@@ -126,22 +113,9 @@ pub fn Replica.tick(
   }
 }
 
-// Whether this follower is waiting on one that may be gone. Messages that are still arriving from
-// a slow spell don't show that their sender is alive.
-fn Replica.is_in_doubt(self, now: Time) -> Bool {
-  @peer.is_follower() and @memory.doubt_at <= now < @memory.campaign_at
-}
-
-// Over slow links all word is old and elections are long, so a follower is patient. It has no need
-// to be once a majority has answered its roll call.
-fn Replica.should_campaign(self, now: Time) -> Bool {
-  (@peer.is_follower() and now >= @memory.campaign_at)
-    or (@is_in_doubt(now) and 2 * @memory.present.size > @settings.replicas)
-}
-
 // Whether this replica leads, and its oldest open round has been due for an election timeout.
 fn Replica.is_stuck(self, now: Time) -> Bool {
-  @is_leader() and now >= @settings.round * (@peer.first_open + 1) + @settings.election_timeout()
+  @is_leader() and now >= @settings.round * (@peer.first_open + 1) + election.timeout(@settings)
 }
 
 // Under heavy loss few heartbeats are answered, so a leader that's stuck doesn't wait to be asked.
@@ -227,10 +201,10 @@ pub fn Replica.receive(
       if @memory.fetches.get(fetch.server) is some(held) and held.first >= fetch.first { return }
       @memory.fetches[fetch.server] = fetch
     }
-    :roll_call(stamp) => if @settings.is_quick(now - stamp.sent_at) {
+    :roll_call(stamp) => if @memory.election.should_answer(now, stamp) {
       outbox.push(:replica(@stream, stamp.sender, :present(@peer.id)))
     }
-    :present(peer) => @memory.present.add(peer)
+    :present(peer) => @memory.election.note_present(peer)
     :peer(stamp, inner) => {
       if @take_part(now, stamp, inner, edit outbox, edit history) is some(reply) {
         @send(now, stamp.sender, reply, edit outbox)
@@ -283,9 +257,9 @@ fn Replica.take_part(
   claim if result is some(reply) { history.paxos.justifies(reply) }
   claim history.offers == (old history).offers
 
-  if @is_false_alarm(stamp, message) { return none }
+  before = @peer.promised
+  if @memory.election.is_false_alarm(stamp, message, before.owner) { return none }
 
-  promised = @peer.promised
   reaction = @peer.receive(message)
   spec later = history.with_paxos(history.paxos.after(@peer, message))
   proof a_paxos_step_is_sound(history, later.paxos, @peer.id)
@@ -295,7 +269,10 @@ fn Replica.take_part(
   match reaction {
     :nothing => {}
     :reply(reply) => {
-      if stamp.sender == @peer.promised.owner { @note_backing(now, stamp, message, promised) }
+      if stamp.sender == @peer.promised.owner {
+        @memory.election.note_backing(now, stamp, message, before, @peer.promised)
+      }
+
       return reply
     }
     :broadcast(news) => @broadcast(now, news, edit outbox)
@@ -305,43 +282,6 @@ fn Replica.take_part(
   }
 
   none
-}
-
-// Whether the message would replace a leader that was still speaking. That goes by when each of
-// them was sent, so a slow replica's is no more convincing for being late.
-fn Replica.is_false_alarm(self, stamp: Stamp, message: paxos.Message) -> Bool {
-  ballot = match message {
-    :prepare(asked, _) => asked
-    :promise(promise) => promise.ballot
-    else => return false
-  }
-
-  // The leader may raise its own ballot, or step down by backing another.
-  leader = @peer.promised.owner
-  stamp.sent_at < @memory.led_until and ballot.owner != leader and stamp.sender != leader
-}
-
-// The candidate or leader that this replica backs has shown that it's alive.
-fn Replica.note_backing(
-  edit self,
-  now: Time,
-  stamp: Stamp,
-  message: paxos.Message,
-  before: paxos.Ballot,
-) {
-  // What it heard from the last one, which may have been itself, says nothing for another.
-  is_new = stamp.sender != before.owner
-  if message is not :prepare(_, _) {
-    led_until = stamp.sent_at + @settings.loyalty()
-    if is_new or led_until > @memory.led_until { @memory.led_until = led_until }
-  } else if stamp.sent_at < @memory.led_until {
-    // The leader is only raising its ballot, so no election has failed.
-    @memory.fruitful_attempt += @peer.promised.attempt - before.attempt
-  }
-
-  @memory.campaign_at = now + @patience()
-  doubt_at = stamp.sent_at + @settings.doubt_after()
-  if is_new or doubt_at > @memory.doubt_at { @memory.doubt_at = doubt_at }
 }
 
 // A peer gets all that it lacks, so that catching up takes no longer after a long absence. But a
@@ -374,14 +314,6 @@ fn Replica.repair(
   }
 }
 
-// How long a silence it takes to give up on the candidate or leader that this replica backs. Over
-// slow links an election lasts long enough for a few requests in a row to be lost, so once one has
-// come to nothing, the next gets more time.
-fn Replica.patience(self) -> Duration {
-  has_failed = @peer.promised.attempt > @memory.fruitful_attempt + 1
-  @settings.election_timeout() * if has_failed { 5 } else { 1 }
-}
-
 // Moves newly committed rounds to the log, and tells those who are waiting for them.
 fn Replica.publish(edit self, edit outbox: Outbox, edit history: ProofOnly<StreamHistory>) {
   proved require @fits(history), history.justifies_all(outbox)
@@ -404,7 +336,7 @@ fn Replica.publish(edit self, edit outbox: Outbox, edit history: ProofOnly<Strea
     for entry in @log.rounds[round] { outbox.push(:desk(@stream, entry.id)) }
   }
 
-  @memory.fruitful_attempt = @peer.promised.attempt
+  @memory.election.note_new_round(@peer.promised)
   while @memory.pending.first() is some(pending) and @log.has(pending.entry.id) {
     @memory.pending.pop_front()
   }
