@@ -1,18 +1,6 @@
 // These tests run the real main on a simulated machine.
 import server/scenarios { CommandResult, run_command }
 
-// With a fixed delay, an entry takes a proposal, a vote and an answer to be shown: 30ms.
-const ban_race = """
-  delay 10ms
-  section sport
-  server fan follows sport
-  server newcomer
-  at 10ms comment sport ann Before.
-  at 210ms comment sport ann In the round of the ban.
-  at 220ms ban ann
-  at 230ms subscribe newcomer sport
-  """
-
 const all_ok = """
   ok: servers order the entries they share identically
   ok: no stream was passed over without a committed skip
@@ -27,9 +15,48 @@ const all_ok = """
 
   """
 
-fn with_tool(scene: fn()) {
-  scenarios.run(main, autostart: false, files: [("race", ban_race), ("day.txt", libel)], scene)
+// The command finds `file` under the name day.txt.
+fn run_tool(command: Str, input: Str, file: Str = "") -> CommandResult {
+  var result = CommandResult {}
+  scenarios.run(main, autostart: false, files: [("day.txt", file)], () => {
+    result = run_command(command, input)
+  })
+
+  result
 }
+
+// What a command prints. It has to succeed, with nothing on standard error.
+pub fn output(command: Str, input: Str = "", file: Str = "") -> Text {
+  result = run_tool(command, input, file)
+  expect result.exit_code == 0 and result.stderr == ""
+  result.stdout
+}
+
+// What `run` prints before its audit, which has to be clean.
+pub fn feeds(input: Str) -> Text {
+  stdout = output("run", input)
+  expect stdout.ends_with("\n{all_ok}")
+  stdout.trim_suffix("\n{all_ok}")
+}
+
+pub fn expect_bad_input(command: Str, input: Str, message: Str) {
+  expect run_tool(command, input) == CommandResult { exit_code: 2, stderr: "streams: {message}\n" }
+}
+
+// How most scenarios begin.
+pub const one_section = "section a\nserver x follows a"
+
+// With a fixed delay, an entry takes a proposal, a vote and an answer to be shown: 30ms.
+const ban_race = """
+  delay 10ms
+  section sport
+  server fan follows sport
+  server newcomer
+  at 10ms comment sport ann Before.
+  at 210ms comment sport ann In the round of the ban.
+  at 220ms ban ann
+  at 230ms subscribe newcomer sport
+  """
 
 test "run prints each feed and the audit" with scenarios {
   stdout = """
@@ -47,121 +74,136 @@ test "run prints each feed and the audit" with scenarios {
     Settled at 0.430s with seed 1. Entries confirmed: 4 of 4.
     {all_ok}
     """
-  with_tool(() => {
-    expect run_command("run race") == CommandResult { stdout }
-    expect run_command("run", input: ban_race) == CommandResult { stdout }
-    expect run_command("run race --seed 5").stdout.contains("with seed 5.")
-  })
-}
-
-// Expects just this feed and this last line from a server that follows one section.
-fn expect_run(events: Str, feed: Str, ending: Str) {
-  with_tool(() => {
-    result = run_command("run", input: "section a\nserver x follows a\ndelay 10ms\n{events}")
-    stdout = "== x, starting with moderation, a\n{feed}\n\n{ending}\n{all_ok}"
-    expect result == CommandResult { stdout }
-  })
+  expect output("run day.txt", file: ban_race) == stdout
+  expect output("run", ban_race) == stdout
+  expect output("run day.txt --seed 5", file: ban_race).contains("with seed 5.")
 }
 
 test "a slow follower is no worse than a dead one" with scenarios {
   fault = each("slow a.2 by 5s", "slow a.2 by 500ms", "crash a.2")
-  expect_run(
-    "at 1s {fault} for 60s\nat 20s comment a ann hi\nat 30s ban bob",
+  input = """
+    {one_section}
+    delay 10ms
+    at 1s {fault} for 60s
+    at 20s comment a ann hi
+    at 30s ban bob
     """
-      20.130s  round 200  a           ann: hi
-      30.130s  round 300  moderation  bob is banned
-      """,
-    "Settled at 61.130s with seed 1. Entries confirmed: 2 of 2.",
-  )
+  expect feeds(input) == """
+    == x, starting with moderation, a
+    20.130s  round 200  a           ann: hi
+    30.130s  round 300  moderation  bob is banned
+
+    Settled at 61.130s with seed 1. Entries confirmed: 2 of 2.
+    """
 }
 
 test "a follower that stays slow doesn't hold up a ban" with scenarios {
-  expect_run(
+  input = """
+    {one_section}
+    delay 10ms
+    at 1s slow moderation.3 by 500ms
+    at 5s comment a bob first
+    at 6s ban bob
+    at 7s comment a bob second
     """
-      at 1s slow moderation.3 by 500ms
-      at 5s comment a bob first
-      at 6s ban bob
-      at 7s comment a bob second
-      """,
+  expect feeds(input) == """
+    == x, starting with moderation, a
+    5.130s  round 50  a           bob: first
+    6.130s  round 60  moderation  bob is banned
+    7.130s  round 70  a           [hidden] bob: second
+
+    Settled at 7.230s with seed 1. Entries confirmed: 3 of 3.
     """
-      5.130s  round 50  a           bob: first
-      6.130s  round 60  moderation  bob is banned
-      7.130s  round 70  a           [hidden] bob: second
-      """,
-    "Settled at 7.230s with seed 1. Entries confirmed: 3 of 3.",
-  )
 }
 
 test "two slow followers of five hold nothing up" with scenarios {
-  expect_run(
+  input = """
+    {one_section}
+    delay 10ms
+    replicas 5
+    at 1s slow a.2 by 2s for 20s
+    at 2s slow a.5 by 3s for 20s
+    at 10s comment a ann hi
     """
-      replicas 5
-      at 1s slow a.2 by 2s for 20s
-      at 2s slow a.5 by 3s for 20s
-      at 10s comment a ann hi
-      """,
-    "10.130s  round 100  a  ann: hi",
-    "Settled at 22.130s with seed 1. Entries confirmed: 1 of 1.",
-  )
+  expect feeds(input) == """
+    == x, starting with moderation, a
+    10.130s  round 100  a  ann: hi
+
+    Settled at 22.130s with seed 1. Entries confirmed: 1 of 1.
+    """
 }
 
 test "a follower that comes back holds nothing up" with scenarios {
-  expect_run(
-    "at 1s cut a.3 for 19s\nat 20s comment a ann hi",
-    "20.130s  round 200  a  ann: hi",
-    "Settled at 20.230s with seed 1. Entries confirmed: 1 of 1.",
-  )
+  input = """
+    {one_section}
+    delay 10ms
+    at 1s cut a.3 for 19s
+    at 20s comment a ann hi
+    """
+  expect feeds(input) == """
+    == x, starting with moderation, a
+    20.130s  round 200  a  ann: hi
+
+    Settled at 20.230s with seed 1. Entries confirmed: 1 of 1.
+    """
 }
 
 test "a hold-up that's still going is measured up to the moment of settling" with scenarios {
-  expect_run(
-    "at 1s slow x by 300ms\nat 2s comment a ann hi",
+  input = """
+    {one_section}
+    delay 10ms
+    at 1s slow x by 300ms
+    at 2s comment a ann hi
     """
-      1.080s  rounds 9-19   moderation  ... held up 1.370s: committed, but not here yet
-      2.450s  round 20      a           ann: hi
-      2.450s  rounds 21-22  moderation  ... held up 0.120s: committed, but not here yet
-      """,
-    "Settled at 2.570s with seed 1. Entries confirmed: 1 of 1.",
-  )
+  expect feeds(input) == """
+    == x, starting with moderation, a
+    1.080s  rounds 9-19   moderation  ... held up 1.370s: committed, but not here yet
+    2.450s  round 20      a           ann: hi
+    2.450s  rounds 21-22  moderation  ... held up 0.120s: committed, but not here yet
+
+    Settled at 2.570s with seed 1. Entries confirmed: 1 of 1.
+    """
 }
 
 test "a stream that never returns holds up a feed to the end" with scenarios {
-  expect_run(
-    "at 1s crash a\nat 2s comment a ann hi",
-    "1.080s  round 9  a  ... held up to the end: no majority, with 0 of 3 replicas in reach",
-    "Stalled at 16.030s with seed 1. Entries confirmed: 0 of 1.",
-  )
+  input = """
+    {one_section}
+    delay 10ms
+    at 1s crash a
+    at 2s comment a ann hi
+    """
+  expect feeds(input) == """
+    == x, starting with moderation, a
+    1.080s  round 9  a  ... held up to the end: no majority, with 0 of 3 replicas in reach
+
+    Stalled at 16.030s with seed 1. Entries confirmed: 0 of 1.
+    """
 }
 
 test "a lifting shows the comments from its round on, until the next ban" with scenarios {
-  expect_run(
+  input = """
+    {one_section}
+    delay 10ms
+    at 1s unban bob
+    at 2s ban bob
+    at 3s comment a bob one
+    at 4.02s comment a bob two
+    at 4.05s unban bob
+    at 5s ban bob
+    at 6s comment a bob three
     """
-      at 1s unban bob
-      at 2s ban bob
-      at 3s comment a bob one
-      at 4.02s comment a bob two
-      at 4.05s unban bob
-      at 5s ban bob
-      at 6s comment a bob three
-      """,
-    """
-      1.130s  round 10  moderation  bob's ban is lifted
-      2.130s  round 20  moderation  bob is banned
-      3.130s  round 30  a           [hidden] bob: one
-      4.130s  round 40  moderation  bob's ban is lifted
-      4.130s  round 40  a           bob: two
-      5.130s  round 50  moderation  bob is banned
-      6.130s  round 60  a           [hidden] bob: three
-      """,
-    "Settled at 6.230s with seed 1. Entries confirmed: 7 of 7.",
-  )
-}
+  expect feeds(input) == """
+    == x, starting with moderation, a
+    1.130s  round 10  moderation  bob's ban is lifted
+    2.130s  round 20  moderation  bob is banned
+    3.130s  round 30  a           [hidden] bob: one
+    4.130s  round 40  moderation  bob's ban is lifted
+    4.130s  round 40  a           bob: two
+    5.130s  round 50  moderation  bob is banned
+    6.130s  round 60  a           [hidden] bob: three
 
-// Expects just this from a run of a whole scenario, and then a clean audit.
-fn expect_feeds(input: Str, feeds: Str) {
-  with_tool(() => {
-    expect run_command("run", input) == CommandResult { stdout: "{feeds}\n{all_ok}" }
-  })
+    Settled at 6.230s with seed 1. Entries confirmed: 7 of 7.
+    """
 }
 
 const libel = """
@@ -179,7 +221,7 @@ const libel = """
   """
 
 test "a removal says how long each server showed the comment" with scenarios {
-  expect_feeds(libel, """
+  expect feeds(libel) == """
     == x, starting with moderation, a
     1.130s  round 10  a           bob: fair
     2.130s  round 20  a           bob: libel
@@ -200,7 +242,7 @@ test "a removal says how long each server showed the comment" with scenarios {
     5.130s  round 50  moderation  bob #2 is removed
 
     Settled at 5.230s with seed 1. Entries confirmed: 4 of 4.
-    """)
+    """
 }
 
 test "a comment that's merged after its removal is marked, even if it's banned" with scenarios {
@@ -217,7 +259,7 @@ test "a comment that's merged after its removal is marked, even if it's banned" 
     at 2.45s remove bob all
     at 2.6s comment b bob later
     """
-  expect_feeds(input, """
+  expect feeds(input) == """
     == x, starting with moderation, a, b
     1.130s  round 10      moderation  ann #1 is removed
     1.130s  round 10      a           [removed] ann: oops
@@ -232,7 +274,7 @@ test "a comment that's merged after its removal is marked, even if it's banned" 
     3.630s  round 35      b           [hidden] bob: later
 
     Settled at 3.730s with seed 1. Entries confirmed: 6 of 6.
-    """)
+    """
 }
 
 test "removing all of an author's comments counts just those that were up" with scenarios {
@@ -251,7 +293,7 @@ test "removing all of an author's comments counts just those that were up" with 
     at 6s unban troll
     at 7s comment b troll sorry
     """
-  expect_feeds(input, """
+  expect feeds(input) == """
     == x, starting with moderation, a, b
     1.130s  round 10  a           troll: one
     2.130s  round 20  b           troll: two
@@ -272,21 +314,18 @@ test "removing all of an author's comments counts just those that were up" with 
     7.130s  round 70  b           troll: sorry
 
     Settled at 7.230s with seed 1. Entries confirmed: 8 of 8.
-    """)
+    """
 }
 
 test "a comment that's merged at the instant of its removal was up for no time" with scenarios {
-  with_tool(() => {
-    result = run_command("run", input: """
-      section a
-      server x follows a
-      delay 10ms
-      at 0.5s crash x for 1s
-      at 0.5s comment a bob libel
-      at 0.6s remove bob all
-      """)
-    expect result.stdout.contains("  bob #1 is removed (1 taken down here, up for 0.000s)\n")
-  })
+  input = """
+    {one_section}
+    delay 10ms
+    at 0.5s crash x for 1s
+    at 0.5s comment a bob libel
+    at 0.6s remove bob all
+    """
+  expect feeds(input).contains("  bob #1 is removed (1 taken down here, up for 0.000s)\n")
 }
 
 test "page numbers comments by time, lists them in feed order, and keeps a section that was left"
@@ -320,10 +359,8 @@ test "page numbers comments by time, lists them in feed order, and keeps a secti
     (no comments)
 
     """
-  with_tool(() => {
-    expect run_command("page", input) == CommandResult { stdout }
-    expect run_command("page --at 1h", input) == CommandResult { stdout }
-  })
+  expect output("page", input) == stdout
+  expect output("page --at 1h", input) == stdout
 }
 
 test "page shows a removed comment that a held-up server still has" with scenarios {
@@ -340,7 +377,7 @@ test "page shows a removed comment that a held-up server still has" with scenari
     at 3s comment a ann again
     at 4s remove ann 1
     """
-  stdout = """
+  expect output("page --at 3.13s", input) == """
     == x
     [removal pending] troll #1 in a: libel
     ann #1 in a: hi
@@ -350,13 +387,10 @@ test "page shows a removed comment that a held-up server still has" with scenari
     ann #2 in a: again
 
     """
-  with_tool(() => {
-    expect run_command("page --at 3.13s", input) == CommandResult { stdout }
-  })
 }
 
 test "a server that's down has the page that it saved" with scenarios {
-  stdout = """
+  expect output("page day.txt --at 4s", file: libel) == """
     == x
     bob #1 in a: fair
 
@@ -368,63 +402,47 @@ test "a server that's down has the page that it saved" with scenarios {
     [removal pending] bob #2 in a: libel
 
     """
-  with_tool(() => {
-    expect run_command("page day.txt --at 4s") == CommandResult { stdout }
-  })
 }
 
 test "page counts what happens at that very instant, and nothing later" with scenarios {
   fair = "bob #1 in a: fair\n"
-  with_tool(() => {
-    for (time, lines) in [
-      ("0s", "(no comments)\n"),
-      ("2129999us", fair),
-      ("2.13s", "{fair}bob #2 in a: libel\n"),
-      ("2999999us", "{fair}bob #2 in a: libel\n"),
-      ("3s", "{fair}[removal pending] bob #2 in a: libel\n"),
-      ("3129999us", "{fair}[removal pending] bob #2 in a: libel\n"),
-      ("3.13s", fair),
-    ] {
-      expect run_command("page day.txt --at {time}").stdout.starts_with("== x\n{lines}\n== y\n")
-    }
-  })
+  for (time, lines) in [
+    ("0s", "(no comments)\n"),
+    ("2129999us", fair),
+    ("2.13s", "{fair}bob #2 in a: libel\n"),
+    ("2999999us", "{fair}bob #2 in a: libel\n"),
+    ("3s", "{fair}[removal pending] bob #2 in a: libel\n"),
+    ("3129999us", "{fair}[removal pending] bob #2 in a: libel\n"),
+    ("3.13s", fair),
+  ] {
+    expect output("page day.txt --at {time}", file: libel).starts_with("== x\n{lines}\n== y\n")
+  }
 }
 
 test "a removal that never gets through is pending at the end" with scenarios {
   fault = each("crash x", "crash moderation")
-  input = "section a\nserver x follows a\nat 0s comment a bob hi\nat 1s {fault}\nat 2s remove bob 1"
-  with_tool(() => {
-    expect run_command("page", input)
-      == CommandResult { stdout: "== x\n[removal pending] bob #1 in a: hi\n" }
-  })
+  input = "{one_section}\nat 0s comment a bob hi\nat 1s {fault}\nat 2s remove bob 1"
+  expect output("page", input) == "== x\n[removal pending] bob #1 in a: hi\n"
 }
 
 test "page plays the run of the seed that it's given" with scenarios {
-  input = "delay 0s to 1s\nsection a\nserver x follows a\nat 5s comment a bob hi"
-  with_tool(() => {
-    for seed in 1..=3 {
-      row = run_command("run --seed {seed}", input).stdout
-          .lines()
-          .first_where(line => line.contains("bob: hi"))
-        else panic("it's shown")
-      at = scenario_parser.parse_time(row.words().list()[0])
-        else panic("a row begins with its time")
-      expect run_command("page --seed {seed} --at {at - 1ms}", input).stdout
-        .contains("(no comments)")
-      expect run_command("page --seed {seed} --at {at + 1ms}", input).stdout.contains("bob #1")
-    }
-  })
+  input = "delay 0s to 1s\n{one_section}\nat 5s comment a bob hi"
+  for seed in 1..=3 {
+    row = output("run --seed {seed}", input).lines().first_where(line => line.contains("bob: hi"))
+      else panic("it's shown")
+    at = scenario_parser.parse_time(row.words().list()[0]) else panic("a row begins with its time")
+    expect output("page --seed {seed} --at {at - 1ms}", input).contains("(no comments)")
+    expect output("page --seed {seed} --at {at + 1ms}", input).contains("bob #1")
+  }
 }
 
 test "page refuses a time that a scenario couldn't have" with scenarios {
-  with_tool(() => {
-    for time in ["-1s", "-0s", "5", "soon", ""] {
-      stderr = "streams: --at: expected a time such as 250ms or 1.5s, but found \"{time}\"\n"
-      expect run_command("page race --at={time}") == CommandResult { exit_code: 2, stderr }
-    }
+  for time in ["-1s", "-0s", "5", "soon", ""] {
+    message = "--at: expected a time such as 250ms or 1.5s, but found \"{time}\""
+    expect_bad_input("page --at={time}", ban_race, message)
+  }
 
-    expect run_command("run race --at 1s").exit_code == 2
-  })
+  expect run_tool("run --at 1s", ban_race).exit_code == 2
 }
 
 const mistake = """
@@ -444,7 +462,7 @@ const mistake = """
   """
 
 test "a pardon says how many comments it put up on each server" with scenarios {
-  expect_feeds(mistake, """
+  expect feeds(mistake) == """
     == x, starting with moderation, a, b
     1.130s  round 10  a           bob: before
     2.130s  round 20  moderation  bob is banned
@@ -466,11 +484,11 @@ test "a pardon says how many comments it put up on each server" with scenarios {
     5.130s  round 50  moderation  bob is pardoned
 
     Settled at 6.230s with seed 1. Entries confirmed: 7 of 7.
-    """)
+    """
 }
 
 test "a comment that's put up takes its original place on a page" with scenarios {
-  stdout = """
+  expect output("page", mistake) == """
     == x
     bob #1 in a: before
     bob #2 in a: one
@@ -487,66 +505,66 @@ test "a comment that's put up takes its original place on a page" with scenarios
     (no comments)
 
     """
-  with_tool(() => {
-    expect run_command("page", input: mistake) == CommandResult { stdout }
-  })
 }
 
 test "a pardon puts up just what the ban that it ends hid" with scenarios {
-  expect_run(
+  input = """
+    {one_section}
+    delay 10ms
+    at 1s ban bob
+    at 2s comment a bob rude
+    at 3s unban bob
+    at 4s pardon bob
+    at 5s ban bob
+    at 6s comment a bob one
+    at 7s ban bob
+    at 8s comment a bob two
+    at 9.02s comment a bob three
+    at 9.05s pardon bob
+    at 10s pardon bob
     """
-      at 1s ban bob
-      at 2s comment a bob rude
-      at 3s unban bob
-      at 4s pardon bob
-      at 5s ban bob
-      at 6s comment a bob one
-      at 7s ban bob
-      at 8s comment a bob two
-      at 9.02s comment a bob three
-      at 9.05s pardon bob
-      at 10s pardon bob
-      """,
+  expect feeds(input) == """
+    == x, starting with moderation, a
+     1.130s  round 10   moderation  bob is banned
+     2.130s  round 20   a           [hidden] bob: rude
+     3.130s  round 30   moderation  bob's ban is lifted
+     4.130s  round 40   moderation  bob is pardoned
+     5.130s  round 50   moderation  bob is banned
+     6.130s  round 60   a           [hidden] bob: one
+     7.130s  round 70   moderation  bob is banned
+     8.130s  round 80   a           [hidden] bob: two
+     9.130s  round 90   moderation  bob is pardoned (2 put up here)
+     9.130s  round 90   a           bob: three
+    10.130s  round 100  moderation  bob is pardoned
+
+    Settled at 10.230s with seed 1. Entries confirmed: 11 of 11.
     """
-       1.130s  round 10   moderation  bob is banned
-       2.130s  round 20   a           [hidden] bob: rude
-       3.130s  round 30   moderation  bob's ban is lifted
-       4.130s  round 40   moderation  bob is pardoned
-       5.130s  round 50   moderation  bob is banned
-       6.130s  round 60   a           [hidden] bob: one
-       7.130s  round 70   moderation  bob is banned
-       8.130s  round 80   a           [hidden] bob: two
-       9.130s  round 90   moderation  bob is pardoned (2 put up here)
-       9.130s  round 90   a           bob: three
-      10.130s  round 100  moderation  bob is pardoned
-      """,
-    "Settled at 10.230s with seed 1. Entries confirmed: 11 of 11.",
-  )
 }
 
 test "a pardoned comment's time up counts from the pardon" with scenarios {
-  expect_run(
+  input = """
+    {one_section}
+    delay 10ms
+    at 1s ban bob
+    at 2s comment a bob one
+    at 4s pardon bob
+    at 5.5s remove bob 1
     """
-      at 1s ban bob
-      at 2s comment a bob one
-      at 4s pardon bob
-      at 5.5s remove bob 1
-      """,
+  expect feeds(input) == """
+    == x, starting with moderation, a
+    1.130s  round 10  moderation  bob is banned
+    2.130s  round 20  a           [hidden] bob: one
+    4.130s  round 40  moderation  bob is pardoned (1 put up here)
+    5.630s  round 55  moderation  bob #1 is removed (1 taken down here, up for 1.500s)
+
+    Settled at 5.730s with seed 1. Entries confirmed: 4 of 4.
     """
-      1.130s  round 10  moderation  bob is banned
-      2.130s  round 20  a           [hidden] bob: one
-      4.130s  round 40  moderation  bob is pardoned (1 put up here)
-      5.630s  round 55  moderation  bob #1 is removed (1 taken down here, up for 1.500s)
-      """,
-    "Settled at 5.730s with seed 1. Entries confirmed: 4 of 4.",
-  )
 }
 
 test "a pardon covers a section that was left, and nothing that a server never merged"
     with scenarios {
   input = """
-    section a
-    server x follows a
+    {one_section}
     server y
     delay 10ms
     at 1s ban bob
@@ -558,16 +576,12 @@ test "a pardon covers a section that was left, and nothing that a server never m
     at 4s comment a bob two
     at 5s pardon bob
     """
-  stdout = "== x\nbob #1 in a: one\n\n== y\nbob #2 in a: two\n"
-  with_tool(() => {
-    expect run_command("page", input) == CommandResult { stdout }
-  })
+  expect output("page", input) == "== x\nbob #1 in a: one\n\n== y\nbob #2 in a: two\n"
 }
 
 test "a comment is put up only once its server has merged the pardon" with scenarios {
   input = """
-    section a
-    server x follows a
+    {one_section}
     server z follows a
     delay 10ms
     at 1s ban bob
@@ -575,36 +589,34 @@ test "a comment is put up only once its server has merged the pardon" with scena
     at 2.55s crash z for 2s
     at 3s pardon bob
     """
-  stdout = "== x\nbob #1 in a: one\n\n== z\n(no comments)\n"
-  with_tool(() => {
-    expect run_command("page --at 3.13s", input) == CommandResult { stdout }
-  })
+  expect output("page --at 3.13s", input) == "== x\nbob #1 in a: one\n\n== z\n(no comments)\n"
 }
 
 test "a ban that's asked for together with a pardon comes after it" with scenarios {
-  expect_run(
+  input = """
+    {one_section}
+    delay 10ms
+    at 1s ban bob
+    at 2s comment a bob one
+    at 3s pardon bob
+    at 3s ban bob
+    at 4s comment a bob two
     """
-      at 1s ban bob
-      at 2s comment a bob one
-      at 3s pardon bob
-      at 3s ban bob
-      at 4s comment a bob two
-      """,
+  expect feeds(input) == """
+    == x, starting with moderation, a
+    1.130s  round 10  moderation  bob is banned
+    2.130s  round 20  a           [hidden] bob: one
+    3.130s  round 30  moderation  bob is pardoned (1 put up here)
+    3.230s  round 31  moderation  bob is banned
+    4.130s  round 40  a           [hidden] bob: two
+
+    Settled at 4.230s with seed 1. Entries confirmed: 5 of 5.
     """
-      1.130s  round 10  moderation  bob is banned
-      2.130s  round 20  a           [hidden] bob: one
-      3.130s  round 30  moderation  bob is pardoned (1 put up here)
-      3.230s  round 31  moderation  bob is banned
-      4.130s  round 40  a           [hidden] bob: two
-      """,
-    "Settled at 4.230s with seed 1. Entries confirmed: 5 of 5.",
-  )
 }
 
 test "a comment that was removed while hidden stays down after a pardon" with scenarios {
   input = """
-    section a
-    server x follows a
+    {one_section}
     delay 10ms
     at 1s ban bob
     at 2s comment a bob libel
@@ -612,7 +624,7 @@ test "a comment that was removed while hidden stays down after a pardon" with sc
     at 4s remove bob 1
     at 5s pardon bob
     """
-  expect_feeds(input, """
+  expect feeds(input) == """
     == x, starting with moderation, a
     1.130s  round 10  moderation  bob is banned
     2.130s  round 20  a           [hidden] bob: libel
@@ -621,70 +633,65 @@ test "a comment that was removed while hidden stays down after a pardon" with sc
     5.130s  round 50  moderation  bob is pardoned (1 put up here)
 
     Settled at 5.230s with seed 1. Entries confirmed: 5 of 5.
-    """)
-  with_tool(() => {
-    expect run_command("page", input) == CommandResult { stdout: "== x\nbob #2 in a: fair\n" }
-  })
+    """
+  expect output("page", input) == "== x\nbob #2 in a: fair\n"
 }
 
 test "a pardon goes in a later round than a removal that was asked for just before it"
     with scenarios {
-  expect_run(
+  input = """
+    {one_section}
+    delay 10ms
+    at 1s ban bob
+    at 2s comment a bob one
+    at 2s comment a bob two
+    at 3.01s remove bob 1
+    at 3.02s pardon bob
+    at 3.03s remove bob 2
     """
-      at 1s ban bob
-      at 2s comment a bob one
-      at 2s comment a bob two
-      at 3.01s remove bob 1
-      at 3.02s pardon bob
-      at 3.03s remove bob 2
-      """,
-    """
-      1.130s  round 10  moderation  bob is banned
-      2.130s  round 20  a           [hidden] bob: one
-      2.130s  round 20  a           [hidden] bob: two
-      3.130s  round 30  moderation  bob #1 is removed
-      3.130s  round 30  moderation  bob #2 is removed
-      3.230s  round 31  moderation  bob is pardoned
-      """,
-    "Settled at 3.330s with seed 1. Entries confirmed: 6 of 6.",
-  )
-}
+  expect feeds(input) == """
+    == x, starting with moderation, a
+    1.130s  round 10  moderation  bob is banned
+    2.130s  round 20  a           [hidden] bob: one
+    2.130s  round 20  a           [hidden] bob: two
+    3.130s  round 30  moderation  bob #1 is removed
+    3.130s  round 30  moderation  bob #2 is removed
+    3.230s  round 31  moderation  bob is pardoned
 
-// Expects just these lines on the page of a server that follows one section.
-fn expect_page(command: Str, events: Str, lines: Str) {
-  with_tool(() => {
-    expect run_command(command, input: "section a\nserver x follows a\n{events}")
-      == CommandResult { stdout: "== x\n{lines}\n" }
-  })
+    Settled at 3.330s with seed 1. Entries confirmed: 6 of 6.
+    """
 }
 
 // What's sent to moderation at 3s is lost, and what's sent at 3.06s isn't.
 const brief_cut = "delay 10ms\nat 1s ban bob\nat 2.9s cut moderation for 150ms"
 
 test "a pardon doesn't put up a comment whose removal was lost on the way" with scenarios {
-  events = """
+  input = """
+    {one_section}
     {brief_cut}
     at 2s comment a bob libel
     at 3s remove bob 1
     at 3.06s pardon bob
     at 3.25s crash x for 1m
     """
-  expect_page("page --at 30s", events, "(no comments)")
+  expect output("page --at 30s", input) == "== x\n(no comments)\n"
 }
 
 test "a pardon waits for a removal of all its author's comments" with scenarios {
-  events = """
+  input = """
+    {one_section}
     {brief_cut}
     at 2s comment a bob libel
     at 2.5s comment a bob worse
     at 3s remove bob all
     at 3.06s pardon bob
     """
-  expect_page("page --at 3.25s", events, "(no comments)")
+  expect output("page --at 3.25s", input) == "== x\n(no comments)\n"
 }
 
 test "a ban still comes after a pardon that had to wait" with scenarios {
-  events = """
+  input = """
+    {one_section}
     {brief_cut}
     at 2s comment a bob libel
     at 2.5s comment a bob fair
@@ -693,11 +700,12 @@ test "a ban still comes after a pardon that had to wait" with scenarios {
     at 3.07s ban bob
     at 6s comment a bob again
     """
-  expect_page("page", events, "bob #2 in a: fair")
+  expect output("page", input) == "== x\nbob #2 in a: fair\n"
 }
 
 test "a pardon doesn't wait for another author's removal" with scenarios {
-  events = """
+  input = """
+    {one_section}
     section b
     {brief_cut}
     at 1s comment b ann oops
@@ -705,20 +713,27 @@ test "a pardon doesn't wait for another author's removal" with scenarios {
     at 3s remove ann 1
     at 3.06s pardon bob
     """
-  expect_page("page --at 3.25s", events, "bob #1 in a: fair")
+  expect output("page --at 3.25s", input) == "== x\nbob #1 in a: fair\n"
 }
 
 test "a pardon doesn't wait for a removal on a later line of the same instant" with scenarios {
-  expect_run(
-    "at 1s ban bob\nat 2s comment a bob one\nat 3s pardon bob\nat 3s remove bob 1",
+  input = """
+    {one_section}
+    delay 10ms
+    at 1s ban bob
+    at 2s comment a bob one
+    at 3s pardon bob
+    at 3s remove bob 1
     """
-      1.130s  round 10  moderation  bob is banned
-      2.130s  round 20  a           [hidden] bob: one
-      3.130s  round 30  moderation  bob is pardoned (1 put up here)
-      3.130s  round 30  moderation  bob #1 is removed (1 taken down here, up for 0.000s)
-      """,
-    "Settled at 3.230s with seed 1. Entries confirmed: 4 of 4.",
-  )
+  expect feeds(input) == """
+    == x, starting with moderation, a
+    1.130s  round 10  moderation  bob is banned
+    2.130s  round 20  a           [hidden] bob: one
+    3.130s  round 30  moderation  bob is pardoned (1 put up here)
+    3.130s  round 30  moderation  bob #1 is removed (1 taken down here, up for 0.000s)
+
+    Settled at 3.230s with seed 1. Entries confirmed: 4 of 4.
+    """
 }
 
 test "a leader that crashes after a slow spell is replaced" with scenarios {
@@ -734,36 +749,34 @@ test "a leader that crashes after a slow spell is replaced" with scenarios {
     at 7.5s comment a bob hi
     """
   (events, time) = each((long_spell, "45s"), (short_spell, "8.5s"))
-  expect_page("page --at {time}", events, "bob #1 in a: hi")
+  expect output("page --at {time}", "{one_section}\n{events}") == "== x\nbob #1 in a: hi\n"
 }
 
 test "a newly elected leader is replaced as soon as any other" with scenarios {
-  events = """
+  input = """
+    {one_section}
     seed 1
     at 1s crash moderation.leader for 1.5s
     at 2s crash moderation.2 for 800ms
     at 2.8s crash moderation.leader
     at 3.5s comment a ann hi
     """
-  expect_page("page --at 4.2s", events, "ann #1 in a: hi")
+  expect output("page --at 4.2s", input) == "== x\nann #1 in a: hi\n"
 }
 
 test "a ban misses a name that only looks the same" with scenarios {
   (banned, author) = each(("bob\u{a0}", "bob"), ("Jos\u{e9}", "Jose\u{301}"))
-  expect_page("page", "at 1s ban {banned}\nat 2s comment a {author} hi", "{author} #1 in a: hi")
+  input = "{one_section}\nat 1s ban {banned}\nat 2s comment a {author} hi"
+  expect output("page", input) == "== x\n{author} #1 in a: hi\n"
 }
 
 test "a stall is explained, and breaks no rule" with scenarios {
-  with_tool(() => {
-    result = run_command("run", input: "server a\nat 50ms crash moderation\nat 1s ban ann")
-    expect result.exit_code == 0
-    expect result.stdout.starts_with("""
-      == a, starting with moderation
-      0.250s  round 0  moderation  ... held up to the end: no majority, with 0 of 3 replicas in reach
+  expect feeds("server a\nat 50ms crash moderation\nat 1s ban ann") == """
+    == a, starting with moderation
+    0.250s  round 0  moderation  ... held up to the end: no majority, with 0 of 3 replicas in reach
 
-      Stalled at 19.000s with seed 1. Entries confirmed: 0 of 1.
-      """)
-  })
+    Stalled at 19.000s with seed 1. Entries confirmed: 0 of 1.
+    """
 }
 
 // No real run breaks a rule, so this audits one run as if it were another.
@@ -803,72 +816,65 @@ test "a broken rule is printed, and exits with 1" with scenarios {
 }
 
 test "what generate prints can be run" with scenarios {
-  with_tool(() => {
-    result = run_command("run", input: run_command("generate 7").stdout)
-    expect result.exit_code == 0 and result.stdout.contains("with seed 7.")
-  })
+  expect feeds(output("generate 7")).contains("with seed 7.")
 }
 
 test "bad input exits with 2" with scenarios {
-  with_tool(() => {
-    expect run_command("run", input: "server a\nround 30000y\nat 1s ban ann")
-      == CommandResult { exit_code: 2, stderr: "streams: the run outlasts the simulated clock\n" }
-    expect run_command("run x")
-      == CommandResult { exit_code: 2, stderr: "streams: \"x\": no such file or folder\n" }
-    expect run_command("run", input: "\nsection")
-      == CommandResult { exit_code: 2, stderr: "streams: line 2: expected a name\n" }
-  })
+  expect_bad_input(
+    "run",
+    "server a\nround 30000y\nat 1s ban ann",
+    "the run outlasts the simulated clock",
+  )
+  expect_bad_input("run x", "", `"x": no such file or folder`)
+  expect_bad_input("run", "\nsection", "line 2: expected a name")
 }
 
 test "removing a comment that isn't written yet is bad input" with scenarios {
   input = """
-    section a
-    server x follows a
+    {one_section}
     at 1s comment a bob one
     at 3s comment a bob two
     at 2s remove bob 2
     """
-  with_tool(() => {
-    expect run_command("run", input)
-      == CommandResult { exit_code: 2, stderr: "streams: line 5: bob #2 isn't written yet\n" }
-  })
+  expect_bad_input("run", input, "line 5: bob #2 isn't written yet")
 }
 
 test "a pardon without an author is bad input" with scenarios {
-  with_tool(() => {
-    expect run_command("run", input: "section a\nserver x follows a\nat 1s ban bob\nat 2s pardon\n")
-      == CommandResult { exit_code: 2, stderr: "streams: line 4: expected an author\n" }
-  })
-}
-
-test "a stream may have 1000 replicas, and no more" with scenarios {
-  with_tool(() => {
-    stderr = "streams: line 3: a stream has at most 1000 replicas\n"
-    for count in ["1001", "100000000000", "9".repeat(30)] {
-      expect run_command("run", input: "section a\nserver x follows a\nreplicas {count}\n")
-        == CommandResult { exit_code: 2, stderr }
-    }
-  })
-}
-
-test "the largest stream shows a comment on time" with scenarios {
-  expect_run(
-    "replicas 1000\nat 1s comment a ann hi",
-    "1.130s  round 10  a  ann: hi",
-    "Settled at 1.230s with seed 1. Entries confirmed: 1 of 1.",
+  expect_bad_input(
+    "run",
+    "{one_section}\nat 1s ban bob\nat 2s pardon\n",
+    "line 4: expected an author",
   )
 }
 
+test "a stream may have 1000 replicas, and no more" with scenarios {
+  for count in ["1001", "100000000000", "9".repeat(30)] {
+    input = "{one_section}\nreplicas {count}\n"
+    expect_bad_input("run", input, "line 3: a stream has at most 1000 replicas")
+  }
+}
+
+test "the largest stream shows a comment on time" with scenarios {
+  input = """
+    {one_section}
+    delay 10ms
+    replicas 1000
+    at 1s comment a ann hi
+    """
+  expect feeds(input) == """
+    == x, starting with moderation, a
+    1.130s  round 10  a  ann: hi
+
+    Settled at 1.230s with seed 1. Entries confirmed: 1 of 1.
+    """
+}
+
 test "a scenario can't send escapes to the terminal" with scenarios {
-  with_tool(() => {
-    for command in ["run", "page"] {
-      result = run_command(command, input: """
-        section s\u{1b}
-        server a\u{1b} follows s\u{1b}
-        at 0s ban b\u{1b}
-        at 0s comment s\u{1b} c\u{1b} \u{1b}
-        """)
-      expect result.exit_code == 0 and not result.stdout.contains("\u{1b}")
-    }
-  })
+  input = """
+    section s\u{1b}
+    server a\u{1b} follows s\u{1b}
+    at 0s ban b\u{1b}
+    at 0s comment s\u{1b} c\u{1b} \u{1b}
+    """
+  for command in ["run", "page"] { expect not output(command, input).contains("\u{1b}") }
 }
