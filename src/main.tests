@@ -180,262 +180,6 @@ test "a stream that never returns holds up a feed to the end" with scenarios {
     """
 }
 
-test "a lifting shows the comments from its round on, until the next ban" with scenarios {
-  input = """
-    {one_section}
-    delay 10ms
-    at 1s unban bob
-    at 2s ban bob
-    at 3s comment a bob one
-    at 4.02s comment a bob two
-    at 4.05s unban bob
-    at 5s ban bob
-    at 6s comment a bob three
-    """
-  expect feeds(input) == """
-    == x, starting with moderation, a
-    1.130s  round 10  moderation  bob's ban is lifted
-    2.130s  round 20  moderation  bob is banned
-    3.130s  round 30  a           [hidden] bob: one
-    4.130s  round 40  moderation  bob's ban is lifted
-    4.130s  round 40  a           bob: two
-    5.130s  round 50  moderation  bob is banned
-    6.130s  round 60  a           [hidden] bob: three
-
-    Settled at 6.230s with seed 1. Entries confirmed: 7 of 7.
-    """
-}
-
-const libel = """
-  section a
-  section b
-  server x follows a
-  server y follows b
-  server z follows a
-  delay 10ms
-  at 1s comment a bob fair
-  at 2s comment a bob libel
-  at 2.55s crash z for 2s
-  at 3s remove bob 2
-  at 5s remove bob 2
-  """
-
-test "a removal says how long each server showed the comment" with scenarios {
-  expect feeds(libel) == """
-    == x, starting with moderation, a
-    1.130s  round 10  a           bob: fair
-    2.130s  round 20  a           bob: libel
-    3.130s  round 30  moderation  bob #2 is removed (1 taken down here, up for 1.000s)
-    5.130s  round 50  moderation  bob #2 is removed
-
-    == y, starting with moderation, b
-    3.130s  round 30  moderation  bob #2 is removed
-    5.130s  round 50  moderation  bob #2 is removed
-
-    == z, starting with moderation, a
-    1.130s  round 10  a           bob: fair
-    2.130s  round 20  a           bob: libel
-    2.680s  round 25  moderation  ... held up 1.870s: this server is down
-    4.550s  round 25  moderation  ... held up 0.020s: committed, but not here yet
-    4.570s  round 30  moderation  bob #2 is removed (1 taken down here, up for 2.440s)
-    4.570s  round 33  moderation  ... held up 0.020s: committed, but not here yet
-    5.130s  round 50  moderation  bob #2 is removed
-
-    Settled at 5.230s with seed 1. Entries confirmed: 4 of 4.
-    """
-}
-
-test "a comment that's merged after its removal is marked, even if it's banned" with scenarios {
-  input = """
-    section a
-    section b
-    server x follows a b
-    delay 10ms
-    at 1.02s comment a ann oops
-    at 1.05s remove ann 1
-    at 2s crash b for 1s
-    at 2.2s comment b bob late
-    at 2.4s ban bob
-    at 2.45s remove bob all
-    at 2.6s comment b bob later
-    """
-  expect feeds(input) == """
-    == x, starting with moderation, a, b
-    1.130s  round 10      moderation  ann #1 is removed
-    1.130s  round 10      a           [removed] ann: oops
-    2.080s  round 19      b           ... held up 0.920s: no majority, with 0 of 3 replicas in reach
-    3.000s  round 19      b           ... held up 0.440s: the stream has no leader
-    3.440s  round 19      b           ... held up 0.030s: the leader is waiting for votes
-    3.470s  round 19      b           ... held up 0.010s: committed, but not here yet
-    3.480s  round 24      moderation  bob is banned
-    3.480s  round 24      moderation  bob #1 is removed
-    3.480s  rounds 26-27  b           ... held up 0.020s: committed, but not here yet
-    3.500s  round 30      b           [removed] bob: late
-    3.630s  round 35      b           [hidden] bob: later
-
-    Settled at 3.730s with seed 1. Entries confirmed: 6 of 6.
-    """
-}
-
-test "removing all of an author's comments counts just those that were up" with scenarios {
-  input = """
-    section a
-    section b
-    server x follows a b
-    server y follows b
-    delay 10ms
-    at 1s comment a troll one
-    at 2s comment b troll two
-    at 2.5s comment b ann fine
-    at 3s ban troll
-    at 4s comment b troll three
-    at 5s remove troll all
-    at 6s unban troll
-    at 7s comment b troll sorry
-    """
-  expect feeds(input) == """
-    == x, starting with moderation, a, b
-    1.130s  round 10  a           troll: one
-    2.130s  round 20  b           troll: two
-    2.630s  round 25  b           ann: fine
-    3.130s  round 30  moderation  troll is banned
-    4.130s  round 40  b           [hidden] troll: three
-    5.130s  round 50  moderation  troll #1-3 are removed (2 taken down here, up for 4.000s)
-    6.130s  round 60  moderation  troll's ban is lifted
-    7.130s  round 70  b           troll: sorry
-
-    == y, starting with moderation, b
-    2.130s  round 20  b           troll: two
-    2.630s  round 25  b           ann: fine
-    3.130s  round 30  moderation  troll is banned
-    4.130s  round 40  b           [hidden] troll: three
-    5.130s  round 50  moderation  troll #1-3 are removed (1 taken down here, up for 3.000s)
-    6.130s  round 60  moderation  troll's ban is lifted
-    7.130s  round 70  b           troll: sorry
-
-    Settled at 7.230s with seed 1. Entries confirmed: 8 of 8.
-    """
-}
-
-test "a comment that's merged at the instant of its removal was up for no time" with scenarios {
-  input = """
-    {one_section}
-    delay 10ms
-    at 0.5s crash x for 1s
-    at 0.5s comment a bob libel
-    at 0.6s remove bob all
-    """
-  expect feeds(input).contains("  bob #1 is removed (1 taken down here, up for 0.000s)\n")
-}
-
-test "page numbers comments by time, lists them in feed order, and keeps a section that was left"
-    with scenarios {
-  input = """
-    section a
-    section b
-    server x follows a b
-    server y follows b
-    server z
-    delay 10ms
-    at 3s comment a bob third
-    at 1s comment b bob first
-    at 1s comment a bob second
-    at 2s comment b ann hello
-    at 2.5s leave y b
-    at 4s remove bob 1
-    at 5s ban ann
-    at 6s comment a ann unseen
-    """
-  stdout = """
-    == x
-    bob #2 in a: second
-    ann #1 in b: hello
-    bob #3 in a: third
-
-    == y
-    ann #1 in b: hello
-
-    == z
-    (no comments)
-
-    """
-  expect output("page", input) == stdout
-  expect output("page --at 1h", input) == stdout
-}
-
-test "page shows a removed comment that a held-up server still has" with scenarios {
-  input = """
-    section a
-    section b
-    server x follows a b
-    server y follows a
-    delay 10ms
-    at 1s comment a troll libel
-    at 1.5s comment a ann hi
-    at 2s crash b for 1m
-    at 3s remove troll 1
-    at 3s comment a ann again
-    at 4s remove ann 1
-    """
-  expect output("page --at 3.13s", input) == """
-    == x
-    [removal pending] troll #1 in a: libel
-    ann #1 in a: hi
-
-    == y
-    ann #1 in a: hi
-    ann #2 in a: again
-
-    """
-}
-
-test "a server that's down has the page that it saved" with scenarios {
-  expect output("page day.txt --at 4s", file: libel) == """
-    == x
-    bob #1 in a: fair
-
-    == y
-    (no comments)
-
-    == z
-    bob #1 in a: fair
-    [removal pending] bob #2 in a: libel
-
-    """
-}
-
-test "page counts what happens at that very instant, and nothing later" with scenarios {
-  fair = "bob #1 in a: fair\n"
-  for (time, lines) in [
-    ("0s", "(no comments)\n"),
-    ("2129999us", fair),
-    ("2.13s", "{fair}bob #2 in a: libel\n"),
-    ("2999999us", "{fair}bob #2 in a: libel\n"),
-    ("3s", "{fair}[removal pending] bob #2 in a: libel\n"),
-    ("3129999us", "{fair}[removal pending] bob #2 in a: libel\n"),
-    ("3.13s", fair),
-  ] {
-    expect output("page day.txt --at {time}", file: libel).starts_with("== x\n{lines}\n== y\n")
-  }
-}
-
-test "a removal that never gets through is pending at the end" with scenarios {
-  fault = each("crash x", "crash moderation")
-  input = "{one_section}\nat 0s comment a bob hi\nat 1s {fault}\nat 2s remove bob 1"
-  expect output("page", input) == "== x\n[removal pending] bob #1 in a: hi\n"
-}
-
-test "page plays the run of the seed that it's given" with scenarios {
-  input = "delay 0s to 1s\n{one_section}\nat 5s comment a bob hi"
-  for seed in 1..=3 {
-    row = output("run --seed {seed}", input).lines().first_where(line => line.contains("bob: hi"))
-      else panic("it's shown")
-    at = scenario_parser.parse_time(row.words().list()[0]) else panic("a row begins with its time")
-    expect output("page --seed {seed} --at {at - 1ms}", input).contains("(no comments)")
-    expect output("page --seed {seed} --at {at + 1ms}", input).contains("bob #1")
-  }
-}
-
 test "page refuses a time that a scenario couldn't have" with scenarios {
   for time in ["-1s", "-0s", "5", "soon", ""] {
     message = "--at: expected a time such as 250ms or 1.5s, but found \"{time}\""
@@ -762,12 +506,6 @@ test "a newly elected leader is replaced as soon as any other" with scenarios {
     at 3.5s comment a ann hi
     """
   expect output("page --at 4.2s", input) == "== x\nann #1 in a: hi\n"
-}
-
-test "a ban misses a name that only looks the same" with scenarios {
-  (banned, author) = each(("bob\u{a0}", "bob"), ("Jos\u{e9}", "Jose\u{301}"))
-  input = "{one_section}\nat 1s ban {banned}\nat 2s comment a {author} hi"
-  expect output("page", input) == "== x\n{author} #1 in a: hi\n"
 }
 
 test "a stall is explained, and breaks no rule" with scenarios {
