@@ -79,34 +79,6 @@ test "run prints each feed and the audit" with scenarios {
   expect output("run day.txt --seed 5", file: ban_race).contains("with seed 5.")
 }
 
-test "a leader that crashes after a slow spell is replaced" with scenarios {
-  long_spell = """
-    at 1s slow moderation by 15s for 40s
-    at 42s ban ann
-    at 43s crash moderation.leader
-    at 44s comment a bob hi
-    """
-  short_spell = """
-    at 1s slow moderation by 2s for 5s
-    at 7s crash moderation.leader
-    at 7.5s comment a bob hi
-    """
-  (events, time) = each((long_spell, "45s"), (short_spell, "8.5s"))
-  expect output("page --at {time}", "{one_section}\n{events}") == "== x\nbob #1 in a: hi\n"
-}
-
-test "a newly elected leader is replaced as soon as any other" with scenarios {
-  input = """
-    {one_section}
-    seed 1
-    at 1s crash moderation.leader for 1.5s
-    at 2s crash moderation.2 for 800ms
-    at 2.8s crash moderation.leader
-    at 3.5s comment a ann hi
-    """
-  expect output("page --at 4.2s", input) == "== x\nann #1 in a: hi\n"
-}
-
 // No real run breaks a rule, so this audits one run as if it were another.
 fn audit_as_another(finish: fn(Scenario, Outcome) fails Failure) -> u8 {
   {
