@@ -14,46 +14,40 @@ fn minority(edit rng: Rng, replicas: Int, leader: Int) -> List<Int> {
   others[..(replicas - 1) / 2]
 }
 
-// Each replica has a few faults of any kind, which may overlap, between these two times in ms.
+// A fault of any kind between these two times in ms. It often begins at the first or shortly before
+// the second, and often lasts to the very end.
+fn fault(edit rng: Rng, target: Str, from: Int, until: Int) -> Text {
+  start = match rng.below(4) {
+    0 => from
+    1 => rng.between(from, until)
+    else => rng.between(max(from, until - [1500, 4000][rng.below(2)]), until)
+  }
+
+  end = if rng.chance(0.5) { until } else { rng.between(start, until) }
+  match rng.below(5) {
+    0 => "at {start}ms crash {target} for {end - start}ms\n"
+    1 => "at {start}ms cut {target} for {end - start}ms\n"
+    // Slowness builds up in steps that are too small to cause an election.
+    2 => {
+      var events = ""
+      for at in start..end by 700 {
+        events.add("at {at}ms slow {target} by 150ms for {end - at}ms\n")
+      }
+
+      events
+    }
+    else => {
+      extra = rng.below([600, 3000, 8000, 15_000][rng.below(4)])
+      "at {start}ms slow {target} by {extra}ms for {end - start}ms\n"
+    }
+  }
+}
+
+// Each of these replicas has a few faults, which may overlap.
 fn faults(edit rng: Rng, numbers: [Int], from: Int, until: Int) -> Text {
   var events = ""
   for number in numbers {
-    for _ in 0..rng.between(1, 3) {
-      extra = rng.below([600, 8000][rng.below(2)])
-      kinds: List<Text> = [
-        "crash sport.{number}",
-        "cut sport.{number}",
-        "slow sport.{number} by {extra}ms",
-      ]
-      start = if rng.chance(0.3) { from } else { rng.between(from, until) }
-      end = if rng.chance(0.3) { until } else { rng.between(start, until) }
-      events.add("at {start}ms {kinds[rng.below(3)]} for {end - start}ms\n")
-    }
-  }
-
-  events
-}
-
-// A few faults of any kind, which strike any of sport's three replicas and are over by this time in
-// ms. Slowness may build up in steps that are too small to cause an election.
-fn rough_past(edit rng: Rng, until: Int) -> Text {
-  targets: List<Text> = ["sport", "sport.leader", "sport.1", "sport.2", "sport.3"]
-  var events = ""
-  for _ in 0..rng.between(1, 6) {
-    target = targets[rng.below(targets.size)]
-    start = until - rng.below(min([1500, 4000, until][rng.below(3)], until))
-    end = if rng.chance(0.5) { until } else { rng.between(start, until) }
-    match rng.below(5) {
-      0 => events.add("at {start}ms crash {target} for {end - start}ms\n")
-      1 => events.add("at {start}ms cut {target} for {end - start}ms\n")
-      2 => for at in start..end by 700 {
-        events.add("at {at}ms slow {target} by 150ms for {end - at}ms\n")
-      }
-      else => {
-        extra = rng.below([600, 3000, 15_000][rng.below(3)])
-        events.add("at {start}ms slow {target} by {extra}ms for {end - start}ms\n")
-      }
-    }
+    for _ in 0..rng.between(1, 4) { events.add(fault(edit rng, "sport.{number}", from, until)) }
   }
 
   events
@@ -165,12 +159,12 @@ test "a silent leader is replaced within a second, whatever went before" (seed: 
   at = rng.between(1000, 12_000)
   extra = [600, 5000, 60_000][rng.below(3)]
   kinds: List<Text> = ["crash sport.1", "cut sport.1", "slow sport.1 by {extra}ms"]
-  fault = kinds[rng.below(3)]
+  silence = kinds[rng.below(3)]
   numbers = minority(edit rng, replicas, 1)[1..]
 
   // These are over in time to spare the next leader, but their late messages are still arriving.
   others = faults(edit rng, numbers, 0, at)
-  text = "seed {seed}\nreplicas {replicas}\ndelay 5ms to 20ms\n{others}at {at}ms {fault}\n"
+  text = "seed {seed}\nreplicas {replicas}\ndelay 5ms to 20ms\n{others}at {at}ms {silence}\n"
   for hold_up in hold_ups(fan, "{text}at 25s ban ann") {
     expect at * 1ms < hold_up.from and hold_up.until <= at * 1ms + 1s
   }
@@ -180,13 +174,19 @@ test "a silent leader is replaced within a second, whatever went before" (seed: 
 test "a second after a majority is healthy and its leader is gone, no feed is held up" (seed: Int) {
   set_time_limit(120s)
   var rng = random.new(seed)
+  targets: List<Text> = ["sport", "sport.leader", "sport.1", "sport.2", "sport.3"]
   for _ in 0..5 {
     healthy_at = rng.between(2000, 15_000)
+    var rough_past = ""
+    for _ in 0..rng.between(1, 6) {
+      rough_past.add(fault(edit rng, targets[rng.below(targets.size)], 0, healthy_at))
+    }
+
     fails_at = healthy_at + [0, rng.below(3000), -rng.below(2000)][rng.below(3)]
     late = hold_ups(fan, """
       seed {rng.below(1000)}
       delay 5ms to 20ms
-      {rough_past(edit rng, healthy_at)}
+      {rough_past}
       at {fails_at}ms {["crash", "cut"][rng.below(2)]} sport.leader
       at 50s ban ann
       """)
