@@ -33,8 +33,8 @@ pub fn output(command: Str, input: Str = "", file: Str = "") -> Text {
 }
 
 // What `run` prints before its audit, which has to be clean.
-pub fn feeds(input: Str) -> Text {
-  stdout = output("run", input)
+pub fn feeds(input: Str, command: Str = "run") -> Text {
+  stdout = output(command, input)
   expect stdout.ends_with("\n{all_ok}")
   stdout.trim_suffix("\n{all_ok}")
 }

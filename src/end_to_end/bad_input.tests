@@ -40,6 +40,11 @@ test "a pardon without an author is bad input" with scenarios {
   )
 }
 
+test "a server may not leave moderation" with scenarios {
+  input = "{one_section}\ndelay 10ms\nat 1s leave x moderation\n"
+  expect_bad_input("run", input, "line 4: moderation isn't a section: every server follows it")
+}
+
 test "a stream may have 1000 replicas, and no more" with scenarios {
   for count in ["1001", "100000000000", "9".repeat(30)] {
     input = "{one_section}\nreplicas {count}\n"

@@ -33,3 +33,14 @@ test "a ban misses a name that only looks the same" with scenarios {
   input = "{one_section}\nat 1s ban {banned}\nat 2s comment a {author} hi"
   expect output("page", input) == "== x\n{author} #1 in a: hi\n"
 }
+
+test "a ban hides the name that it spells, and not the other spelling" with scenarios {
+  input = """
+    {one_section}
+    delay 10ms
+    at 1s ban Jos\u{e9}
+    at 2s comment a Jos\u{e9} one
+    at 3s comment a Jose\u{301} two
+    """
+  expect output("page", input) == "== x\nJose\u{301} #1 in a: two\n"
+}

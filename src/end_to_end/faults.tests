@@ -111,3 +111,19 @@ test "a stall is explained, and breaks no rule" with scenarios {
     Stalled at 19.000s with seed 1. Entries confirmed: 0 of 1.
     """
 }
+
+test "leaving a dead section doesn't free a server from the rounds before" with scenarios {
+  input = """
+    {one_section}
+    delay 10ms
+    at 1.05s crash a.2
+    at 1.05s cut a.3
+    at 2s leave x a
+    """
+  expect feeds(input) == """
+    == x, starting with moderation, a
+    1.180s  round 10  a  ... held up to the end: no majority, with 1 of 3 replicas in reach
+
+    Stalled at 16.130s with seed 1. Entries confirmed: 1 of 1.
+    """
+}

@@ -219,6 +219,28 @@ test "a pardon goes in a later round than a removal that was asked for just befo
     """
 }
 
+test "a pardon waits for a removal on an earlier line of the same instant" with scenarios {
+  input = """
+    {one_section}
+    delay 10ms
+    at 1s ban bob
+    at 2s comment a bob libel
+    at 2s comment a bob fair
+    at 3s remove bob 1
+    at 3s pardon bob
+    """
+  expect feeds(input) == """
+    == x, starting with moderation, a
+    1.130s  round 10  moderation  bob is banned
+    2.130s  round 20  a           [hidden] bob: libel
+    2.130s  round 20  a           [hidden] bob: fair
+    3.130s  round 30  moderation  bob #1 is removed
+    3.230s  round 31  moderation  bob is pardoned (1 put up here)
+
+    Settled at 3.330s with seed 1. Entries confirmed: 5 of 5.
+    """
+}
+
 test "a pardon doesn't wait for a removal on a later line of the same instant" with scenarios {
   input = """
     {one_section}
