@@ -2,17 +2,21 @@
 # Plays long, busy and very slow runs on the built program, $PROGRAM. Each has to settle, and a
 # broken rule would make it exit with 1.
 set -eu
+. "$(dirname "$0")/helpers.sh"
 
+declarations='section a
+section b
+server x follows a b
+server y follows a'
+
+# Plays the events on standard input, and expects this many entries to be confirmed.
 settles() {
-  { printf 'section a\nsection b\nserver x follows a b\nserver y follows a\n'; cat; } > in
-  "$PROGRAM" run in > out
-  grep -q "^Settled .* confirmed: $1 of $1\." out || { tail out; exit 1; }
+  cat > entries
+  play && grep -q "confirmed: $1 of $1\." out || { tail out; exit 1; }
 }
 
-comments() {
-  awk -v count="$1" -v gap="$2" \
-    'BEGIN { for (i = 0; i < count; i++) print "at " i * gap "ms comment a ann Number " i }'
-}
+# How many, and how many milliseconds apart.
+comments() { write_entries "$1" 0 $(($2 * 1000)) 'comment a ann Number %d'; }
 
 { echo 'at 1s crash a for 1h'; comments 36000 100; } | settles 36000
 { printf 'at 1s crash a.2 for 10m\nat 1s crash a.3 for 10m\n'; comments 6000 100; } | settles 6000
@@ -20,7 +24,7 @@ comments 50000 0 | settles 50000
 printf 'at 1s slow a.2 by 5m\nat 1s slow x by 5m\nat 20m ban ann\n' | settles 1
 
 # Each `all` names every comment again, and mustn't cost as much again.
-{ comments 100000 0; yes 'at 1s remove ann all' | head -n 100000; } | settles 200000
+{ comments 100000 0; write_entries 100000 1000000 0 'remove ann all'; } | settles 200000
 [ "$(grep -c 'taken down here' out)" = 2 ]
 grep -q 'ann #1-100000 are removed (100000 taken down here' out
 [ "$("$PROGRAM" page in --at 1s | grep -c '^.removal pending. ann')" = 200000 ]
@@ -33,7 +37,7 @@ grep -q '  ann: Back' out
 
 # One pardon puts up all that a ban hid but the removed comment, and later ones mustn't cost as much.
 { echo 'at 0s ban ann'; comments 100000 0; echo 'at 5s remove ann 1'
-  yes 'at 6s pardon ann' | head -n 10000; } | settles 110002
+  write_entries 10000 6000000 0 'pardon ann'; } | settles 110002
 [ "$(grep -c 'put up here' out)" = 2 ]
 grep -q 'ann is pardoned (99999 put up here)' out
 [ "$("$PROGRAM" page in | grep -c '^ann #')" = 199998 ]

@@ -2,21 +2,15 @@
 # Checks that long faults don't make a run of the built program, $PROGRAM, much slower. Each may take
 # five times the processor time of three busy hours with no faults.
 set -eu
+. "$(dirname "$0")/helpers.sh"
 
-awk 'BEGIN { for (i = 0; i < 108000; i++) print "at " i * 100 "ms ban troll" i }' > entries
+declarations='delay 1ms
+server x'
 
-# Plays the entries with these events, and expects the run to settle.
-play() {
-  { printf 'delay 1ms\nserver x\n'; printf '%s\n' "$@"; cat entries; } > in
-  "$PROGRAM" run in > out && grep -q '^Settled' out
-}
+write_entries 108000 0 100000 'ban troll%d' > entries
+with_no_faults=$(cost)
 
-# The second line of `times` has what the children used, as in 0m1.25s 0m0.10s.
-limit=$(play && times > used && awk -F '[ms ]+' 'NR == 2 { print int(5 * (60 * $1 + $2)) + 2 }' used)
-
-keeps_pace() {
-  (ulimit -t "$limit" && play "$@") || { echo "didn't settle in ${limit}s: $*"; exit 1; }
-}
+keeps_pace() { play_within $((5 * with_no_faults)) "$@"; }
 
 keeps_pace 'at 90m cut moderation for 90m' 'at 90m crash moderation.1 for 1s'
 keeps_pace 'at 0s crash moderation.1 for 3h' 'at 0s crash moderation.2 for 3h'
