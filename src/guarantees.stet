@@ -23,8 +23,9 @@ pub proof fn logs_hold_only_what_was_sent(cluster: Cluster, entry: Entry, positi
     and sent.at.micros() < cluster.settings.round.micros() * (position.round + 1)
 }
 
-// This is what the merge takes for granted. An id names one entry, which belongs in one stream.
-proof fn nothing_is_published_twice(cluster: Cluster) {
+// This is what the proofs about feeds and marks take for granted: no id is in the logs twice, and
+// only moderation has bans, liftings and removals.
+proof fn entries_are_published_once_in_their_own_stream(cluster: Cluster) {
   claim has_no_repeats(published(cluster.streams))
   claim has_bans_only_in_moderation(published(cluster.streams))
   claim has_removals_only_in_moderation(published(cluster.streams))
@@ -56,7 +57,7 @@ pub proof fn servers_order_entries_alike(
   require cluster.servers[b].merge.shows(x, x_in_b), cluster.servers[b].merge.shows(y, y_in_b)
   claim x_in_a.is_before(y_in_a) == x_in_b.is_before(y_in_b)
 
-  nothing_is_published_twice(cluster)
+  entries_are_published_once_in_their_own_stream(cluster)
 }
 
 // The turn is in the server's subscription, and the server has got past it.
@@ -104,7 +105,7 @@ pub proof fn subscribers_get_each_entry_once(
     )
   }
 
-  nothing_is_published_twice(cluster)
+  entries_are_published_once_in_their_own_stream(cluster)
   if has_passed(cluster, server, position) {
     merge.a_delivered_entry_is_shown(cluster.servers[server].merge, entry)
   }
@@ -148,7 +149,7 @@ pub proof fn no_confirmed_entry_is_lost(cluster: Cluster, id: EntryId) {
 
 // When a change is logged, each earlier one to that subscription is in an earlier round. So it is
 // with one author's bans and liftings, and with a pardon and its author's earlier removals.
-pub proof fn changes_and_bans_keep_their_order(
+pub proof fn an_entry_comes_after_all_that_must_precede_it(
   cluster: Cluster,
   earlier: Entry,
   later: Entry,
@@ -191,7 +192,7 @@ pub proof fn servers_mark_comments_alike(
   claim (fates(feed).get(place) is some(fate) and fate.is_marked_hidden())
     == (not is_too_late and is_banned_in(history, round, comment.author))
 
-  nothing_is_published_twice(cluster)
+  entries_are_published_once_in_their_own_stream(cluster)
   bans_go_by_the_logs(history, cluster.servers[server].merge, place, comment)
   removals_go_by_the_logs(history, cluster.servers[server].merge, place, comment)
 }
@@ -245,7 +246,7 @@ pub proof fn a_pardon_puts_up_nothing_asked_to_be_removed(
   if pardon.content == :pardon(comment.author) {
     spec position = feed[pardon_place.delivery].position
     logs_hold_only_what_was_sent(cluster, pardon, position)
-    changes_and_bans_keep_their_order(cluster, earlier, pardon, position.round)
+    an_entry_comes_after_all_that_must_precede_it(cluster, earlier, pardon, position.round)
     moderation_is_shown_in_order(cluster, server, earlier, pardon_place)
   }
 }
