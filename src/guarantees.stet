@@ -41,6 +41,7 @@ proof fn entries_are_published_once_in_their_own_stream(cluster: Cluster) {
   }
 }
 
+// Two servers agree on whether a ban came before a comment, or any entry before any other.
 pub proof fn servers_order_entries_alike(
   cluster: Cluster,
   a: ServerId,

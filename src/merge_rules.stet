@@ -155,24 +155,6 @@ pub spec fn has_no_repeats(history: History) -> Bool {
   }
 }
 
-// Two servers agree on whether a ban came before a comment, or any entry before any other.
-pub proof fn servers_agree(
-  history: History,
-  a: Merge,
-  b: Merge,
-  ban: EntryId,
-  comment: EntryId,
-  ban_in_a: Place,
-  comment_in_a: Place,
-  ban_in_b: Place,
-  comment_in_b: Place,
-) {
-  require has_no_repeats(history), a.is_faithful(history), b.is_faithful(history)
-  require a.shows(ban, ban_in_a), a.shows(comment, comment_in_a)
-  require b.shows(ban, ban_in_b), b.shows(comment, comment_in_b)
-  claim ban_in_a.is_before(comment_in_a) == ban_in_b.is_before(comment_in_b)
-}
-
 pub proof fn nothing_is_shown_twice(
   history: History,
   merge: Merge,

@@ -2,7 +2,7 @@
 // clock here: the caller decides when to campaign, propose and repeat, and no choice is unsafe.
 import ./entries { Batch, Round }
 
-part agreement/history, agreement/peers, agreement/steps, agreement/world
+part agreement/history, agreement/peers, agreement/steps
 
 pub type PeerId = Size
 

@@ -1,7 +1,7 @@
 // All the replicas of one stream.
 import ./entries { Batch, Round, StreamId }
 import ./paxos { Ballot, PeerId }
-import ./protocol { Outbox, Settings, Time, ToReplica }
+import ./protocol { Outbox, Packet, Settings, Time, ToReplica }
 import ./replica { Replica }
 import ./stream_history { StreamHistory }
 import ./stream_log { first_copies }
@@ -110,6 +110,32 @@ pub proof fn replicas_agree(stream: Stream, a: Replica, b: Replica, round: Round
 
   if a.peer.committed.get(round) == batch and b.peer.committed.get(round) is some(other) {
     paxos.only_one_is_chosen(stream.history.paxos, round, batch, other)
+  }
+}
+
+spec fn holds_commit(packet: Packet, round: Round, batch: Batch) -> Bool {
+  match packet {
+    :replica(_, _, :peer(_, message)) => message == :commit(round, batch)
+    :replica(_, _, :bundle(_, messages)) => messages.has(:commit(round, batch))
+    else => false
+  }
+}
+
+// Nor does any commit that was ever sent differ from them, even one that was lost. The history
+// justifies each packet that `tick` or `receive` sends, and by `a_packet_lasts` it always will.
+pub proof fn sent_commits_agree(
+  stream: Stream,
+  packet: Packet,
+  id: PeerId,
+  round: Round,
+  sent: Batch,
+) {
+  require stream.history.justifies(packet), holds_commit(packet, round, sent)
+  require id < stream.replicas.size
+  claim if stream.replicas[id].peer.committed.get(round) is some(batch) { batch == sent }
+
+  if stream.replicas[id].peer.committed.get(round) is some(batch) {
+    paxos.only_one_is_chosen(stream.history.paxos, round, batch, sent)
   }
 }
 

@@ -1,5 +1,6 @@
-// The proof of agreement, third part: what each step of a peer adds to the history. Code that
-// drives peers keeps a history with these, and the claims on a Peer's methods do the rest.
+// The proof of agreement, last part: what each step of a peer adds to the history. The claims on a
+// Peer's methods hold whenever they're called, so no choice of when to campaign or propose is
+// unsafe. replica.stet keeps a history with these, and stream.stet draws the conclusions.
 part of paxos
 
 pub spec fn History.at_start(peer_count: Size) -> History {
