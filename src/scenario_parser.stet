@@ -1,6 +1,8 @@
 // Reads a scenario file, which README.md describes.
 import time
-import ./entries { Change, Comment, CommentNumber, Removal, ServerId, StreamId, moderation }
+import ./entries {
+  Change, Comment, CommentNumber, Content, Removal, ServerId, StreamId, moderation,
+}
 import ./network { Conditions, Fault, Percent }
 import ./protocol { ReplicaCount, Time, max_replicas }
 import ./scenario { Action, Event, Scenario, Server, Target }
@@ -10,11 +12,13 @@ pub data Invalid { line: Size, problem: Text }
 // An event as it's written. Comments can't be numbered until the events are in order of time.
 data Draft { line: Size, at: Time, request: Request }
 
+// The first three depend on how many comments their author has written by then.
 type Request =
   | comment(section: StreamId, author: Text, text: Text)
   | remove_one(author: Text, number: CommentNumber)
   | remove_all(author: Text)
-  | ready(Action)
+  | submit(Content)
+  | fault(Fault, Target, lasts: Duration?)
 
 pub fn parse(text: Str) -> Scenario {
   var scenario = Scenario {}, drafts = List<Draft>()
@@ -61,7 +65,8 @@ fn Draft.into_event(take self, edit written: Map<Text, Size>) -> Event {
         else fail Invalid { line, problem: "{author} has written no comments yet" }
       :submit(:removal(Removal { author, first: 1, last }))
     }
-    :ready(ready) => ready
+    :submit(content) => :submit(content)
+    :fault(fault, target, lasts) => :fault(fault, target, lasts)
   }
 
   Event { at, action }
@@ -128,12 +133,6 @@ fn read_request(edit line: Line, scenario: Scenario) -> Request {
         :remove_one(author, line.comment_number())
       }
     }
-    else => :ready(read_action(verb, edit line, scenario))
-  }
-}
-
-fn read_action(verb: Str, edit line: Line, scenario: Scenario) -> Action {
-  match verb {
     "ban" => :submit(:ban(line.word("an author")))
     "unban" => :submit(:unban(line.word("an author")))
     "pardon" => :submit(:pardon(line.word("an author")))
@@ -199,13 +198,17 @@ fn Line.comment_number(edit self) -> CommentNumber {
 
 fn Line.replica_count(edit self) -> ReplicaCount {
   too_many = @invalid("a stream has at most {max_replicas} replicas")
-  word = first_word(@rest)
-  is_too_long = word.to_int() is none and word.size > 0 and word.bytes.all(byte => byte.is_digit())
-  if is_too_long { fail too_many }
+
+  // `number` would say that this isn't a whole number, when it's just far over the limit.
+  if is_too_large_for_int(first_word(@rest)) { fail too_many }
 
   count = @number()
   if count < 1 { fail @invalid("a stream needs a replica") }
   ReplicaCount.of(count) else fail too_many
+}
+
+fn is_too_large_for_int(word: Str) -> Bool {
+  word.to_int() is none and not word.is_empty() and word.bytes.all(byte => byte.is_digit())
 }
 
 fn Line.percent(edit self) -> Percent {
