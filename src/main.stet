@@ -4,7 +4,7 @@
 import cli
 import io
 import system
-import ./audit { Evidence, Rule }
+import ./audit { Evidence }
 import ./generator
 import ./page { pages }
 import ./protocol { Time }
@@ -52,54 +52,44 @@ fn read_scenario(file: cli.File?) -> Scenario {
   }
 }
 
-fn print(text: Str) {
-  io.with_stdout(add => add(text)) catch e {
-    fail Failure { exit_code: output_lost, message: "the output is incomplete: {e}" }
-  }
-}
-
-fn play(file: cli.File?, other_seed: Int?) -> (Scenario, Outcome) {
-  var scenario = read_scenario(file)
-  if other_seed is some(seed) { scenario.seed = seed }
-  outcome = simulation.run(scenario) catch _ {
-    fail Failure { exit_code: bad_input, message: "the run outlasts the simulated clock" }
-  }
-
-  (scenario, outcome)
-}
-
-fn run(options: Run) {
-  (scenario, outcome) = play(options.file, options.seed)
-  conclude(scenario, outcome)
-}
-
-fn conclude(scenario: Scenario, outcome: Outcome) {
-  broken = Evidence.of(outcome).broken_rules(scenario)
-  print(report(scenario, outcome, broken))
-  fail_if_broken(broken)
-}
-
-fn page(options: Page) {
-  time: Time? = if options.at is some(text) { read_time(text) } else { none }
-  (scenario, outcome) = play(options.file, options.seed)
-  conclude_page(scenario, outcome, time else outcome.ended_at)
-}
-
-fn read_time(text: Str) -> Time {
+fn read_time(option: Text?) -> Time? {
+  text = try option
   scenario_parser.parse_time(text) else fail Failure {
     exit_code: bad_input,
     message: "--at: expected {scenario_parser.time_wanted}, but found \"{text}\"",
   }
 }
 
-fn conclude_page(scenario: Scenario, outcome: Outcome, time: Time) {
-  broken = Evidence.of(outcome).broken_rules(scenario)
-  for rule in broken { io.print_error("BROKEN: {rule.wording}") }
-  print(pages(scenario, outcome, time))
-  fail_if_broken(broken)
+fn print(text: Str) {
+  io.with_stdout(add => add(text)) catch e {
+    fail Failure { exit_code: output_lost, message: "the output is incomplete: {e}" }
+  }
 }
 
-fn fail_if_broken(broken: [Rule]) {
+// What to print of a run. Pages with no time are those at its end.
+type View = feeds | pages(at: Time?)
+
+fn play(file: cli.File?, other_seed: Int?, view: View) {
+  var scenario = read_scenario(file)
+  if other_seed is some(seed) { scenario.seed = seed }
+  outcome = simulation.run(scenario) catch _ {
+    fail Failure { exit_code: bad_input, message: "the run outlasts the simulated clock" }
+  }
+
+  audit_and_print(scenario, outcome, view)
+}
+
+fn audit_and_print(scenario: Scenario, outcome: Outcome, view: View) {
+  broken = Evidence.of(outcome).broken_rules(scenario)
+  match view {
+    :feeds => print(report(scenario, outcome, broken))
+    :pages(time) => {
+      // Unlike the report, a page has no place for the audit's verdict.
+      for rule in broken { io.print_error("BROKEN: {rule.wording}") }
+      print(pages(scenario, outcome, time else outcome.ended_at))
+    }
+  }
+
   if not broken.is_empty() {
     fail Failure { exit_code: rule_broken, message: "a rule was broken" }
   }
@@ -108,8 +98,8 @@ fn fail_if_broken(broken: [Rule]) {
 fn main() -> u8 {
   command = cli.read<Command>("streams") catch e { return cli.report(e) }
   match command {
-    :run(options) => run(options)
-    :page(options) => page(options)
+    :run(options) => play(options.file, options.seed, :feeds)
+    :page(options) => play(options.file, options.seed, :pages(read_time(options.at)))
     :generate(seed) => print(generator.generate(seed))
   } catch e {
     return io.report(e.exit_code, "streams: {system.unquoted_line(e.message)}")

@@ -1,4 +1,5 @@
-// These tests run the real main on a simulated machine.
+// Runs the real main on a simulated machine. The tests of the commands themselves are here, and
+// those of each subject are in end_to_end/, which shares these helpers.
 import server/scenarios { CommandResult, run_command }
 
 const all_ok = """
@@ -80,10 +81,10 @@ test "run prints each feed and the audit" with scenarios {
 }
 
 // No real run breaks a rule, so this audits one run as if it were another.
-fn audit_as_another(finish: fn(Scenario, Outcome) fails Failure) -> u8 {
+fn audit_as_another(view: View) -> u8 {
   {
     outcome = simulation.run(scenario_parser.parse("server a\nat 0s ban ann"))
-    finish(scenario_parser.parse("server a\nat 0s ban bob"), outcome)
+    audit_and_print(scenario_parser.parse("server a\nat 0s ban bob"), outcome, view)
   } catch e {
     Failure(failure) = e else panic("both scenarios are good")
     return failure.exit_code
@@ -92,13 +93,9 @@ fn audit_as_another(finish: fn(Scenario, Outcome) fails Failure) -> u8 {
   0
 }
 
-fn main_with_wrong_scenario() -> u8 {
-  audit_as_another((scenario, outcome) => conclude(scenario, outcome))
-}
+fn run_with_wrong_scenario() -> u8 { audit_as_another(:feeds) }
 
-fn page_with_wrong_scenario() -> u8 {
-  audit_as_another((scenario, outcome) => conclude_page(scenario, outcome, 0s))
-}
+fn page_with_wrong_scenario() -> u8 { audit_as_another(:pages(0s)) }
 
 test "page names a broken rule on standard error, and exits with 1" with scenarios {
   scenarios.run(page_with_wrong_scenario, autostart: false, () => {
@@ -109,7 +106,7 @@ test "page names a broken rule on standard error, and exits with 1" with scenari
 }
 
 test "a broken rule is printed, and exits with 1" with scenarios {
-  scenarios.run(main_with_wrong_scenario, autostart: false, () => {
+  scenarios.run(run_with_wrong_scenario, autostart: false, () => {
     result = run_command("")
     expect result.exit_code == 1 and result.stdout.contains("BROKEN: no confirmed entry was lost")
   })
