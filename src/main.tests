@@ -112,6 +112,17 @@ test "a broken rule is printed, and exits with 1" with scenarios {
   })
 }
 
+const readme: [u8] = embed "../README.md"
+const first_run: [u8] = embed "../scenarios/ban.txt"
+
+test "the examples in README.md run as shown" with scenarios {
+  scenario = first_run.utf8_lossy()
+  for block in [copy scenario, output("run", scenario), output("page --at 3s", scenario)] {
+    indented = block.lines().map(line => if line.is_empty() { "" } else { "    {line}" })
+    expect readme.contains("\n\n{indented.join("\n")}\n\n")
+  }
+}
+
 test "what generate prints can be run" with scenarios {
   expect feeds(output("generate 7")).contains("with seed 7.")
 }
