@@ -94,6 +94,8 @@ pub fn Replica.tick(
     @peer.campaign()
     @memory.announce_at = now
     spec later = history.paxos.with_promise_of(@peer)
+
+    // A higher promise unchooses nothing, so what was published still stands.
     proof a_paxos_step_is_sound(history, later, @peer.id)
     history = proof_only(history.with_paxos(later))
   }
